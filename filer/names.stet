@@ -1,0 +1,34 @@
+// Turns outside text, such as the scene "12/13", into the name of one file or folder.
+
+import unicode
+
+// A name that can't lead out of its folder, or into one below it.
+pub type Name { pub readonly text: Text }
+  claim not @text.bytes.has('/') and not @text.bytes.has('\\')
+  claim @text != ".." and @text != "." and @text != ""
+
+// Replaces with _ whatever isn't safe in a name, and drops the spaces around it.
+pub fn Name.new(raw: Str) -> Name {
+  var text = ""
+  for char in unicode.trim(raw).chars {
+    invariant not text.bytes.has('/') and not text.bytes.has('\\')
+    invariant text.is_empty() or text[0] != '.'
+
+    // A dot at the start would hide the folder, or make it "..".
+    if is_reserved(char) or (char == '.' and text.is_empty()) {
+      text.push('_')
+    } else {
+      text.push_char(char)
+    }
+  }
+
+  Name { text: if text.is_empty() { "_" } else { text } }
+}
+
+// Besides the slashes, these are what Windows and the exFAT drives used on set refuse.
+fn is_reserved(char: Char) -> Bool {
+  char < ' ' or char is '/' | '\\' | ':' | '*' | '?' | '"' | '<' | '>' | '|'
+}
+
+// Two paths with the same key lead to the same place on a disk that ignores case, as a Mac's does.
+pub fn path_key(path: Str) -> Text { unicode.name_key(path) }
