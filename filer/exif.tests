@@ -1,0 +1,26 @@
+import ./samples { big_endian_exif, hex }
+
+expect capture_time(big_endian_exif()) == time.parse("2027-01-07T09:15:02.250Z")
+
+test "little-endian data is read, with a long subsecond that's stored apart from its field" {
+  data = concat([
+    hex("4949 2a00 08000000 0100 6987 0400 01000000 1a000000 00000000"),
+    hex("0200 0390 0200 14000000 38000000 9192 0200 0a000000 4c000000 00000000"),
+    "2000:02:29 23:59:59\0",
+    "012345678\0",
+  ])
+  expect capture_time(data) == time.parse("2000-02-29T23:59:59.012345Z")
+}
+
+test "a blank subsecond leaves the whole second" {
+  expect capture_time(big_endian_exif(subsecond: "   ")) == time.parse("2027-01-07T09:15:02Z")
+}
+
+test "an unset or impossible date is no capture time" {
+  date_time = each("0000:00:00 00:00:00", "    :  :     :  :  ", "2027:02:30 09:15:02")
+  expect capture_time(big_endian_exif(date_time)) is none
+}
+
+test "data that's cut off before the end of the date has no capture time" {
+  expect capture_time(big_endian_exif()[..each(0..100)]) is none
+}
