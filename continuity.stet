@@ -2,6 +2,7 @@
 
 pub module
 
+import ./filer/clocks
 import ./filer/schedule as schedules
 import ./filer/timecode
 
@@ -13,3 +14,6 @@ pub type Look = schedules.Look
 pub type Window = schedules.Window
 pub type Schedule = schedules.Schedule
 pub type InvalidSchedule = schedules.InvalidSchedule
+
+pub type Slate = clocks.Slate
+pub type InvalidSlate = clocks.InvalidSlate
