@@ -1,0 +1,47 @@
+// Saves copies of photos in the caller's tree, at SCENE/CHARACTER/LOOK/FILE.
+
+import codec
+import grants
+import io
+import sha256
+import ./clocks
+import ./names { Name }
+import ./schedule { Look }
+
+const fingerprint_bytes = 6
+
+// With the fingerprint, these keep a name within the 255 bytes that disks allow.
+const max_label_bytes = 200
+const max_extension_bytes = 40
+
+// Names the copy of "A/DCIM/IMG_0002.JPG" as in "A_IMG_0002_3f9a1c07b2d4.JPG". Cameras reuse their
+// file names, so it takes a fingerprint of the contents to tell photos apart.
+pub fn copy_name(photo: Str, contents: [u8]) -> Name {
+  file = photo.split('/').last() else photo
+  (stem, extension) = file.cut_last('.')
+  label = if clocks.camera_of(photo) is some(camera) { "{camera}_{stem}" } else { "{stem}" }
+  fingerprint = codec.hex(sha256.sha256(contents)[..fingerprint_bytes])
+  ending = extension.map(text => ".{text.first_bytes(max_extension_bytes)}") else ""
+  Name("{label.first_bytes(max_label_bytes)}_{fingerprint}{ending}")
+}
+
+pub fn copy_path(look: Look, name: Name) -> Text {
+  // No name adds a level of its own.
+  claim result.bytes.count(byte => byte == '/') == 3
+
+  "{look.folder()}/{name.text}"
+}
+
+// Saves a whole copy or none, and returns its path in the tree. It never replaces a file.
+pub fn save_copy(tree: grants.Writable, look: Look, name: Name, contents: [u8]) -> Text {
+  path = copy_path(look, name)
+  tree.make_folders(look.folder())
+  tree.save_new(path, contents) catch e {
+    if e.reason is not :exists { fail e }
+
+    // The fingerprint says that it's this photo. Whoever saved it may not have made it durable.
+    tree.sync_parent(path)
+  }
+
+  path
+}

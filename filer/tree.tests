@@ -1,0 +1,38 @@
+import system { FakeDisk }
+
+with Fs, Disk, FileInfo, FileControl = FakeDisk.new()
+
+const look = Look { scene: "12/13", character: "Anna", name: ".." }
+
+// The SHA-256 of "abc" begins with ba7816bf8f01.
+expect copy_name("A/DCIM/IMG_0002.JPG", "abc").text == "A_IMG_0002_ba7816bf8f01.JPG"
+expect copy_name("A/v1.0/scan", "abc").text == "A_scan_ba7816bf8f01"
+expect copy_name(`A/..\a:b.c.jpg`, "abc").text == "A_.._a_b.c_ba7816bf8f01.jpg"
+
+test "the longest names leave room for the fingerprint" {
+  long = "é".repeat(127)
+  name = copy_name("{long}/{each("{long[8..]}.JPG", "x.{long[2..]}")}", "abc").text
+  expect name.size <= 255 and name.contains("_ba7816bf8f01.")
+}
+
+test "a copy is saved in its look's folder" {
+  path = save_copy(grants.writable("tree"), look, Name("a.jpg"), "abc")
+  expect path == "12_13/Anna/_./a.jpg"
+  expect Fs.files.keys() == ["tree/{path}"] and Fs.files["tree/{path}"] == "abc"
+}
+
+test "a copy that someone has marked up isn't replaced" {
+  Fs.write_file("tree/12_13/Anna/_./a.jpg", "abc, with notes")
+  path = save_copy(grants.writable("tree"), look, Name("a.jpg"), "abc")
+  expect Fs.files["tree/{path}"] == "abc, with notes"
+}
+
+test "a full disk is a failure, and leaves no part of a copy" {
+  Fs.free_bytes = 2
+  expect save_copy(grants.writable("tree"), look, Name("a.jpg"), "abc") fails io.Error {
+    reason: :full,
+    ..,
+  }
+
+  expect Fs.files.is_empty()
+}
