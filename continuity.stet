@@ -1,10 +1,15 @@
-// Files continuity photos under scene, character and look.
+// Files continuity photos under scene, character and look. Start with `file_photos`.
 
 pub module
 
+import grants
+import io
 import ./filer/clocks
+import ./filer/photo_folder
+import ./filer/placement
 import ./filer/schedule as schedules
 import ./filer/timecode
+import ./filer/tree as trees
 
 pub type FrameRate = timecode.FrameRate
 pub type ShootDay = timecode.ShootDay
@@ -17,3 +22,60 @@ pub type InvalidSchedule = schedules.InvalidSchedule
 
 pub type Slate = clocks.Slate
 pub type InvalidSlate = clocks.InvalidSlate
+pub type Clocks = clocks.Clocks
+
+pub type Placement = placement.Placement
+pub type Reason = placement.Reason
+
+// `photo` is a path in the photo folder, and `filed_as` is its copy's path in the tree.
+pub data Filed { photo: Text, filed_as: Text, placement: Placement }
+pub data Unmatched { photo: Text, reason: Reason }
+
+// Each file in the photo folder is in one of the two lists, which are sorted by path.
+pub data Report { clocks: Clocks, filed: List<Filed>, unmatched: List<Unmatched> }
+
+// Copies each photo into `tree`, under the look that was being shot when it was taken. `photos` has
+// a folder for each camera, and `slates` has a slate for each.
+//
+// A bad slate is refused before anything is written. If a copy can't be saved, the call fails, and
+// keeps the copies that it has made. Calling it again finishes the job.
+pub fn file_photos(
+  photos: grants.Readable,
+  slates: [Slate],
+  schedule: Schedule,
+  tree: grants.Writable,
+) -> Report fails InvalidSlate | io.Error uses files {
+  cameras = photo_folder.read_clocks(photos, slates)
+  var report = Report { clocks: cameras, filed: [], unmatched: [] }
+  for entry in photo_folder.list(photos) {
+    filed = file_photo(photos, entry, cameras, schedule, tree) catch Reason(reason) {
+      report.unmatched.push(Unmatched { photo: entry.name, reason })
+      continue
+    }
+
+    report.filed.push(filed)
+  }
+
+  report
+}
+
+fn file_photo(
+  photos: grants.Readable,
+  entry: io.Entry,
+  cameras: Clocks,
+  schedule: Schedule,
+  tree: grants.Writable,
+) -> Filed {
+  if entry.stat.kind != :file { fail Reason.not_opened }
+  found = photo_folder.read(photos, entry.name) catch e {
+    // One damaged file shouldn't hold up the rest, but running out of time says nothing about it.
+    if e.reason is :canceled | :busy { fail e }
+    fail Reason.unreadable(e.reason)
+  }
+
+  photo = found else fail Reason.no_capture_time
+  placed = placement.place(entry.name, photo.captured, cameras, schedule)
+  name = trees.copy_name(entry.name, photo.contents)
+  filed_as = trees.save_copy(tree, placed.look, name, photo.contents)
+  Filed { photo: entry.name, filed_as, placement: placed }
+}

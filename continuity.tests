@@ -1,8 +1,41 @@
+import file_details
 import ./filer/photo_file
 
 with continuity
 
 const day = ShootDay { date: time.Date { year: 2027, month: 1, day: 7 }, frame_rate: 24 }
+const dry = Look { scene: "12", character: "Anna", name: "Dry" }
+const wet = Look { scene: "12/13", character: "Anna", name: "Wet" }
+const suit = Look { scene: "12/13", character: "Ben", name: "Suit" }
+
+const fast = StandInCamera { name: "A", clock_error: 1h + 7s }
+const slow = StandInCamera { name: "B", clock_error: -24h * 9000 }
+
+fn at(clock: Str) -> Moment {
+  day.at("{clock}:00:00") catch _ { panic("that's a time") }
+}
+
+fn todays_schedule() -> Schedule {
+  Schedule([
+    Window { look: dry, start: at("09:00"), end: at("10:00") },
+    Window { look: wet, start: at("10:00"), end: at("12:00") },
+    Window { look: suit, start: at("11:00"), end: at("13:00") },
+  ])
+}
+
+fn slate(camera: StandInCamera) -> Slate { camera.photograph_slate("slate.JPG", at("08:00")) }
+
+fn file_cards(slates: [Slate]) -> Report {
+  file_photos(grants.readable("cards"), slates, todays_schedule(), grants.writable("tree"))
+}
+
+fn tree_files() -> List<Text> {
+  Fs.files.keys().filter_map(path => path.strip_prefix("tree/").map(rest => "{rest}")).sorted()
+}
+
+fn Report.reason_for(self, photo: Str) -> Reason? {
+  (try @unmatched.first_where(item => item.photo == photo)).reason
+}
 
 test "a stand-in camera stamps its photos by its wrong clock" {
   camera = StandInCamera { name: "A", clock_error: -90s }
@@ -18,4 +51,82 @@ test "a stand-in photo keeps any capture time" (
 ) {
   captured = date.at(clock) + 1us * Int(micros)
   expect photo_file.capture_time(stand_in_jpeg(captured)) == captured
+}
+
+test "photos from cameras with different clocks are filed by the slate's time" {
+  slates = [slate(fast), slate(slow)]
+  _ = fast.photograph("DCIM/1.JPG", at("09:00"))
+  _ = fast.photograph("DCIM/2.JPG", at("10:00"))
+  _ = slow.photograph("DCIM/1.JPG", at("10:00") - 1ms)
+  _ = slow.photograph("DCIM/2.JPG", at("12:00"))
+  originals = Fs.files
+
+  report = file_cards(slates)
+  expect report.clocks.offsets == Map.of_pairs([("A", -1h - 7s), ("B", 24h * 9000)])
+  expect report.filed.map(item => "{item.photo} {item.filed_as.cut_last('_').0}") == [
+    "A/DCIM/1.JPG 12/Anna/Dry/A_1",
+    "A/DCIM/2.JPG 12_13/Anna/Wet/A_2",
+    "B/DCIM/1.JPG 12/Anna/Dry/B_1",
+    "B/DCIM/2.JPG 12_13/Ben/Suit/B_2",
+  ]
+  expect report.unmatched.map(item => item.photo) == ["A/slate.JPG", "B/slate.JPG"]
+  expect tree_files() == report.filed.map(item => item.filed_as).sorted()
+  for item in report.filed {
+    expect Fs.files["tree/{item.filed_as}"] == originals["cards/{item.photo}"]
+  }
+
+  expect originals.all((path, contents) => Fs.files[path] == contents)
+}
+
+test "whatever isn't filed is listed with its reason" {
+  slates = [slate(fast)]
+  _ = fast.photograph("both.JPG", at("11:00"))
+  _ = fast.photograph("wrap.JPG", at("13:00"))
+  _ = fast.photograph("locked.JPG", at("09:30"))
+  _ = fast.photograph(".Trashes/deleted.JPG", at("09:30"))
+  _ = slow.photograph("1.JPG", at("09:30"))
+  Fs.write_file("cards/loose.JPG", stand_in_jpeg(at("09:30")))
+  Fs.write_file("cards/A/clip.MOV", "a video")
+  Fs.write_file("cards/A/cut.JPG", stand_in_jpeg(at("09:30"))[..40])
+  file_details.chmod("cards/A/locked.JPG", 0)
+  file_details.make_symlink("both.JPG", "cards/A/link.JPG")
+
+  report = file_cards(slates)
+  expect report.filed == [] and tree_files() == []
+  expect report.unmatched.map(item => (item.photo, item.reason)) == [
+    ("A/.Trashes", :not_opened),
+    ("A/both.JPG", :several_looks(at("11:00"), [wet, suit])),
+    ("A/clip.MOV", :no_capture_time),
+    ("A/cut.JPG", :no_capture_time),
+    ("A/link.JPG", :not_opened),
+    ("A/locked.JPG", :unreadable(:denied)),
+    ("A/slate.JPG", :outside_windows(at("08:00"))),
+    ("A/wrap.JPG", :outside_windows(at("13:00"))),
+    ("B/1.JPG", :no_slate),
+    ("loose.JPG", :no_slate),
+  ]
+}
+
+test "photos that a camera gave the same name are both filed" {
+  slates = [slate(fast)]
+  for folder in ["100", "101"] { _ = fast.photograph("{folder}/1.JPG", at("09:30")) }
+  expect file_cards(slates).filed.size == 2 and tree_files().size == 2
+}
+
+test "a bad slate is refused before anything is filed" {
+  good = slate(fast)
+  _ = fast.photograph("1.JPG", at("09:30"))
+  Fs.write_file("cards/B/notes.txt", "no photo")
+  expect file_cards([
+    good,
+    Slate { ..good, photo: "B/notes.txt" },
+  ]) fails InvalidSlate.no_capture_time("B/notes.txt")
+  expect file_cards([good, good]) fails InvalidSlate.second_for_camera("A/slate.JPG")
+  expect file_cards([good, Slate { ..good, photo: "B/1.JPG" }]) fails io.Error {
+    reason: :missing,
+    ..,
+  }
+
+  expect file_cards([Slate { ..good, photo: "../A/1.JPG" }]) fails io.Error { reason: :invalid, .. }
+  expect tree_files() == []
 }

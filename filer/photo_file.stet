@@ -4,6 +4,11 @@ import ./exif
 
 const jpeg_start: [u8] = [0xff, 0xd8, 0xff]
 
+pub const signature_size = 3
+
+// Whether a file that starts with these bytes is worth reading. Cards also hold very large videos.
+pub fn has_signature(start: [u8]) -> Bool { start.starts_with(jpeg_start) }
+
 // Returns what the camera's clock showed for this photo, or none if the file doesn't say.
 pub fn capture_time(file: [u8]) -> Moment? { exif.capture_time(try exif_in_jpeg(file)) }
 

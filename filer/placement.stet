@@ -1,5 +1,6 @@
 // Decides which look a photo belongs to.
 
+import system
 import ./clocks { Clocks, correct }
 import ./schedule { Look, Schedule }
 
@@ -8,6 +9,11 @@ pub data Placement { look: Look, captured: Moment, corrected: Moment }
 
 // Why a photo wasn't filed. Each Moment is its corrected time.
 pub type Reason =
+  // A link, a device, or a hidden folder such as a card's .Trashes.
+  | not_opened
+  | unreadable(system.FsError)
+  // It isn't a photo in a known format, or it doesn't say when it was taken.
+  | no_capture_time
   | no_slate
   | outside_windows(Moment)
   // A guess could put it under the wrong actor, so a person has to choose.
@@ -16,6 +22,9 @@ pub type Reason =
 Reason is Shown {
   fn text(self) -> Text {
     match self {
+      :not_opened => "links, devices and hidden folders aren't opened"
+      :unreadable(why) => "it couldn't be read: {why}"
+      :no_capture_time => "it has no capture time that could be read"
       :no_slate => "it isn't from a camera that has a slate"
       :outside_windows(at) => "no look was being shot at {at}"
       :several_looks(at, looks) => "at {at} it could be {looks.map(look => "{look}").join(" or ")}"
