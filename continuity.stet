@@ -26,6 +26,7 @@ pub type Clocks = clocks.Clocks
 
 pub type Placement = placement.Placement
 pub type Reason = placement.Reason
+pub type TreeIsPhotoFolder = photo_folder.TreeIsPhotoFolder
 
 // `photo` is a path in the photo folder, and `filed_as` is its copy's path in the tree.
 pub data Filed { photo: Text, filed_as: Text, placement: Placement }
@@ -44,11 +45,15 @@ pub fn file_photos(
   slates: [Slate],
   schedule: Schedule,
   tree: grants.Writable,
-) -> Report fails InvalidSlate | io.Error uses files {
+) -> Report fails InvalidSlate | TreeIsPhotoFolder | io.Error uses files {
   cameras = photo_folder.read_clocks(photos, slates)
+  entries = photo_folder.list(photos, tree.readable)
+  tree.make_folders(".")
+  earlier = trees.EarlierCopies.find(tree.readable)
+
   var report = Report { clocks: cameras, filed: [], unmatched: [] }
-  for entry in photo_folder.list(photos) {
-    filed = file_photo(photos, entry, cameras, schedule, tree) catch Reason(reason) {
+  for entry in entries {
+    filed = file_photo(photos, entry, cameras, schedule, tree, earlier) catch Reason(reason) {
       report.unmatched.push(Unmatched { photo: entry.name, reason })
       continue
     }
@@ -65,6 +70,7 @@ fn file_photo(
   cameras: Clocks,
   schedule: Schedule,
   tree: grants.Writable,
+  earlier: trees.EarlierCopies,
 ) -> Filed {
   if entry.stat.kind != :file { fail Reason.not_opened }
   found = photo_folder.read(photos, entry.name) catch e {
@@ -76,6 +82,7 @@ fn file_photo(
   photo = found else fail Reason.no_capture_time
   placed = placement.place(entry.name, photo.captured, cameras, schedule)
   name = trees.copy_name(entry.name, photo.contents)
+  if earlier.elsewhere(placed.look, name) is some(path) { fail Reason.filed_elsewhere(path) }
   filed_as = trees.save_copy(tree, placed.look, name, photo.contents)
   Filed { photo: entry.name, filed_as, placement: placed }
 }

@@ -1,4 +1,6 @@
 import file_details
+import sim
+import tasks
 import ./filer/photo_file
 
 with continuity
@@ -129,4 +131,94 @@ test "a bad slate is refused before anything is filed" {
 
   expect file_cards([Slate { ..good, photo: "../A/1.JPG" }]) fails io.Error { reason: :invalid, .. }
   expect tree_files() == []
+}
+
+test "a camera folder that can't be listed is a failure, and not an empty card" {
+  slates = [slate(fast)]
+  _ = slow.photograph("1.JPG", at("09:30"))
+  file_details.chmod("cards/B", 0)
+  expect file_cards(slates) fails io.Error { reason: :denied, .. }
+}
+
+// Two cameras each take a photo of two looks.
+fn shoot_morning() -> List<Slate> {
+  for camera in [fast, slow] {
+    _ = camera.photograph("1.JPG", at("09:30"))
+    _ = camera.photograph("2.JPG", at("10:30"))
+  }
+
+  [slate(fast), slate(slow)]
+}
+
+fn Report.matches_tree(self) -> Bool {
+  tree_files() == @filed.map(item => item.filed_as).sorted()
+    and @filed.all(item => Fs.files["tree/{item.filed_as}"] == Fs.files["cards/{item.photo}"])
+}
+
+test "filing again adds only the new photos" {
+  slates = shoot_morning()
+  first = file_cards(slates)
+  expect file_cards(slates) == first
+  _ = fast.photograph("3.JPG", at("12:30"))
+  later = file_cards(slates)
+  expect later.filed.size == 5 and later.matches_tree()
+}
+
+test "mending a mistyped slate doesn't file a photo a second time" {
+  right = slate(fast)
+  _ = fast.photograph("1.JPG", at("09:30"))
+  misfiled = file_cards([Slate { ..right, timecode: at("08:45") }]).filed[0].filed_as
+  expect misfiled.starts_with("12_13/Anna/Wet/")
+
+  expect file_cards([right]).reason_for("A/1.JPG") == :filed_elsewhere(misfiled)
+  expect tree_files() == [misfiled]
+
+  io.remove("tree/12_13/Anna/Wet/{misfiled.cut_last('/').1 else ""}")
+  report = file_cards([right])
+  expect report.filed[0].placement.look == dry and report.matches_tree()
+}
+
+test "a disk that ignores case may keep another spelling of a look's folder" {
+  Fs.ignores_case = true
+  io.make_folders("tree/12/ANNA")
+  slates = shoot_morning()
+  expect file_cards(slates).filed.size == 4
+  expect file_cards(slates).filed.size == 4 and tree_files().size == 4
+}
+
+test "a tree inside the photo folder isn't read as photos" {
+  slates = shoot_morning()
+  cards = grants.readable("cards")
+  tree = grants.writable("cards/A/filed")
+  first = file_photos(cards, slates, todays_schedule(), tree)
+  expect file_photos(cards, slates, todays_schedule(), tree) == first
+  expect file_photos(
+    cards,
+    slates,
+    todays_schedule(),
+    grants.writable("cards"),
+  ) fails TreeIsPhotoFolder {}
+}
+
+// The call that finds the other saving the same copy gives way.
+test "two calls at once file each photo once" {
+  slates = shoot_morning()
+  outcomes = simulate(only: [], () => tasks.map_index(2, _ => {
+    some(file_cards(slates)) catch io.Error { reason: :busy, .. } { none }
+  }))
+
+  reports = outcomes.filter_map(outcome => outcome)
+  expect not reports.is_empty()
+  expect reports.all(report => report.filed.size == 4 and report.matches_tree())
+}
+
+test "after any failure or crash, another call finishes the job for good" {
+  slates = shoot_morning()
+  simulate(() => sim.with_crashes(() => {
+    _ = file_cards(slates) catch _ { return }
+  }))
+
+  report = file_cards(slates)
+  Disk.restart(Sim.below(9))
+  expect report.filed.size == 4 and report.matches_tree()
 }

@@ -32,3 +32,7 @@ fn is_reserved(char: Char) -> Bool {
 
 // Two paths with the same key lead to the same place on a disk that ignores case, as a Mac's does.
 pub fn path_key(path: Str) -> Text { unicode.name_key(path) }
+
+pub fn last_in(path: Str) -> Str { path.cut_last('/').1 else path }
+
+pub fn is_hidden(path: Str) -> Bool { last_in(path).starts_with(".") }

@@ -3,18 +3,33 @@
 import grants
 import io
 import ./clocks { Clocks, InvalidSlate, Slate }
+import ./names { is_hidden }
 import ./photo_file
 
 pub data Photo { contents: List<u8>, captured: Moment }
 
-// Lists everything that has to be accounted for, by path. That's all but the folders it went into.
-pub fn list(photos: grants.Readable) -> List<io.Entry> {
-  photos
-    .walk(folder => not is_hidden(folder))
-    .filter(entry => entry.stat.kind != :folder or is_hidden(entry.name))
+// Copies made in the photo folder itself couldn't be told from a camera's photos the next time.
+pub data TreeIsPhotoFolder {}
+
+TreeIsPhotoFolder is Shown {
+  fn text(self) -> Text {
+    "the tree has to be a different folder from the one with the photos"
+  }
 }
 
-fn is_hidden(path: Str) -> Bool { path.starts_with(".") or path.contains("/.") }
+// Lists by path everything that has to be accounted for, which is all but the folders that it went
+// into. The tree may be inside the photo folder, and is then left out.
+pub fn list(photos: grants.Readable, tree: grants.Readable) -> List<io.Entry> {
+  tree_stat = tree.stat(".")
+  if is_same(photos.stat("."), tree_stat) { fail TreeIsPhotoFolder {} }
+  entries =
+    photos.walk(folder => not is_hidden(folder) and not is_same(photos.stat(folder), tree_stat))
+  entries.filter(entry => entry.stat.kind != :folder or is_hidden(entry.name))
+}
+
+fn is_same(first: io.Stat?, second: io.Stat?) -> Bool {
+  first is some(a) and second is some(b) and a.is_same_file(b)
+}
 
 // Returns none if the file has no capture time.
 pub fn read(photos: grants.Readable, path: Str) -> Photo? {

@@ -18,6 +18,8 @@ pub type Reason =
   | outside_windows(Moment)
   // A guess could put it under the wrong actor, so a person has to choose.
   | several_looks(Moment, List<Look>)
+  // An earlier call, with another slate or schedule, left a copy at this path in the tree.
+  | filed_elsewhere(Text)
 
 Reason is Shown {
   fn text(self) -> Text {
@@ -28,6 +30,7 @@ Reason is Shown {
       :no_slate => "it isn't from a camera that has a slate"
       :outside_windows(at) => "no look was being shot at {at}"
       :several_looks(at, looks) => "at {at} it could be {looks.map(look => "{look}").join(" or ")}"
+      :filed_elsewhere(path) => "it's already filed under another look, as {path}"
     }
   }
 }

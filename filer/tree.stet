@@ -17,8 +17,7 @@ const max_extension_bytes = 40
 // Names the copy of "A/DCIM/IMG_0002.JPG" as in "A_IMG_0002_3f9a1c07b2d4.JPG". Cameras reuse their
 // file names, so it takes a fingerprint of the contents to tell photos apart.
 pub fn copy_name(photo: Str, contents: [u8]) -> Name {
-  file = photo.split('/').last() else photo
-  (stem, extension) = file.cut_last('.')
+  (stem, extension) = names.last_in(photo).cut_last('.')
   label = if clocks.camera_of(photo) is some(camera) { "{camera}_{stem}" } else { "{stem}" }
   fingerprint = codec.hex(sha256.sha256(contents)[..fingerprint_bytes])
   ending = extension.map(text => ".{text.first_bytes(max_extension_bytes)}") else ""
@@ -30,6 +29,26 @@ pub fn copy_path(look: Look, name: Name) -> Text {
   claim result.bytes.count(byte => byte == '/') == 3
 
   "{look.folder()}/{name.text}"
+}
+
+// The files that were in the tree before this run. A copy's name says which photo it's of.
+pub type EarlierCopies { paths_by_name: Map<Text, List<Text>> }
+
+pub fn EarlierCopies.find(tree: grants.Readable) -> EarlierCopies {
+  var paths_by_name = Map<Text, List<Text>>()
+  for entry in tree.walk(folder => not names.is_hidden(folder)) {
+    if entry.stat.kind != :file { continue }
+    paths_by_name.get_or_insert(names.path_key(names.last_in(entry.name)), []).push(entry.name)
+  }
+
+  EarlierCopies { paths_by_name }
+}
+
+// Returns the path of a copy with this name, unless there's one under this look already.
+pub fn EarlierCopies.elsewhere(self, look: Look, name: Name) -> Text? {
+  paths = try @paths_by_name.get(names.path_key(name.text))
+  wanted = names.path_key(copy_path(look, name))
+  if paths.any(path => names.path_key(path) == wanted) { none } else { paths.first() }
 }
 
 // Saves a whole copy or none, and returns its path in the tree. It never replaces a file.
