@@ -1,21 +1,34 @@
 // Finds the Exif data in a photo's file. The format is told from the contents, and not the name.
 
 import ./exif
+import ./heif
 
-const jpeg_start: [u8] = [0xff, 0xd8, 0xff]
+// Most raw formats, such as DNG, CR2, NEF and ARW, are TIFF files.
+type Format = jpeg | tiff | heif
 
-pub const signature_size = 3
+pub const signature_size = 12
+
+fn format_of(start: [u8]) -> Format? {
+  if start.starts_with([0xff, 0xd8, 0xff]) { return :jpeg }
+  if start.starts_with("II*\0") or start.starts_with("MM\0*") { return :tiff }
+  if heif.has_signature(start) { :heif } else { none }
+}
 
 // Whether a file that starts with these bytes is worth reading. Cards also hold very large videos.
-pub fn has_signature(start: [u8]) -> Bool { start.starts_with(jpeg_start) }
+pub fn has_signature(start: [u8]) -> Bool { format_of(start) is not none }
 
 // Returns what the camera's clock showed for this photo, or none if the file doesn't say.
-pub fn capture_time(file: [u8]) -> Moment? { exif.capture_time(try exif_in_jpeg(file)) }
+pub fn capture_time(file: [u8]) -> Moment? {
+  exif.capture_time(match try format_of(file) {
+    :jpeg => try exif_in_jpeg(file)
+    :tiff => file
+    :heif => try heif.exif_in(file)
+  })
+}
 
 // A JPEG is a run of segments. Each has 0xff, a marker, and a size that counts its own two bytes.
 fn exif_in_jpeg(file: [u8]) -> [u8]? {
-  if not file.starts_with(jpeg_start) { return none }
-  var rest = file[2..]
+  var rest = try file.strip_prefix([0xff, 0xd8])
   while rest is [0xff, marker, ..] {
     decreases rest.size
 

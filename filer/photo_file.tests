@@ -25,3 +25,51 @@ expect capture_time("") is none
 expect capture_time("call sheet") is none
 expect capture_time(hex("ffd8 ffe0 0000 ffe0 0000")) is none
 expect capture_time(hex("ffd8 ffe1 ffff 00")) is none
+
+expect capture_time(big_endian_exif()) == taken
+
+fn box(kind: Str, contents: [u8]) -> List<u8> {
+  concat([u32(contents.size + 8).be_bytes(), kind, contents])
+}
+
+fn exif_item() -> List<u8> { concat([hex("00000006"), "Exif\0\0", big_endian_exif()]) }
+
+// Item 1 is the picture and item 2 is the Exif data, which is 130 bytes long and 40 from the start.
+fn heic(iloc: Str) -> List<u8> {
+  picture = box("infe", concat([hex("02000000 0001 0000"), "hvc1\0"]))
+  metadata = box("infe", concat([hex("03000001 00000002 0000"), "Exif\0"]))
+  concat([
+    box("ftyp", "heic\0\0\0\0mif1heic"),
+    concat([hex("00000001"), "mdat", hex("0000000000000092"), exif_item()]),
+    box("meta", concat([
+      hex("00000000"),
+      box("hdlr", "\0\0\0\0\0\0\0\0pict"),
+      box("iinf", concat([hex("00000000 0002"), picture, metadata])),
+      box("idat", concat(["grid", exif_item()])),
+      box("iloc", hex(iloc)),
+    ])),
+  ])
+}
+
+test "a HEIC's Exif data is found by each version of its item table" {
+  iloc = each(
+    "00000000 4440 0002 0001 0000 00000000 0000 0002 0000 00000020 0001 00000008 00000082",
+    "01000000 4400 0002 0001 0001 0000 0001 00000000 00000004 0002 0000 0000 0001 00000028 00000082",
+    "02000000 8004 00000001 00000002 0001 0000 0001 00000000 0000000000000004",
+  )
+  expect has_signature(heic(iloc)[..signature_size])
+  expect capture_time(heic(iloc)) == taken
+}
+
+test "a HEIC whose item table is damaged has no capture time" {
+  iloc = each(
+    "00000000 4400 0001 0002 0000 0001 ffffffff 00000082",
+    "00000000 8800 0001 0002 0000 0001 ffffffffffffffff ffffffffffffffff",
+    "00000000 ff00 0001 0002 0000 0001",
+    "02000000 0000 ffffffff",
+    "",
+  )
+  expect capture_time(heic(iloc)) is none
+}
+
+expect not has_signature(box("ftyp", "qt  \0\0\0\0"))
