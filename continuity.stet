@@ -2,6 +2,9 @@
 
 pub module
 
+// Cards get damaged, and one bad file mustn't take the importer down.
+must only panic explicitly
+
 import grants
 import io
 import ./filer/clocks
@@ -35,6 +38,10 @@ pub data Unmatched { photo: Text, reason: Reason }
 // Each file in the photo folder is in one of the two lists, which are sorted by path.
 pub data Report { clocks: Clocks, filed: List<Filed>, unmatched: List<Unmatched> }
 
+spec fn Report.mentions(self, photo: Text) -> Int {
+  @filed.count(item => item.photo == photo) + @unmatched.count(item => item.photo == photo)
+}
+
 // Copies each photo into `tree`, under the look that was being shot when it was taken. `photos` has
 // a folder for each camera, and `slates` has a slate for each.
 //
@@ -46,13 +53,54 @@ pub fn file_photos(
   schedule: Schedule,
   tree: grants.Writable,
 ) -> Report fails InvalidSlate | TreeIsPhotoFolder | io.Error uses files {
+  // Each slate's camera has the offset that its slate gives.
+  claim if succeeds {
+    every slate in slates {
+      any photo_folder.read(_, path) returned some(photo) {
+        path == slate.photo and result.clocks.offset_for(path) == slate.timecode - photo.captured
+      }
+    }
+  }
+
+  claim if succeeds {
+    every item in result.filed { item.placement.is_right(item.photo, result.clocks, schedule) }
+  }
+
+  // No photo is dropped, or both filed and unmatched, or reported twice.
+  claim if succeeds {
+    any photo_folder.list(_, _) returned entries {
+      every photo: Text {
+        result.mentions(photo) == entries.count(entry => entry.name == photo)
+      }
+    }
+  }
+
+  // A copy is only ever saved under a look that a photo was placed in.
+  claim before grants.Writable.save_new(_, path, _) {
+    last placement.place(_, _, _, _) returned placed
+      and last trees.copy_name(_, _) returned name
+      and path == trees.copy_path(placed.look, name)
+  }
+
+  // Nothing is replaced, renamed or removed.
+  claim never uses files except [
+    files.read,
+    grants.Writable.make_folders,
+    grants.Writable.save_new,
+    grants.Writable.sync_parent,
+  ]
+
   cameras = photo_folder.read_clocks(photos, slates)
   entries = photo_folder.list(photos, tree.readable)
   tree.make_folders(".")
   earlier = trees.EarlierCopies.find(tree.readable)
 
   var report = Report { clocks: cameras, filed: [], unmatched: [] }
-  for entry in entries {
+  for index, entry in entries {
+    invariant every photo: Text {
+      report.mentions(photo) == entries[..index].count(done => done.name == photo)
+    }
+
     filed = file_photo(photos, entry, cameras, schedule, tree, earlier) catch Reason(reason) {
       report.unmatched.push(Unmatched { photo: entry.name, reason })
       continue
@@ -72,6 +120,21 @@ fn file_photo(
   tree: grants.Writable,
   earlier: trees.EarlierCopies,
 ) -> Filed {
+  claim if succeeds {
+    result.photo == entry.name and result.placement.is_right(entry.name, cameras, schedule)
+  }
+
+  // The time that was judged and the bytes that are saved both come from this photo.
+  claim before grants.Writable.save_new(_, _, contents) {
+    last photo_folder.read(_, path) returned some(photo)
+      and last placement.place(_, _, _, _) returned placed
+      and path == entry.name
+      and placed.captured == photo.captured
+      and contents == photo.contents
+  }
+
+  claim if succeeds { grants.Writable.save_new(name: result.filed_as) called }
+
   if entry.stat.kind != :file { fail Reason.not_opened }
   found = photo_folder.read(photos, entry.name) catch e {
     // One damaged file shouldn't hold up the rest, but running out of time says nothing about it.

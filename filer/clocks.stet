@@ -26,6 +26,11 @@ pub fn Clocks.new() -> Clocks { Clocks {} }
 
 // A photo's camera is the top folder in its path.
 pub fn camera_of(photo: Str) -> Str? {
+  claim (result is not none) == photo.bytes.has('/')
+  claim if result is some(camera) {
+    photo.starts_with(camera) and photo[camera.size] == '/' and not camera.bytes.has('/')
+  }
+
   (folder, rest) = photo.cut('/')
   if rest is none { none } else { folder }
 }
@@ -50,7 +55,15 @@ pub fn Clocks.add_slate(edit self, slate: Slate, captured: Moment) fails Invalid
 }
 
 // Returns none if this photo's camera has no slate.
-pub fn Clocks.offset_for(self, photo: Str) -> Duration? { @offsets.get(try camera_of(photo)) }
+pub fn Clocks.offset_for(self, photo: Str) -> Duration? {
+  claim if camera_of(photo) is some(camera) {
+    result == @offsets.get(camera)
+  } else {
+    result is none
+  }
+
+  @offsets.get(try camera_of(photo))
+}
 
 pub fn correct(captured: Moment, offset: Duration) -> Moment { captured + offset }
 

@@ -55,10 +55,18 @@ fn find_box(bytes: [u8], wanted: [u8]) -> [u8]? {
   none
 }
 
+// Reads a big-endian number of `size` bytes, and fails if no file could be that large.
 fn read_number(edit box: Cursor, size: Size) -> Size {
-  if size < 8 { return box.be_uint(size) }
-  if size == 8 and Size.of(box.be64()) is some(number) { return number }
-  fail cursor.Error { offset: box.position(), kind: :too_large }
+  claim box.rest.size <= old box.rest.size
+
+  digits = box.bytes(size)
+  to_size(digits) else fail cursor.Error { offset: box.position(), kind: :too_large }
+}
+
+fn to_size(digits: [u8]) -> Size? {
+  var number: Size = 0
+  for byte in digits { number = try Size.of(i128(number) * 256 + byte) }
+  number
 }
 
 // Most boxes begin with a version, and three bytes of flags.
@@ -67,10 +75,10 @@ fn read_version(edit box: Cursor) -> u32 { box.be32() >> 24 }
 fn exif_id(iinf: [u8]) -> Int? {
   var entries = cursor.new(iinf)
   count_size = if read_version(edit entries) == 0 { 2 } else { 4 }
-  for _ in 0..entries.be_uint(count_size) {
+  for _ in 0..read_number(edit entries, count_size) {
     var entry = cursor.new(read_box(edit entries).1)
     id_size = if read_version(edit entry) < 3 { 2 } else { 4 }
-    id = entry.be_uint(id_size)
+    id = read_number(edit entry, id_size)
     _ = entry.be16()  // Its protection.
     if entry.rest.starts_with("Exif") { return id }
   }
@@ -95,8 +103,8 @@ fn find_extent(iloc: [u8], wanted: Int) -> Extent? {
   base_size = (sizes >> 4) & 15
   index_size = if version == 0 { 0 } else { sizes & 15 }
 
-  for _ in 0..items.be_uint(id_size) {
-    id = items.be_uint(id_size)
+  for _ in 0..read_number(edit items, id_size) {
+    id = read_number(edit items, id_size)
     method = if version == 0 { 0 } else { items.be16() & 15 }
     other_file = items.be16()
     base = read_number(edit items, base_size)

@@ -5,7 +5,7 @@ import unicode
 // A name that can't lead out of its folder, or into one below it.
 pub type Name { pub readonly text: Text }
   claim not @text.bytes.has('/') and not @text.bytes.has('\\')
-  claim @text != ".." and @text != "." and @text != ""
+  claim @text != ".." and not @text.is_empty() and @text[0] != '.'
 
 // Replaces with _ whatever isn't safe in a name, and drops the spaces around it.
 pub fn Name.new(raw: Str) -> Name {

@@ -43,6 +43,14 @@ pub fn read(photos: grants.Readable, path: Str) -> Photo? {
 }
 
 pub fn read_clocks(photos: grants.Readable, slates: [Slate]) -> Clocks {
+  claim if succeeds {
+    every slate in slates {
+      any read(_, path) returned some(photo) {
+        path == slate.photo and result.offset_for(path) == slate.timecode - photo.captured
+      }
+    }
+  }
+
   var cameras = Clocks()
   for slate in slates {
     photo = read(photos, slate.photo) else fail InvalidSlate.no_capture_time(slate.photo)

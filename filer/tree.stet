@@ -28,6 +28,9 @@ pub fn copy_path(look: Look, name: Name) -> Text {
   // No name adds a level of its own.
   claim result.bytes.count(byte => byte == '/') == 3
 
+  // No part starts with a dot, so none is "..".
+  claim result[0] != '.' and every i in 1..result.size { result[i - 1] != '/' or result[i] != '.' }
+
   "{look.folder()}/{name.text}"
 }
 
