@@ -222,3 +222,43 @@ test "after any failure or crash, another call finishes the job for good" {
   Disk.restart(Sim.below(9))
   expect report.filed.size == 4 and report.matches_tree()
 }
+
+// Few hours and looks, so that windows often touch and overlap, and photos land on their edges.
+type Hour = Int where 0 <= it <= 5
+type Nudge = Int where -1 <= it <= 1
+data Setup { character: Hour, start: Hour, hours: Hour }
+data Shot { on_first_camera: Bool, hour: Hour, nudge: Nudge }
+
+// The model knows when each photo was really taken, and never sees a camera's clock.
+test "any shoot is filed by its true times" (setups: [Setup], shots: [Shot], errors: (i32, i32)) {
+  cameras = [
+    StandInCamera { name: "A", clock_error: 1s * Int(errors.0) },
+    StandInCamera { name: "B", clock_error: 1ms * Int(errors.1) },
+  ]
+  midnight = at("23:00") + 1h
+  windows = setups.map(setup => Window {
+    look: Look { scene: "..", character: "a/{setup.character}", name: "Dry" },
+    start: midnight + 1h * (setup.start - 2),
+    end: midnight + 1h * (setup.start + setup.hours - 2),
+  })
+
+  var expected = Map<Text, Text>()
+  for index, shot in shots {
+    taken = midnight + 1h * (shot.hour - 2) + 1us * shot.nudge
+    photo = cameras[if shot.on_first_camera { 0 } else { 1 }].photograph("{index}.JPG", taken)
+    on_set = setups.filter(setup => {
+      after_start = (shot.hour, shot.nudge) >= (setup.start, 0)
+      after_start and (shot.hour, shot.nudge) < (setup.start + setup.hours, 0)
+    })
+
+    if Set.of(on_set.map(setup => setup.character)).keys() is [character] {
+      expected[photo] = "_./a_{character}/Dry"
+    }
+  }
+
+  slates = cameras.map(camera => slate(camera))
+  report = file_photos(grants.readable("cards"), slates, Schedule(windows), grants.writable("tree"))
+  expect Map.of(report.filed, item => (item.photo, "{item.filed_as.cut_last('/').0}")) == expected
+  expect report.unmatched.size == shots.size + slates.size - expected.size
+  expect report.matches_tree()
+}
