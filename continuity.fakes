@@ -22,6 +22,37 @@ pub fn StandInCamera.photograph_slate(self, file: Str, timecode: Moment) -> Slat
   Slate { photo: @photograph(file, timecode), timecode }
 }
 
+// What `file_photos` needs besides its two folders.
+pub data StandInShoot { slates: List<Slate>, schedule: Schedule }
+
+// Fills `photo_folder` with a morning's photos. Camera A is an hour fast, and B was reset years
+// ago. Each takes anna.JPG and ben.JPG, which belong in 12/Anna/Dry and 12/Ben/Suit, and slate.JPG
+// and lunch.JPG, which are in no window.
+pub fn stand_in_shoot(photo_folder: Str = "cards") -> StandInShoot {
+  midnight = time.Date { year: 2027, month: 1, day: 7 }.start_of_day()
+  cameras = [
+    StandInCamera { name: "A", clock_error: 1h, photo_folder },
+    StandInCamera { name: "B", clock_error: -24h * 9000, photo_folder },
+  ]
+  for camera in cameras {
+    _ = camera.photograph("anna.JPG", midnight + 9h + 30m)
+    _ = camera.photograph("ben.JPG", midnight + 10h + 30m)
+    _ = camera.photograph("lunch.JPG", midnight + 13h)
+  }
+
+  anna = Look { scene: "12", character: "Anna", name: "Dry" }
+  ben = Look { scene: "12", character: "Ben", name: "Suit" }
+  schedule = Schedule([
+    Window { look: anna, start: midnight + 9h, end: midnight + 10h },
+    Window { look: ben, start: midnight + 10h, end: midnight + 11h },
+  ]) catch _ {
+    panic("the stand-in schedule is valid")
+  }
+
+  slates = cameras.map(camera => camera.photograph_slate("slate.JPG", midnight + 8h))
+  StandInShoot { slates, schedule }
+}
+
 // A JPEG of one gray pixel, taken when its camera's clock showed `captured`. The comment is stored
 // in it, so that two photos of the same instant can differ.
 pub fn stand_in_jpeg(captured: Moment, comment: Str = "") -> List<u8> {
