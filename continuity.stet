@@ -133,7 +133,11 @@ fn file_photo(
       and contents == photo.contents
   }
 
+  // The report says what was really done.
   claim if succeeds { grants.Writable.save_new(name: result.filed_as) called }
+  claim if succeeds {
+    last placement.place(_, _, _, _) returned placed and result.placement == placed
+  }
 
   if entry.stat.kind != :file { fail Reason.not_opened }
   found = photo_folder.read(photos, entry.name) catch e {
@@ -143,8 +147,14 @@ fn file_photo(
   }
 
   photo = found else fail Reason.no_capture_time
-  placed = placement.place(entry.name, photo.captured, cameras, schedule)
   name = trees.copy_name(entry.name, photo.contents)
+
+  // An earlier copy that this call disagrees with may be misfiled, or may be from another day's
+  // schedule. So it's reported, and left where it is.
+  placed = placement.place(entry.name, photo.captured, cameras, schedule) catch reason {
+    fail if earlier.anywhere(name) is some(path) { Reason.filed_elsewhere(path) } else { reason }
+  }
+
   if earlier.elsewhere(placed.look, name) is some(path) { fail Reason.filed_elsewhere(path) }
   filed_as = trees.save_copy(tree, placed.look, name, photo.contents)
   Filed { photo: entry.name, filed_as, placement: placed }

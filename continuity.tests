@@ -178,6 +178,14 @@ test "mending a mistyped slate doesn't file a photo a second time" {
   expect report.filed[0].placement.look == dry and report.matches_tree()
 }
 
+test "a misfiled copy is reported even if its photo now fits no look" {
+  right = slate(fast)
+  _ = fast.photograph("1.JPG", at("08:30"))
+  misfiled = file_cards([Slate { ..right, timecode: at("08:45") }]).filed[0].filed_as
+  expect file_cards([right]).reason_for("A/1.JPG") == :filed_elsewhere(misfiled)
+  expect tree_files() == [misfiled]
+}
+
 test "a disk that ignores case may keep another spelling of a look's folder" {
   Fs.ignores_case = true
   io.make_folders("tree/12/ANNA")

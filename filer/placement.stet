@@ -30,7 +30,7 @@ Reason is Shown {
       :no_slate => "it isn't from a camera that has a slate"
       :outside_windows(at) => "no look was being shot at {at}"
       :several_looks(at, looks) => "at {at} it could be {looks.map(look => "{look}").join(" or ")}"
-      :filed_elsewhere(path) => "it's already filed under another look, as {path}"
+      :filed_elsewhere(path) => "it's already filed as {path}, by another slate or schedule"
     }
   }
 }

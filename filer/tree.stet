@@ -47,7 +47,12 @@ pub fn EarlierCopies.find(tree: grants.Readable) -> EarlierCopies {
   EarlierCopies { paths_by_name }
 }
 
-// Returns the path of a copy with this name, unless there's one under this look already.
+// Returns the path of a copy with this name, if there is one.
+pub fn EarlierCopies.anywhere(self, name: Name) -> Text? {
+  (try @paths_by_name.get(names.path_key(name.text))).first()
+}
+
+// The same, but returns none if there's one under this look.
 pub fn EarlierCopies.elsewhere(self, look: Look, name: Name) -> Text? {
   paths = try @paths_by_name.get(names.path_key(name.text))
   wanted = names.path_key(copy_path(look, name))
