@@ -11,3 +11,16 @@
 3. Every photo is either filed once or listed as unmatched.
 4. No folder or file name that the package builds contains a slash or is "..".
 5. Filing never changes or removes an original, or anything that's already in the tree.
+
+## Other rules
+- A slate's own photo is treated like any other, so it's usually unmatched. A camera's offset also applies to photos that it took before its slate.
+- A slate that's missing, has no capture time, isn't in a camera's folder or is a camera's second fails the call before anything is written.
+- Drop-frame timecode may have a semicolon before its frames, and is read like any other.
+- A schedule is refused if a window ends before it starts, or if two different looks would share a folder, even just on a disk that ignores case.
+- In a name, `_` replaces each of `/ \ : * ? " < > |`, a control character or a leading dot. Spaces around a name are dropped, and an empty one becomes `_`.
+- A copy is named for its camera, its original name and a fingerprint of its contents. A very long name is shortened. Identical files with the same name from one camera share a copy.
+- Copies are recognized by those names. One that's been edited in the tree is left alone, and still counts as filed.
+- If an earlier call filed a photo under a look that it doesn't now match, it's listed as `:filed_elsewhere`, and that copy stays. So after mending a slate or the schedule, remove those copies and call again.
+- Links, devices and hidden folders among the photos aren't opened, and are listed as unmatched. So is a file that can't be read, but a folder that can't be listed fails the call, there or in the tree.
+- The tree is created if it's missing. It may be inside the photo folder, but can't be that folder itself.
+- If two calls save the same copy at the same moment, one fails with `:busy`.
