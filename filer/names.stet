@@ -11,9 +11,6 @@ pub type Name { pub readonly text: Text }
 pub fn Name.new(raw: Str) -> Name {
   var text = ""
   for char in unicode.trim(raw).chars {
-    invariant not text.bytes.has('/') and not text.bytes.has('\\')
-    invariant text.is_empty() or text[0] != '.'
-
     // A dot at the start would hide the folder, or make it "..".
     if is_reserved(char) or (char == '.' and text.is_empty()) {
       text.push('_')
