@@ -1,6 +1,7 @@
 import file_details
 import sim
 import tasks
+import ./filer/names
 import ./filer/photo_file
 
 with continuity
@@ -184,6 +185,30 @@ test "a misfiled copy is reported even if its photo now fits no look" {
   misfiled = file_cards([Slate { ..right, timecode: at("08:45") }]).filed[0].filed_as
   expect file_cards([right]).reason_for("A/1.JPG") == :filed_elsewhere(misfiled)
   expect tree_files() == [misfiled]
+}
+
+type Obstacle = folder | dangling_link | link_to_a_file
+
+test "a photo whose copy's path is taken isn't filed until that's cleared" {
+  slates = shoot_morning()
+  first = file_cards(slates)
+  taken = first.filed[0].filed_as
+  path: Path = "tree/12/Anna/Dry/{names.last_in(taken)}"
+  io.remove(path)
+  match each(Obstacle.all) {
+    :folder => io.make_folders(path)
+    :dangling_link => file_details.make_symlink("gone.JPG", path)
+    :link_to_a_file => file_details.make_symlink("../../../../cards/B/1.JPG", path)
+  }
+
+  obstacle = grants.readable("tree").stat(taken)
+  report = file_cards(slates)
+  expect report.filed == first.filed[1..] and report.matches_tree()
+  expect report.reason_for("A/1.JPG") == :path_taken(taken)
+  expect grants.readable("tree").stat(taken) == obstacle
+
+  io.remove(path)
+  expect file_cards(slates) == first and first.matches_tree()
 }
 
 test "a disk that ignores case may keep another spelling of a look's folder" {

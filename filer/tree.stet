@@ -6,6 +6,7 @@ import io
 import sha256
 import ./clocks
 import ./names { Name }
+import ./placement { Reason }
 import ./schedule { Look }
 
 const fingerprint_bytes = 6
@@ -59,12 +60,13 @@ pub fn EarlierCopies.elsewhere(self, look: Look, name: Name) -> Text? {
   if paths.any(path => names.path_key(path) == wanted) { none } else { paths.first() }
 }
 
-// Saves a whole copy or none, and returns its path in the tree. It never replaces a file.
+// Saves a whole copy or none, and returns its path in the tree. It never replaces anything.
 pub fn save_copy(tree: grants.Writable, look: Look, name: Name, contents: [u8]) -> Text {
   path = copy_path(look, name)
   tree.make_folders(look.folder())
   tree.save_new(path, contents) catch e {
     if e.reason is not :exists { fail e }
+    if tree.readable.stat(path)?.kind != :file { fail Reason.path_taken(path) }
 
     // The fingerprint says that it's this photo. Whoever saved it may not have made it durable.
     tree.sync_parent(path)
