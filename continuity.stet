@@ -152,10 +152,13 @@ fn file_photo(
   // An earlier copy that this call disagrees with may be misfiled, or may be from another day's
   // schedule. So it's reported, and left where it is.
   placed = placement.place(entry.name, photo.captured, cameras, schedule) catch reason {
-    fail if earlier.anywhere(name) is some(path) { Reason.filed_elsewhere(path) } else { reason }
+    fail if earlier.path_of(name) is some(path) { Reason.filed_elsewhere(path) } else { reason }
   }
 
-  if earlier.elsewhere(placed.look, name) is some(path) { fail Reason.filed_elsewhere(path) }
+  if earlier.path_of(name) is some(path) and not trees.has_copy(tree.readable, placed.look, name) {
+    fail Reason.filed_elsewhere(path)
+  }
+
   filed_as = trees.save_copy(tree, placed.look, name, photo.contents)
   Filed { photo: entry.name, filed_as, placement: placed }
 }

@@ -211,6 +211,17 @@ test "a photo whose copy's path is taken isn't filed until that's cleared" {
   expect file_cards(slates) == first and first.matches_tree()
 }
 
+test "respelling a look in another case doesn't file a photo a second time" {
+  slates = shoot_morning()
+  first = file_cards(slates)
+  look = Look { ..dry, character: "ANNA" }
+  respelled = Schedule([Window { look, start: at("09:00"), end: at("10:00") }])
+
+  report = file_photos(grants.readable("cards"), slates, respelled, grants.writable("tree"))
+  expect first.matches_tree()
+  expect report.reason_for("A/1.JPG") == :filed_elsewhere(first.filed[0].filed_as)
+}
+
 test "a disk that ignores case may keep another spelling of a look's folder" {
   Fs.ignores_case = true
   io.make_folders("tree/12/ANNA")

@@ -36,28 +36,26 @@ pub fn copy_path(look: Look, name: Name) -> Text {
 }
 
 // The files that were in the tree before this run. A copy's name says which photo it's of.
-pub type EarlierCopies { paths_by_name: Map<Text, List<Text>> }
+pub type EarlierCopies { path_by_name: Map<Text, Text> }
 
 pub fn EarlierCopies.find(tree: grants.Readable) -> EarlierCopies {
-  var paths_by_name = Map<Text, List<Text>>()
+  var path_by_name = Map<Text, Text>()
   for entry in tree.walk(folder => not names.is_hidden(folder)) {
-    if entry.stat.kind != :file { continue }
-    paths_by_name.get_or_insert(names.path_key(names.last_in(entry.name)), []).push(entry.name)
+    key = names.path_key(names.last_in(entry.name))
+    if entry.stat.kind == :file and not path_by_name.has(key) { path_by_name[key] = entry.name }
   }
 
-  EarlierCopies { paths_by_name }
+  EarlierCopies { path_by_name }
 }
 
 // Returns the path of a copy with this name, if there is one.
-pub fn EarlierCopies.anywhere(self, name: Name) -> Text? {
-  (try @paths_by_name.get(names.path_key(name.text))).first()
+pub fn EarlierCopies.path_of(self, name: Name) -> Text? {
+  @path_by_name.get(names.path_key(name.text))
 }
 
-// The same, but returns none if there's one under this look.
-pub fn EarlierCopies.elsewhere(self, look: Look, name: Name) -> Text? {
-  paths = try @paths_by_name.get(names.path_key(name.text))
-  wanted = names.path_key(copy_path(look, name))
-  if paths.any(path => names.path_key(path) == wanted) { none } else { paths.first() }
+// This asks the disk, since only that knows whether 12/ANNA and 12/Anna are the same folder.
+pub fn has_copy(tree: grants.Readable, look: Look, name: Name) -> Bool {
+  tree.stat(copy_path(look, name))?.kind == :file
 }
 
 // Saves a whole copy or none, and returns its path in the tree. It never replaces anything.
@@ -66,7 +64,7 @@ pub fn save_copy(tree: grants.Writable, look: Look, name: Name, contents: [u8]) 
   tree.make_folders(look.folder())
   tree.save_new(path, contents) catch e {
     if e.reason is not :exists { fail e }
-    if tree.readable.stat(path)?.kind != :file { fail Reason.path_taken(path) }
+    if not has_copy(tree.readable, look, name) { fail Reason.path_taken(path) }
 
     // The fingerprint says that it's this photo. Whoever saved it may not have made it durable.
     tree.sync_parent(path)
