@@ -23,5 +23,5 @@
 - If a folder, a link or anything else that isn't a file is at a copy's path, it's left alone, and the photo is listed as `:path_taken`. The other photos are still filed.
 - If an earlier call filed a photo under a look that it doesn't now match, it's listed as `:filed_elsewhere`, and that copy stays. So after mending a slate or the schedule, remove those copies and call again. On a disk that tells case apart, that includes a look whose name only changed case.
 - Links, devices and hidden folders among the photos aren't opened, and are listed as unmatched. So is a file that can't be read, but a folder that can't be listed fails the call, there or in the tree.
-- The tree is created if it's missing. It may be inside the photo folder, but can't be that folder itself.
+- The tree is created if it's missing. It may be inside the photo folder, and then nothing in it is taken for a photo or listed. So the call fails if the tree is the photo folder itself, or has a slate's photo in it.
 - If two calls save the same copy at the same moment, one fails with `:busy`.

@@ -68,7 +68,7 @@ pub fn file_photos(
 
   // No photo is dropped, or both filed and unmatched, or reported twice.
   claim if succeeds {
-    any photo_folder.list(_, _) returned entries {
+    any photo_folder.list(_, _, _) returned entries {
       every photo: Text {
         result.mentions(photo) == entries.count(entry => entry.name == photo)
       }
@@ -91,7 +91,7 @@ pub fn file_photos(
   ]
 
   cameras = photo_folder.read_clocks(photos, slates)
-  entries = photo_folder.list(photos, tree.readable)
+  entries = photo_folder.list(photos, slates, tree.readable)
   tree.make_folders(".")
   earlier = trees.EarlierCopies.find(tree.readable)
 

@@ -233,7 +233,8 @@ test "a disk that ignores case may keep another spelling of a look's folder" {
 test "a tree inside the photo folder isn't read as photos" {
   slates = shoot_morning()
   cards = grants.readable("cards")
-  tree = grants.writable("cards/A/filed")
+  name = each("filed", ".filed", "slate")
+  tree = grants.writable("cards/A/{name}")
   first = file_photos(cards, slates, todays_schedule(), tree)
   expect file_photos(cards, slates, todays_schedule(), tree) == first
   expect file_photos(
@@ -242,6 +243,22 @@ test "a tree inside the photo folder isn't read as photos" {
     todays_schedule(),
     grants.writable("cards"),
   ) fails TreeIsPhotoFolder {}
+}
+
+test "a camera's folder is refused as the tree, since its photos would be in neither list" {
+  slates = [slate(slow), fast.photograph_slate("DCIM/slate.JPG", at("08:00"))]
+  for camera in [fast, slow] { _ = camera.photograph("DCIM/1.JPG", at("09:30")) }
+  originals = Fs.files
+
+  cards = grants.readable("cards")
+  tree = if each(true, false) {
+    grants.writable("cards/A")
+  } else {
+    grants.writable("cards/A/DCIM")
+  }
+
+  expect file_photos(cards, slates, todays_schedule(), tree) fails TreeIsPhotoFolder {}
+  expect Fs.files == originals
 }
 
 // The call that finds the other saving the same copy gives way.

@@ -8,23 +8,31 @@ import ./photo_file
 
 pub data Photo { contents: List<u8>, captured: Moment }
 
-// Copies made in the photo folder itself couldn't be told from a camera's photos the next time.
+// Nothing in the tree is taken for a camera's photo, so any that were there would go unreported.
 pub data TreeIsPhotoFolder {}
 
 TreeIsPhotoFolder is Shown {
   fn text(self) -> Text {
-    "the tree has to be a different folder from the one with the photos"
+    "the tree can't be the photo folder, or have a camera's slate photo in it"
   }
 }
 
 // Lists by path everything that has to be accounted for, which is all but the folders that it went
 // into. The tree may be inside the photo folder, and is then left out.
-pub fn list(photos: grants.Readable, tree: grants.Readable) -> List<io.Entry> {
+pub fn list(photos: grants.Readable, slates: [Slate], tree: grants.Readable) -> List<io.Entry> {
   tree_stat = tree.stat(".")
   if is_same(photos.stat("."), tree_stat) { fail TreeIsPhotoFolder {} }
   entries =
     photos.walk(folder => not is_hidden(folder) and not is_same(photos.stat(folder), tree_stat))
-  entries.filter(entry => entry.stat.kind != :folder or is_hidden(entry.name))
+
+  if entries.first_where(entry => is_same(entry.stat, tree_stat)) is some(inner_tree) {
+    prefix = "{inner_tree.name}/"
+    if slates.any(slate => slate.photo.starts_with(prefix)) { fail TreeIsPhotoFolder {} }
+  }
+
+  entries.filter(entry => {
+    entry.stat.kind != :folder or (is_hidden(entry.name) and not is_same(entry.stat, tree_stat))
+  })
 }
 
 fn is_same(first: io.Stat?, second: io.Stat?) -> Bool {
