@@ -110,6 +110,67 @@ test "whatever isn't filed is listed with its reason" {
   ]
 }
 
+test "a card is read as cameras lay it out, with its hidden files" {
+  slates = [fast.photograph_slate("DCIM/100CANON/IMG_0001.JPG", at("08:00"))]
+  deep = fast.photograph("{"backup/".repeat(40)}IMG_0003.JPG", at("09:30"))
+  _ = fast.photograph("DCIM/100CANON/IMG_0002.JPG", at("09:30"))
+  _ = fast.photograph("DCIM/100CANON/.IMG_0004.JPG", at("09:30"))
+  Fs.write_file("cards/A/DCIM/100CANON/._IMG_0002.JPG", "a Mac's notes")
+  Fs.write_file("cards/.DS_Store", "")
+  io.make_folders("cards/A/MISC")
+
+  report = file_cards(slates)
+  expect report.filed.map(item => item.photo)
+    == ["A/DCIM/100CANON/.IMG_0004.JPG", "A/DCIM/100CANON/IMG_0002.JPG", deep]
+  expect report.unmatched.map(item => (item.photo, item.reason)) == [
+    (".DS_Store", :no_capture_time),
+    ("A/DCIM/100CANON/._IMG_0002.JPG", :no_capture_time),
+    ("A/DCIM/100CANON/IMG_0001.JPG", :outside_windows(at("08:00"))),
+  ]
+  expect report.matches_tree()
+}
+
+table FolderName | text: Str {
+  camera         | "A"
+  other          | "B"
+  dcim           | "DCIM"
+  odd            | `día 2: a\b.JPG`
+  like_tree      | "tree"
+  hidden         | ".Trashes"
+}
+
+type Folders = List<FolderName> where it.size <= 6
+data CardFile { folders: Folders, is_hidden: Bool, is_photo: Bool }
+
+test "every file in any layout is filed or listed, or its hidden folder is" (files: [CardFile]) {
+  slates = [slate(fast)]
+  var filed = Set<Text>(), unmatched = Set.of([slates[0].photo])
+  for index, file in files {
+    folders = file.folders.map(folder => folder.text)
+    path = (folders + ["{if file.is_hidden { "." } else { "" }}{index}.JPG"]).join("/")
+    photo = stand_in_jpeg(at("09:30") + fast.clock_error)
+    Fs.write_file("cards/{path}", if file.is_photo { photo } else { [] })
+
+    if file.folders.find(:hidden) is some(depth) {
+      unmatched.add(folders[..=depth].join("/"))
+    } else if file.is_photo and file.folders.first() == :camera {
+      filed.add(path)
+    } else {
+      unmatched.add(path)
+    }
+  }
+
+  report = file_cards(slates)
+  expect report.filed.map(item => item.photo) == filed.keys().sorted()
+  expect report.unmatched.map(item => item.photo) == unmatched.keys().sorted()
+  expect report.matches_tree()
+}
+
+test "a missing photo folder is a failure, and not an empty shoot" {
+  expect file_cards([]) fails io.Error { reason: :missing, .. }
+  expect not Fs.is_folder("tree")
+}
+
 test "photos that a camera gave the same name are both filed" {
   slates = [slate(fast)]
   for folder in ["100", "101"] { _ = fast.photograph("{folder}/1.JPG", at("09:30")) }

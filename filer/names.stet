@@ -32,4 +32,11 @@ pub fn path_key(path: Str) -> Text { unicode.name_key(path) }
 
 pub fn last_in(path: Str) -> Str { path.cut_last('/').1 else path }
 
-pub fn is_hidden(path: Str) -> Bool { last_in(path).starts_with(".") }
+pub fn is_hidden(path: Str) -> Bool {
+  // Only the last name in the path counts.
+  claim result == any i in 0..path.size {
+    path[i] == '.' and (i == 0 or path[i - 1] == '/') and not path.bytes[i..].has('/')
+  }
+
+  last_in(path).starts_with(".")
+}

@@ -20,10 +20,29 @@ TreeIsPhotoFolder is Shown {
 // Lists by path everything that has to be accounted for, which is all but the folders that it went
 // into. The tree may be inside the photo folder, and is then left out.
 pub fn list(photos: grants.Readable, slates: [Slate], tree: grants.Readable) -> List<io.Entry> {
+  // Only a folder is ever left out, and nothing is added or listed twice.
+  claim if succeeds {
+    any grants.Readable.walk(_, _) returned found {
+      every name: Text {
+        found.count(entry => entry.name == name and entry.stat.kind != :folder)
+          <= result.count(entry => entry.name == name)
+          <= found.count(entry => entry.name == name)
+      }
+    }
+  }
+
   tree_stat = tree.stat(".")
   if is_same(photos.stat("."), tree_stat) { fail TreeIsPhotoFolder {} }
-  entries =
-    photos.walk(folder => not is_hidden(folder) and not is_same(photos.stat(folder), tree_stat))
+  entries = photos.walk(folder => {
+    // It goes into every folder, however deep, unless that's hidden or is the tree.
+    claim if succeeds and not result {
+      is_hidden(folder) or any grants.Readable.stat(_, name) returned some(stat) {
+        name == folder and tree_stat is some(skipped) and stat.is_same_file(skipped)
+      }
+    }
+
+    not is_hidden(folder) and not is_same(photos.stat(folder), tree_stat)
+  })
 
   if entries.first_where(entry => is_same(entry.stat, tree_stat)) is some(inner_tree) {
     prefix = "{inner_tree.name}/"
