@@ -3,6 +3,7 @@ import sim
 import tasks
 import ./filer/names
 import ./filer/photo_file
+import ./filer/samples
 
 with continuity
 
@@ -79,6 +80,33 @@ test "photos from cameras with different clocks are filed by the slate's time" {
   }
 
   expect originals.all((path, contents) => Fs.files[path] == contents)
+}
+
+// Each of these was taken when its camera's clock showed 09:15:02.25.
+fn sample_photos() -> List<(Text, List<u8>)> {
+  exif = samples.jpeg_segment(0xe1, concat(["Exif\0\0", samples.little_endian_exif()]))
+  profile = samples.jpeg_segment(0xe2, List.filled(65_000, u8(7)))
+  [
+    ("JPG", concat([samples.hex("ffd8"), profile, profile, exif, samples.hex("ffd9")])),
+    ("NEF", samples.big_endian_exif()),
+    ("CR2", samples.little_endian_exif() + List.filled(200_000, u8(7))),
+    ("HEIC", samples.heic(brand: "heic")),
+    ("HIF", samples.heic(brand: "heix")),
+    ("heif", samples.heic(brand: "mif1")),
+    ("misnamed", samples.heic()),
+  ]
+}
+
+test "a photo in each format is filed, and can be the slate's photo" {
+  (extension, contents) = each(sample_photos())
+  photo = "A/DCIM/100CANON/IMG_0001.{extension}"
+  Fs.write_file("cards/{photo}", contents)
+
+  report = file_cards([Slate { photo, timecode: at("10:30") }])
+  expect report.filed.map(item => (item.photo, item.placement))
+    == [(photo, Placement { look: wet, captured: day.at("09:15:02:06"), corrected: at("10:30") })]
+  expect report.filed[0].filed_as.ends_with(".{extension}")
+  expect report.unmatched == [] and report.matches_tree()
 }
 
 test "whatever isn't filed is listed with its reason" {

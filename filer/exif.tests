@@ -16,6 +16,15 @@ test "a blank subsecond leaves the whole second" {
   expect capture_time(big_endian_exif(subsecond: "   ")) == time.parse("2027-01-07T09:15:02Z")
 }
 
+test "a missing subsecond leaves the whole second" {
+  data = big_endian_exif().replace(hex("9291"), hex("9290"))  // That tag is for another date.
+  expect capture_time(data) == time.parse("2027-01-07T09:15:02Z")
+}
+
+test "the date of the last edit doesn't stand in for a missing capture time" {
+  expect capture_time(big_endian_exif().replace(hex("9003"), hex("9004"))) is none
+}
+
 test "an unset or impossible date is no capture time" {
   date_time = each("0000:00:00 00:00:00", "    :  :     :  :  ", "2027:02:30 09:15:02")
   expect capture_time(big_endian_exif(date_time)) is none

@@ -26,6 +26,11 @@ pub fn capture_time(file: [u8]) -> Moment? {
   })
 }
 
+// Looking at just the signature never turns away a file whose capture time could be read.
+pub proof fn signature_is_enough(file: [u8]) {
+  claim if capture_time(file) is not none { has_signature(file.first_items(signature_size)) }
+}
+
 // A JPEG is a run of segments. Each has 0xff, a marker, and a size that counts its own two bytes.
 fn exif_in_jpeg(file: [u8]) -> [u8]? {
   var rest = try file.strip_prefix([0xff, 0xd8])

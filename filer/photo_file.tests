@@ -1,5 +1,5 @@
 import time
-import ./samples { big_endian_exif, hex, jpeg_segment }
+import ./samples { big_endian_exif, box, heic, hex, jpeg_segment, little_endian_exif }
 
 const taken = time.parse("2027-01-07T09:15:02.250Z")
 
@@ -27,29 +27,7 @@ expect capture_time(hex("ffd8 ffe0 0000 ffe0 0000")) is none
 expect capture_time(hex("ffd8 ffe1 ffff 00")) is none
 
 expect capture_time(big_endian_exif()) == taken
-
-fn box(kind: Str, contents: [u8]) -> List<u8> {
-  concat([u32(contents.size + 8).be_bytes(), kind, contents])
-}
-
-fn exif_item() -> List<u8> { concat([hex("00000006"), "Exif\0\0", big_endian_exif()]) }
-
-// Item 1 is the picture and item 2 is the Exif data, which is 130 bytes long and 40 from the start.
-fn heic(iloc: Str) -> List<u8> {
-  picture = box("infe", concat([hex("02000000 0001 0000"), "hvc1\0"]))
-  metadata = box("infe", concat([hex("03000001 00000002 0000"), "Exif\0"]))
-  concat([
-    box("ftyp", "heic\0\0\0\0mif1heic"),
-    concat([hex("00000001"), "mdat", hex("0000000000000092"), exif_item()]),
-    box("meta", concat([
-      hex("00000000"),
-      box("hdlr", "\0\0\0\0\0\0\0\0pict"),
-      box("iinf", concat([hex("00000000 0002"), picture, metadata])),
-      box("idat", concat(["grid", exif_item()])),
-      box("iloc", hex(iloc)),
-    ])),
-  ])
-}
+expect capture_time(little_endian_exif()) == taken
 
 test "a HEIC's Exif data is found by each version of its item table" {
   iloc = each(
@@ -70,6 +48,23 @@ test "a HEIC whose item table is damaged has no capture time" {
     "",
   )
   expect capture_time(heic(iloc)) is none
+}
+
+test "a HEIC whose Exif data is unlisted, in pieces or somewhere else has no capture time" {
+  iloc = each(
+    "01000000 4400 0001 0001 0000 0000 0001 00000028 00000082",
+    "01000000 4400 0001 0002 0000 0000 0002 00000028 00000082 00000000 00000004",
+    "01000000 4400 0001 0002 0002 0000 0001 00000028 00000082",
+    "01000000 4400 0001 0002 0000 0001 0001 00000028 00000082",
+  )
+  expect capture_time(heic(iloc)) is none
+}
+
+test "a HEIC's last box may leave its size out" {
+  var file = heic()
+  meta = file.find_bytes("meta") else panic("it has that box")
+  for at in meta - 4..meta { file[at] = 0 }
+  expect capture_time(file) == taken
 }
 
 expect not has_signature(box("ftyp", "qt  \0\0\0\0"))

@@ -60,6 +60,31 @@ fn is_same(first: io.Stat?, second: io.Stat?) -> Bool {
 
 // Returns none if the file has no capture time.
 pub fn read(photos: grants.Readable, path: Str) -> Photo? {
+  // A photo is the whole of the file at this path, with the time that's in those same bytes.
+  claim if succeeds and result is some(photo) {
+    any grants.Readable.read(_, name, _) returned contents {
+      name == path
+        and photo.contents == contents
+        and photo_file.capture_time(contents) == photo.captured
+    }
+  }
+
+  // A file is only turned away for its signature, or for having no capture time.
+  claim if succeeds and result is none {
+    (any grants.Readable.read_bytes_at(_, name, at, size) returned start {
+      name == path
+        and at == 0
+        and size >= photo_file.signature_size
+        and not photo_file.has_signature(start)
+    })
+      or any grants.Readable.read(_, name, _) returned contents {
+        name == path and photo_file.capture_time(contents) is none
+      }
+  }
+
+  // A video is never read into memory.
+  claim before grants.Readable.read(_, _, _) { last photo_file.has_signature(_) returned true }
+
   if not photo_file.has_signature(photos.read_bytes_at(path, 0, photo_file.signature_size)) {
     return none
   }
