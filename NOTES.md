@@ -17,7 +17,7 @@
 - A slate that's missing, has no capture time, isn't in a camera's folder or is a camera's second fails the call before anything is written.
 - Drop-frame timecode may have a semicolon before its frames, and is read like any other.
 - A schedule is refused if a window ends before it starts, or if two different looks would share a folder, even just on a disk that ignores case.
-- In a name, `_` replaces each of `/ \ : * ? " < > |`, a control character or a leading dot. Spaces around a name are dropped, and an empty one becomes `_`.
+- In a name, `_` replaces each of `/ \ : * ? " < > |`, a control character or a leading dot. Spaces around a name are dropped, and an empty one becomes `_`. If a look's folder can't be made, as when a name is too long for the disk or a file has it, the call fails.
 - A copy is named for its camera, its original name and a fingerprint of its contents. A very long name is shortened. Identical files with the same name from one camera share a copy.
 - Copies are recognized by those names. One that's been edited in the tree is left alone, and still counts as filed.
 - If a folder, a link or anything else that isn't a file is at a copy's path, it's left alone, and the photo is listed as `:path_taken`. The other photos are still filed.

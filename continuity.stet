@@ -8,6 +8,7 @@ must only panic explicitly
 import grants
 import io
 import ./filer/clocks
+import ./filer/names
 import ./filer/photo_folder
 import ./filer/placement
 import ./filer/schedule as schedules
@@ -80,6 +81,23 @@ pub fn file_photos(
     last placement.place(_, _, _, _) returned placed
       and last trees.copy_name(_, _) returned name
       and path == trees.copy_path(placed.look, name)
+  }
+
+  // Besides the tree itself, the only folders that are made are those of such a look.
+  claim before grants.Writable.make_folders(_, folder, _) {
+    folder == "."
+      or (last placement.place(_, _, _, _) returned placed and folder == placed.look.folder())
+  }
+
+  // Whatever the schedule and the cards say, no name adds a level or leads out of its folder.
+  claim before grants.Writable.save_new(_, path, _) { names.is_safe_path(path, 4) }
+  claim before grants.Writable.make_folders(_, folder, _) {
+    folder == "." or names.is_safe_path(folder, 3)
+  }
+
+  // Nothing is written until the slates and the photo folder have been accepted.
+  claim before grants.Writable.make_folders(_, _, _) {
+    photo_folder.read_clocks returned _ and photo_folder.list returned _
   }
 
   // Nothing is replaced, renamed or removed.

@@ -373,6 +373,45 @@ test "after any failure or crash, another call finishes the job for good" {
   expect report.filed.size == 4 and report.matches_tree()
 }
 
+// A disk allows no longer name.
+type Word = Text where it.size <= 255
+
+// Generated text seldom spells these.
+const awkward_names: List<Text> = ["..", "../../up", "/", "a/b", `..\up`, " .. ", ".", "", "a\0b"]
+
+fn expect_three_folders_and_a_copy(look: Look) {
+  slates = [slate(fast)]
+  _ = fast.photograph(`..\1.JPG`, at("09:30"))
+  schedule = Schedule([Window { look, start: at("09:00"), end: at("10:00") }])
+  report = file_photos(grants.readable("cards"), slates, schedule, grants.writable("out/tree"))
+
+  parts = report.filed[0].filed_as.split('/').list()
+  expect parts.size == 4 and not parts.has("..")
+  expect grants.readable("out").walk(_ => true).map(entry => entry.name)
+    == List.filled_by(5, depth => (["tree"].list() + parts[..depth]).join("/"))
+}
+
+test "an awkward name makes just one folder, at its own level" {
+  name = each(awkward_names)
+  expect_three_folders_and_a_copy(
+    each(Look { ..dry, scene: name }, Look { ..dry, character: name }, Look { ..dry, name })
+  )
+}
+
+test "any look makes three folders and nothing else" (scene: Word, character: Word, name: Word) {
+  expect_three_folders_and_a_copy(Look { scene, character, name })
+}
+
+test "a look whose folder can't be made fails the call" {
+  slates = shoot_morning()
+  Fs.write_file("tree/12/Ben", "not a folder")
+  look = Look { ..dry, character: each("Ben", "{"x".repeat(256)}") }
+  schedule = Schedule([Window { look, start: at("09:00"), end: at("10:00") }])
+  tree = grants.writable("tree")
+  expect file_photos(grants.readable("cards"), slates, schedule, tree) fails io.Error { .. }
+  expect tree_files() == ["12/Ben"]
+}
+
 // Few hours and looks, so that windows often touch and overlap, and photos land on their edges.
 type Hour = Int where 0 <= it <= 5
 type Nudge = Int where -1 <= it <= 1

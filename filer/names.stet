@@ -22,6 +22,18 @@ pub fn Name.new(raw: Str) -> Name {
   Name { text: if text.is_empty() { "_" } else { text } }
 }
 
+// The path is made of exactly `depth` names. None is empty, has a backslash or starts with a dot,
+// so none is "..".
+pub spec fn is_safe_path(path: [u8], depth: Int) -> Bool {
+  path.count(byte => byte == '/') == depth - 1
+    and not path.has('\\')
+    and path.size > 0
+    and path[path.size - 1] != '/'
+    and every i in 0..path.size {
+      if i == 0 or path[i - 1] == '/' { path[i] != '.' and path[i] != '/' }
+    }
+}
+
 // Besides the slashes, these are what Windows and the exFAT drives used on set refuse.
 fn is_reserved(char: Char) -> Bool {
   char < ' ' or char is '/' | '\\' | ':' | '*' | '?' | '"' | '<' | '>' | '|'

@@ -11,6 +11,8 @@ Look is Shown {
 
 // Where this look's photos go, relative to the top of the tree.
 pub fn Look.folder(self) -> Text {
+  claim names.is_safe_path(result, 3)
+
   "{Name(@scene).text}/{Name(@character).text}/{Name(@name).text}"
 }
 

@@ -26,11 +26,8 @@ pub fn copy_name(photo: Str, contents: [u8]) -> Name {
 }
 
 pub fn copy_path(look: Look, name: Name) -> Text {
-  // No name adds a level of its own.
-  claim result.bytes.count(byte => byte == '/') == 3
-
-  // No part starts with a dot, so none is "..".
-  claim result[0] != '.' and every i in 1..result.size { result[i - 1] != '/' or result[i] != '.' }
+  claim names.is_safe_path(result, 4)
+  claim result.bytes == look.folder().bytes + "/" + name.text.bytes
 
   "{look.folder()}/{name.text}"
 }
