@@ -76,6 +76,21 @@ pub fn file_photos(
     }
   }
 
+  // Each line of the report is what `file_photo` said of that file, and nothing else saves a copy.
+  claim if succeeds {
+    every item in result.filed { file_photo returned item }
+  }
+
+  claim if succeeds {
+    every item in result.unmatched {
+      any file_photo(_, entry, _, _, _, _) failed Reason(reason) {
+        item.photo == entry.name and item.reason == reason
+      }
+    }
+  }
+
+  claim never uses grants.Writable.save_new except [file_photo]
+
   // A copy is only ever saved under a look that a photo was placed in.
   claim before grants.Writable.save_new(_, path, _) {
     last placement.place(_, _, _, _) returned placed
@@ -152,9 +167,38 @@ fn file_photo(
   }
 
   // The report says what was really done.
-  claim if succeeds { grants.Writable.save_new(name: result.filed_as) called }
+  claim if succeeds {
+    grants.Writable.save_new(name: result.filed_as) returned _
+      or any grants.Readable.stat(_, path) returned some(stat) {
+        path == result.filed_as and stat.kind == :file
+      }
+  }
+
+  claim if succeeds {
+    last trees.copy_name(path, _) returned name
+      and path == entry.name
+      and result.filed_as == trees.copy_path(result.placement.look, name)
+  }
+
+  claim if fails Reason(_) { grants.Writable.save_new never returned _ }
   claim if succeeds {
     last placement.place(_, _, _, _) returned placed and result.placement == placed
+  }
+
+  // A photo gets one copy at most. If it already has one, that has to be under the same look.
+  claim grants.Writable.save_new.calls.size <= 1
+  claim before trees.save_copy(_, look, name, _) {
+    earlier.path_of(name) is none or trees.has_copy(_, look, name) returned true
+  }
+
+  // A file is never turned away without a cause.
+  claim if fails Reason(_) {
+    entry.stat.kind != :file
+      or photo_folder.read failed _
+      or photo_folder.read returned none
+      or placement.place failed _
+      or (last trees.copy_name(_, _) returned name and earlier.path_of(name) is not none)
+      or grants.Writable.save_new failed _
   }
 
   if entry.stat.kind != :file { fail Reason.not_opened }

@@ -36,9 +36,23 @@ pub fn copy_path(look: Look, name: Name) -> Text {
 pub type EarlierCopies { path_by_name: Map<Text, Text> }
 
 pub fn EarlierCopies.find(tree: grants.Readable) -> EarlierCopies {
+  // No file that the walk finds is forgotten.
+  claim if succeeds {
+    any grants.Readable.walk(_, _) returned found {
+      every entry in found {
+        entry.stat.kind != :file or result.path_by_name.has(key_of(entry.name))
+      }
+    }
+  }
+
+  entries = tree.walk(folder => not names.is_hidden(folder))
   var path_by_name = Map<Text, Text>()
-  for entry in tree.walk(folder => not names.is_hidden(folder)) {
-    key = names.path_key(names.last_in(entry.name))
+  for index, entry in entries {
+    invariant every done in entries[..index] {
+      done.stat.kind != :file or path_by_name.has(key_of(done.name))
+    }
+
+    key = key_of(entry.name)
     if entry.stat.kind == :file and not path_by_name.has(key) { path_by_name[key] = entry.name }
   }
 
@@ -46,9 +60,9 @@ pub fn EarlierCopies.find(tree: grants.Readable) -> EarlierCopies {
 }
 
 // Returns the path of a copy with this name, if there is one.
-pub fn EarlierCopies.path_of(self, name: Name) -> Text? {
-  @path_by_name.get(names.path_key(name.text))
-}
+pub fn EarlierCopies.path_of(self, name: Name) -> Text? { @path_by_name.get(key_of(name.text)) }
+
+fn key_of(path: Str) -> Text { names.path_key(names.last_in(path)) }
 
 // This asks the disk, since only that knows whether 12/ANNA and 12/Anna are the same folder.
 pub fn has_copy(tree: grants.Readable, look: Look, name: Name) -> Bool {
