@@ -245,6 +245,10 @@ fn Report.matches_tree(self) -> Bool {
     and @filed.all(item => Fs.files["tree/{item.filed_as}"] == Fs.files["cards/{item.photo}"])
 }
 
+fn is_in_tree(item: Filed) -> Bool {
+  grants.readable("tree").read(item.filed_as) == Fs.files["cards/{item.photo}"]
+}
+
 test "filing again adds only the new photos" {
   slates = shoot_morning()
   first = file_cards(slates)
@@ -371,6 +375,98 @@ test "after any failure or crash, another call finishes the job for good" {
   report = file_cards(slates)
   Disk.restart(Sim.below(9))
   expect report.filed.size == 4 and report.matches_tree()
+}
+
+test "a report that's returned despite faults is true, even after a power cut" {
+  slates = shoot_morning()
+  outcome = simulate(() => sim.with_crashes(() => {
+    some(file_cards(slates)) catch io.Error(_) { none }
+  }))
+
+  Disk.restart(Sim.below(9))
+  report = outcome else return
+  expect report.filed.size + report.unmatched.size == 6
+  expect report.filed.all(is_in_tree)
+  expect report.unmatched.all(item => item.reason is :outside_windows(_) | :unreadable(_))
+}
+
+test "a copy that's found in place is made durable before it's reported" {
+  slates = shoot_morning()
+  first = file_cards(slates)
+
+  // A call that was killed at the wrong moment leaves a copy whose name isn't yet on the disk.
+  tree = grants.writable("tree")
+  tree.rename(first.filed[0].filed_as, "12/Anna/Dry/saving")
+  tree.rename("12/Anna/Dry/saving", first.filed[0].filed_as, durable: false)
+
+  expect file_cards(slates) == first
+  Disk.restart(each(0..9))
+  expect first.matches_tree()
+}
+
+test "running out of time fails the call, and isn't blamed on a photo" {
+  slates = shoot_morning()
+  entry = grants.readable("cards").walk(_ => true)[1]
+  cameras = photo_folder.read_clocks(grants.readable("cards"), slates)
+  tree = grants.writable("tree")
+  tree.make_folders(".")
+  earlier = trees.EarlierCopies.find(tree.readable)
+
+  expect tasks.limit_waits(0s, () => {
+    file_photo(grants.readable("cards"), entry, cameras, todays_schedule(), tree, earlier)
+  }) fails io.Error { reason: :canceled, .. }
+}
+
+test "a copy that someone moved still counts, unless it's in a hidden folder such as the trash" {
+  slates = shoot_morning()
+  first = file_cards(slates)
+  tree = grants.writable("tree")
+  moved = "picks/week 1/day 2/Anna/best/{names.last_in(first.filed[0].filed_as)}"
+  tree.make_folders(moved.cut_last('/').0)
+  tree.rename(first.filed[0].filed_as, moved)
+  expect file_cards(slates).reason_for("A/1.JPG") == :filed_elsewhere(moved)
+
+  tree.rename("picks", ".Trash")
+  expect file_cards(slates) == first
+}
+
+// A call's slate may be out by some hours, and its schedule may spell Anna's name either way.
+data Call { slate_error: Nudge, is_respelled: Bool }
+type Step = photograph(Hour) | file(Call) | remove_first_copy
+type Steps = List<Step> where it.size <= 12
+
+test "no series of calls gives a photo two copies, or changes a file" (steps: Steps, is_mac: Bool) {
+  Fs.ignores_case = is_mac
+  right = slate(fast)
+  var photos = [right.photo].list()
+  photos.push(fast.photograph("first.JPG", at("09:30")))
+  for index, step in steps {
+    match step {
+      :photograph(hour) => photos.push(fast.photograph("{index}.JPG", at("08:30") + 1h * hour))
+      :remove_first_copy => if tree_files().first() is some(path) {
+        grants.writable("tree").remove(path)
+      }
+      :file(call) => {
+        earlier = Fs.files
+        character = if call.is_respelled { "ANNA" } else { "Anna" }
+        schedule = Schedule([
+          Window { look: Look { ..dry, character }, start: at("09:00"), end: at("10:00") },
+          Window { look: Look { ..wet, character }, start: at("10:00"), end: at("12:00") },
+        ])
+        slates = [Slate { ..right, timecode: right.timecode + 1h * call.slate_error }]
+        report = file_photos(grants.readable("cards"), slates, schedule, grants.writable("tree"))
+
+        expect earlier.all((path, contents) => Fs.files[path] == contents)
+        expect report.filed.size + report.unmatched.size == photos.size
+        expect report.filed.all(is_in_tree)
+        for photo in photos {
+          copies = tree_files().count(path => Fs.files["tree/{path}"] == Fs.files["cards/{photo}"])
+          has_copy = report.reason_for(photo) is none | some(:filed_elsewhere(_))
+          expect copies == if has_copy { 1 } else { 0 }
+        }
+      }
+    }
+  }
 }
 
 // A disk allows no longer name.
