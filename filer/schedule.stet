@@ -16,6 +16,12 @@ pub fn Look.folder(self) -> Text {
   "{Name(@scene).text}/{Name(@character).text}/{Name(@name).text}"
 }
 
+fn Look.folder_key(self) -> Text { names.path_key(@folder()) }
+
+spec fn Look.clashes_with(self, other: Look) -> Bool {
+  self != other and @folder_key() == other.folder_key()
+}
+
 // A look is shot from `start` up to, but not including, `end`. It may have several windows.
 pub data Window { look: Look, start: Moment, end: Moment }
 
@@ -40,10 +46,21 @@ InvalidSchedule is Shown {
 pub fn Schedule.new(windows: [Window]) -> Schedule fails InvalidSchedule {
   claim if succeeds { result.windows == windows }
 
+  // It's refused just when a window runs backward, or two looks' photos would be mixed up.
+  claim succeeds
+    == (windows.all(window => window.start <= window.end) and every first in windows {
+      every second in windows { not first.look.clashes_with(second.look) }
+    })
+
   var owners = Map<Text, Look>()
-  for window in windows {
+  for index, window in windows {
+    invariant every done in windows[..index] { owners.get(done.look.folder_key()) == done.look }
+    invariant every key, look in owners {
+      key == look.folder_key() and windows.any(done => done.look == look)
+    }
+
     if window.end < window.start { fail :ends_before_start(window) }
-    owner = owners.get_or_insert(names.path_key(window.look.folder()), window.look)
+    owner = owners.get_or_insert(window.look.folder_key(), window.look)
     if owner != window.look { fail :same_folder(owner, window.look) }
   }
 
