@@ -166,6 +166,11 @@ fn file_photo(
       and contents == photo.contents
   }
 
+  // So does its name, which stands for those bytes if a file already has it.
+  claim before grants.Writable.save_new(_, _, contents) {
+    last trees.copy_name(path, named) returned _ and path == entry.name and named == contents
+  }
+
   // The report says what was really done.
   claim if succeeds {
     grants.Writable.save_new(name: result.filed_as) returned _
@@ -200,6 +205,9 @@ fn file_photo(
       or (last trees.copy_name(_, _) returned name and earlier.path_of(name) is not none)
       or grants.Writable.save_new failed _
   }
+
+  // Nor is it called unreadable because the call ran out of time.
+  claim never (fails Reason.unreadable(:canceled | :busy))
 
   if entry.stat.kind != :file { fail Reason.not_opened }
   found = photo_folder.read(photos, entry.name) catch e {

@@ -205,6 +205,25 @@ test "photos that a camera gave the same name are both filed" {
   expect file_cards(slates).filed.size == 2 and tree_files().size == 2
 }
 
+test "photos with the same name that differ only in their last byte are both filed" {
+  slates = [slate(fast)]
+  start = stand_in_jpeg(at("09:30") + fast.clock_error) + List.filled(200_000, u8(0))
+  for folder in ["100", "101"] {
+    Fs.write_file("cards/A/{folder}/1.JPG", concat([start, folder]))
+  }
+
+  report = file_cards(slates)
+  expect report.filed.size == 2 and report.matches_tree()
+}
+
+test "a card that was unloaded twice gets one copy of each photo" {
+  slates = [slate(fast)]
+  photo = fast.photograph("DCIM/1.JPG", at("09:30"))
+  Fs.write_file("cards/A/again/DCIM/1.JPG", Fs.files["cards/{photo}"])
+  report = file_cards(slates)
+  expect report.filed.size == 2 and report.filed.all(is_in_tree) and tree_files().size == 1
+}
+
 test "a bad slate is refused before anything is filed" {
   good = slate(fast)
   _ = fast.photograph("1.JPG", at("09:30"))
@@ -313,6 +332,14 @@ test "respelling a look in another case doesn't file a photo a second time" {
   report = file_photos(grants.readable("cards"), slates, respelled, grants.writable("tree"))
   expect first.matches_tree()
   expect report.reason_for("A/1.JPG") == :filed_elsewhere(first.filed[0].filed_as)
+}
+
+test "renaming a photo in another case doesn't file it a second time" {
+  slates = shoot_morning()
+  first = file_cards(slates)
+  io.rename("cards/A/1.JPG", "cards/A/1.jpg")
+  expect file_cards(slates).reason_for("A/1.jpg") == :filed_elsewhere(first.filed[0].filed_as)
+  expect tree_files().size == 4
 }
 
 test "a disk that ignores case may keep another spelling of a look's folder" {

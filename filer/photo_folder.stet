@@ -2,6 +2,7 @@
 
 import grants
 import io
+import system
 import ./clocks { Clocks, InvalidSlate, Slate }
 import ./names { is_hidden }
 import ./photo_file
@@ -82,8 +83,10 @@ pub fn read(photos: grants.Readable, path: Str) -> Photo? {
       }
   }
 
-  // A video is never read into memory.
-  claim before grants.Readable.read(_, _, _) { last photo_file.has_signature(_) returned true }
+  // A video is never read into memory, and a photo is never too large to be.
+  claim before grants.Readable.read(_, _, max_bytes) {
+    last photo_file.has_signature(_) returned true and max_bytes == system.no_limit
+  }
 
   if not photo_file.has_signature(photos.read_bytes_at(path, 0, photo_file.signature_size)) {
     return none

@@ -1,3 +1,4 @@
+import file_details
 import system { FakeDisk }
 
 with Fs, Disk, FileInfo, FileControl = FakeDisk.new()
@@ -35,4 +36,13 @@ test "a full disk is a failure, and leaves no part of a copy" {
   }
 
   expect Fs.files.is_empty()
+}
+
+test "a folder that can't be written to is a failure" {
+  io.make_folders("tree/12_13/Anna/_.")
+  file_details.chmod("tree/12_13/Anna/_.", 0o555)
+  expect save_copy(grants.writable("tree"), look, Name("a.jpg"), "abc") fails io.Error {
+    reason: :denied,
+    ..,
+  }
 }
