@@ -25,6 +25,10 @@ test "the date of the last edit doesn't stand in for a missing capture time" {
   expect capture_time(big_endian_exif().replace(hex("9003"), hex("9004"))) is none
 }
 
+test "a date that isn't stored as text is no capture time" {
+  expect capture_time(big_endian_exif().replace(hex("9003 0002"), hex("9003 0003"))) is none
+}
+
 test "an unset or impossible date is no capture time" {
   date_time = each("0000:00:00 00:00:00", "    :  :     :  :  ", "2027:02:30 09:15:02")
   expect capture_time(big_endian_exif(date_time)) is none

@@ -12,6 +12,12 @@ expect Name(".").text == "_"
 expect Name("").text == "_"
 expect Name(" Anna ").text == "Anna"
 expect Name("Day 2: \"wet\"?\nyes").text == "Day 2_ _wet___yes"
+expect Name("\u{a0}Anna\u{3000}").text == "Anna"
+
+test "each character that a disk may refuse is replaced" {
+  char = each(`/ \ : * ? " < > |`.words().list())
+  expect Name("a{char}b").text == "a_b"
+}
 
 test "any text makes one visible name" (raw: Text) {
   name = Name(raw).text

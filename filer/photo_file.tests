@@ -17,8 +17,9 @@ test "a JPEG's Exif data is found after other segments and padding" {
   expect capture_time(file) == taken
 }
 
-test "what follows the start of a JPEG's picture isn't taken for Exif data" {
-  expect capture_time(concat([hex("ffd8"), jpeg_segment(0xda, ""), exif_segment()])) is none
+test "what follows the start of a JPEG's picture, or its end, isn't taken for Exif data" {
+  marker = each(u8(0xda), 0xd9)
+  expect capture_time(concat([hex("ffd8"), jpeg_segment(marker, ""), exif_segment()])) is none
 }
 
 expect capture_time("") is none
@@ -58,6 +59,17 @@ test "a HEIC whose Exif data is unlisted, in pieces or somewhere else has no cap
     "01000000 4400 0001 0002 0000 0001 0001 00000028 00000082",
   )
   expect capture_time(heic(iloc)) is none
+}
+
+test "a HEIC may count its items in four bytes, and have nothing before its Exif data" {
+  entry = box("infe", concat([hex("02000000 0001 0000"), "Exif\0"]))
+  meta = concat([
+    hex("00000000"),
+    box("iinf", concat([hex("01000000 00000001"), entry])),
+    box("iloc", hex("01000000 4400 0001 0001 0001 0000 0001 00000000 00000000")),
+    box("idat", concat([hex("00000000"), little_endian_exif()])),
+  ])
+  expect capture_time(box("ftyp", "heic") + box("meta", meta)) == taken
 }
 
 test "a HEIC's last box may leave its size out" {

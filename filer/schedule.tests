@@ -37,5 +37,11 @@ test "two looks can't share a folder" {
   expect Schedule([window(first, 9, 10), window(second, 10, 11)]) fails :same_folder(_, _)
 }
 
+test "two looks can't differ just in an accented letter's case, or in how it was typed" {
+  first = Look { ..dry, character: "Zoë" }
+  second = Look { ..dry, character: each("ZOË", "Zoe\u{308}") }
+  expect Schedule([window(first, 9, 10), window(second, 10, 11)]) fails :same_folder(_, _)
+}
+
 expect dry.folder() == "12/Anna/Dry"
 expect Look { scene: "..", character: "", name: "a/b" }.folder() == "_./_/a_b"

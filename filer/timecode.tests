@@ -30,3 +30,13 @@ test "every frame of the day reads as its own time" (clock: time.TimeOfDay, fram
   seconds = clock.hour * 3600 + clock.minute * 60 + clock.second
   expect day_at(25).at(typed) - date.start_of_day() == 1s * seconds + 40ms * Int(frame % 25)
 }
+
+test "at any frame rate, a second has just that many frames" {
+  rate = each(24, 25, 30, 48, 50, 60)
+  for frame in 0..rate {
+    elapsed = day_at(rate).at("00:00:00:{frame.zero_pad(2)}") - date.start_of_day()
+    expect elapsed.micros() == frame * 1_000_000 / rate
+  }
+
+  expect day_at(rate).at("00:00:00:{rate}") fails InvalidTimecode { .. }
+}
