@@ -19,9 +19,9 @@
 - A schedule is refused if a window ends before it starts, or if two different looks would share a folder, even just on a disk that ignores case.
 - In a name, `_` replaces each of `/ \ : * ? " < > |`, a control character or a leading dot. Spaces around a name are dropped, and an empty one becomes `_`. If a look's folder can't be made, as when a name is too long for the disk or a file has it, the call fails.
 - A copy is named for its camera, its original name and a fingerprint of its contents. A very long name is shortened. Identical files with the same name from one camera share a copy.
-- Copies are recognized by those names. One that's been edited in the tree is left alone, and still counts as filed.
+- Copies are recognized by those names. One that's been edited in the tree is left alone, and still counts as filed. One that's been moved to another folder is listed as `:filed_elsewhere`, but hidden folders such as the trash aren't searched.
 - If a folder, a link or anything else that isn't a file is at a copy's path, it's left alone, and the photo is listed as `:path_taken`. The other photos are still filed.
 - If an earlier call filed a photo under a look that it doesn't now match, it's listed as `:filed_elsewhere`, and that copy stays. So after mending a slate or the schedule, remove those copies and call again. On a disk that tells case apart, that includes a look whose name only changed case.
-- Links, devices and hidden folders among the photos aren't opened, and are listed as unmatched. So is a file that can't be read, but a folder that can't be listed fails the call, there or in the tree.
+- A hidden file is treated like any other. Links, devices and hidden folders among the photos aren't opened, and are listed as unmatched. So is a file that can't be read, but a folder that can't be listed fails the call, there or in the tree.
 - The tree is created if it's missing. It may be inside the photo folder, and then nothing in it is taken for a photo or listed. So the call fails if the tree is the photo folder itself, or has a slate's photo in it.
-- If two calls save the same copy at the same moment, one fails with `:busy`.
+- If two calls save the same copy at the same moment, one fails with `:busy`. Calls don't wait for each other, so two at once with different slates or schedules can each file the same photo.

@@ -27,7 +27,7 @@ fn main() {
 - **Cameras.** The photo folder has one folder for each camera, with any folders inside that. A call takes one slate for each camera, so make a call for each day.
 - **Photos** can be JPEG, HEIC, or a raw format that's built on TIFF, such as DNG, CR2, NEF or ARW. The capture time is Exif's DateTimeOriginal, with its subsecond.
 - **Times.** A timecode is a time of day, and `ShootDay.at` gives it a date. For a time after midnight, use the next date, or add `24h`. Time zones play no part.
-- **Unmatched.** Every file that isn't filed is listed with a reason, such as `:outside_windows`, `:several_looks`, `:no_slate` or `:no_capture_time`.
+- **Unmatched.** Every file that isn't filed is listed with a reason, such as `:outside_windows`, `:several_looks`, `:no_slate`, `:no_capture_time` or `:path_taken`.
 - **Calling it again** adds only the photos that are new, so it also finishes a call that failed or crashed.
 
 To try the demo, which reads its slates and schedule from CSV files:
@@ -65,13 +65,21 @@ test "a slow camera's photo is filed by the slate's time" with continuity {
 ```
 
 ## What's proved
-- A camera's offset is its slate's timecode minus the slate photo's capture time, and a filed photo's corrected time is its capture time plus its own camera's offset.
-- A photo is filed under a look only if its corrected time is in one of that look's windows, counting the start but not the end, and in no other look's. Matching never turns away a time that fits exactly one look.
-- Each file that was found in the photo folder is in the report exactly once, as filed or as unmatched.
-- A copy's path is three folders and a file. No name in it has a slash or starts with a dot, so none is "..".
-- Each copy that it saves has the bytes of the photo that was matched. The package only reads, makes folders and saves new files, so it never replaces or removes anything.
+Each of these is about one call. They trust Stet's own libraries to list, read and save files, and to compare names without case.
+
+- **Offsets.** A camera's offset is its slate's timecode minus the slate photo's capture time, and a filed photo's corrected time is its capture time plus its own camera's offset. The capture time is read from the same bytes that are filed. That it's read correctly is only tested.
+- **Windows.** A photo is filed under a look only if its corrected time is in one of that look's windows, counting the start but not the end, and in no other look's. Matching never turns away a time that fits exactly one look, if its camera has a slate.
+- **Every file is accounted for.** The search of the photo folder goes into every folder, however deep, unless that's hidden or is the tree. Each file that it finds, hidden or not, is in the report exactly once, as filed or as unmatched. That a hidden folder is listed in place of its files is only tested.
+- **Filed means that it's there.** A photo is reported as filed only if its copy was saved, or a file was seen at that path. Such a file's contents aren't checked, so that rests on the fingerprint in its name, which is only tested. A photo is saved at most once, with its own bytes, and never if it's listed as unmatched.
+- **Unmatched has a cause.** It isn't a file, it couldn't be read, no capture time was found, matching turned it away, the tree already had a file with its copy's name, or its copy's path was refused. That the report names the right cause is only tested.
+- **Names.** Apart from the tree itself, each folder that's made is part of a matched look's path, which is three folders deep, and a copy goes directly inside that. No name is empty, has a slash or a backslash, or starts with a dot, so none is "..".
+- **Schedules.** One is refused exactly when a window ends before it starts, or two different looks would share a folder.
+- **Nothing is harmed.** The package only reads, makes folders and saves new files, so it never replaces or removes anything.
 
 ## What's only tested
-- Reading timecodes and capture times. The tests' photo files are built by hand from the formats' layouts, and none came from a real camera.
-- Finding the files in the photo folder, naming each look's folder and each copy, and refusing a bad schedule.
-- That a photo isn't copied a second time by a later call, by two calls at once, or after a crash or a failing disk.
+- Reading timecodes, recognizing each format and reading its capture time. A photo in each format is filed from end to end, but the files are built by hand from the formats' layouts, and none came from a real camera.
+- How a look's folders and a copy are spelled, and that different photos get different names.
+- That a photo isn't copied a second time by a later call, by two like calls at once, or after a crash or a failing disk, and that a reported copy survives a power cut.
+- Refusing a tree that's the photo folder or holds a slate's photo.
+
+One check inside the `cursor` library, which reads HEIC files, isn't proved and is made at run time.

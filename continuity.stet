@@ -47,7 +47,8 @@ spec fn Report.mentions(self, photo: Text) -> Int {
 // a folder for each camera, and `slates` has a slate for each.
 //
 // A bad slate is refused before anything is written. If a copy can't be saved, the call fails, and
-// keeps the copies that it has made. Calling it again finishes the job.
+// keeps the copies that it has made. Calling it again finishes the job. But if a folder or a link
+// has a copy's path, only that photo is held back, and it's listed as unmatched.
 pub fn file_photos(
   photos: grants.Readable,
   slates: [Slate],
