@@ -323,6 +323,20 @@ test "a photo whose copy's path is taken isn't filed until that's cleared" {
   expect file_cards(slates) == first and first.matches_tree()
 }
 
+// A tree that's being moved to another drive is left like this if the cable is pulled.
+test "a copy that's empty or cut short isn't reported as filed" {
+  slates = shoot_morning()
+  first = file_cards(slates)
+  taken = first.filed[0].filed_as
+  remains = copy Fs.files["cards/A/1.JPG"][..each(0, 100)]
+  Fs.write_file("tree/{taken}", remains)
+
+  report = file_cards(slates)
+  expect report.filed == first.filed[1..]
+  expect report.reason_for("A/1.JPG") == :path_taken(taken)
+  expect Fs.files["tree/{taken}"] == remains
+}
+
 test "respelling a look in another case doesn't file a photo a second time" {
   slates = shoot_morning()
   first = file_cards(slates)
