@@ -172,12 +172,16 @@ fn file_photo(
     last trees.copy_name(path, named) returned _ and path == entry.name and named == contents
   }
 
-  // The report says what was really done.
+  // A photo is only called filed if its own bytes were saved at that path, or were read from there.
   claim if succeeds {
-    grants.Writable.save_new(name: result.filed_as) returned _
-      or any grants.Readable.stat(_, path) returned some(stat) {
-        path == result.filed_as and stat.kind == :file
-      }
+    any photo_folder.read(_, original) returned some(photo) {
+      original == entry.name
+        and result.placement.captured == photo.captured
+        and (grants.Writable.save_new(name: result.filed_as, data: photo.contents) returned _
+          or any grants.Readable.read(handle, path, _) returned found {
+            identical(handle, tree.readable) and path == result.filed_as and found == photo.contents
+          })
+    }
   }
 
   claim if succeeds {
