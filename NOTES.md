@@ -4,6 +4,7 @@
 - **What if two looks' windows overlap?** That happens whenever two actors share a setup, and a time alone can't say who is in the photo. A photo may only be filed once, and a guess could put it under the wrong actor. So it's listed as unmatched, with the looks that it could belong to.
 - **Which camera took a photo?** The spec doesn't say. Each folder at the top of the photo folder is taken to be one camera, since many cameras record no serial number.
 - **Should drift be corrected?** The spec gives each camera one fixed offset, so it isn't. At 23.976 or 29.97 non-drop, timecode falls behind a real clock by 3.6 seconds an hour, so late in the day a photo near a window's edge can land on the wrong side of it.
+- **Does a copy that's been edited in the tree still count as filed?** It can't be told from a damaged one, and someone may wipe a card on the report's word. So it's left alone, and its photo is listed as `:path_taken` on each later call. Trusting its name would be quieter for a team that marks up copies in place.
 
 ## Rules that must always hold
 1. A photo's corrected time is its capture time plus its own camera's offset, and the offset is the slate's timecode minus the slate photo's capture time.
@@ -19,8 +20,8 @@
 - A schedule is refused if a window ends before it starts, or if two different looks would share a folder, even just on a disk that ignores case.
 - In a name, `_` replaces each of `/ \ : * ? " < > |`, a control character or a leading dot. Spaces around a name are dropped, and an empty one becomes `_`. If a look's folder can't be made, as when a name is too long for the disk or a file has it, the call fails.
 - A copy is named for its camera, its original name and a fingerprint of its contents. A very long name is shortened. Identical files with the same name from one camera share a copy.
-- Copies are recognized by those names. One that's been edited in the tree is left alone, and still counts as filed. One that's been moved to another folder is listed as `:filed_elsewhere`, but hidden folders such as the trash aren't searched.
-- If a folder, a link or anything else that isn't a file is at a copy's path, it's left alone, and the photo is listed as `:path_taken`. The other photos are still filed.
+- Copies are recognized by those names. One that's been moved to another folder is listed as `:filed_elsewhere`, but hidden folders such as the trash aren't searched.
+- If anything but an exact copy is at a copy's path, such as a folder, a link or a copy that's been cut short or edited, it's left alone, and the photo is listed as `:path_taken`. The other photos are still filed.
 - If an earlier call filed a photo under a look that it doesn't now match, it's listed as `:filed_elsewhere`, and that copy stays. So after mending a slate or the schedule, remove those copies and call again. On a disk that tells case apart, that includes a look whose name only changed case.
 - A hidden file is treated like any other. Links, devices and hidden folders among the photos aren't opened, and are listed as unmatched. So is a file that can't be read, but a folder that can't be listed fails the call, there or in the tree.
 - The tree is created if it's missing. It may be inside the photo folder, and then nothing in it is taken for a photo or listed. So the call fails if the tree is the photo folder itself, or has a slate's photo in it.

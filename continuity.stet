@@ -47,7 +47,7 @@ spec fn Report.mentions(self, photo: Text) -> Int {
 // a folder for each camera, and `slates` has a slate for each.
 //
 // A bad slate is refused before anything is written. If a copy can't be saved, the call fails, and
-// keeps the copies that it has made. Calling it again finishes the job. But if a folder or a link
+// keeps the copies that it has made. Calling it again finishes the job. But if something else
 // has a copy's path, only that photo is held back, and it's listed as unmatched.
 pub fn file_photos(
   photos: grants.Readable,
@@ -167,7 +167,7 @@ fn file_photo(
       and contents == photo.contents
   }
 
-  // So does its name, which stands for those bytes if a file already has it.
+  // So does its name, by which a later call finds it.
   claim before grants.Writable.save_new(_, _, contents) {
     last trees.copy_name(path, named) returned _ and path == entry.name and named == contents
   }

@@ -20,7 +20,7 @@ pub type Reason =
   | several_looks(Moment, List<Look>)
   // An earlier call, with another slate or schedule, left a copy at this path in the tree.
   | filed_elsewhere(Text)
-  // Something that isn't a file, such as a folder or a link, is at the path where its copy belongs.
+  // Something else is at its copy's path: a folder, a link, or a copy that's damaged or edited.
   | path_taken(Text)
 
 Reason is Shown {
@@ -33,7 +33,7 @@ Reason is Shown {
       :outside_windows(at) => "no look was being shot at {at}"
       :several_looks(at, looks) => "at {at} it could be {looks.map(look => "{look}").join(" or ")}"
       :filed_elsewhere(path) => "it's already filed as {path}, by another slate or schedule"
-      :path_taken(path) => "its copy belongs at {path}, where there's something that isn't a file"
+      :path_taken(path) => "its copy belongs at {path}, but what's there isn't an exact copy"
     }
   }
 }

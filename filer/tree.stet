@@ -75,11 +75,22 @@ pub fn save_copy(tree: grants.Writable, look: Look, name: Name, contents: [u8]) 
   tree.make_folders(look.folder())
   tree.save_new(path, contents) catch e {
     if e.reason is not :exists { fail e }
-    if not has_copy(tree.readable, look, name) { fail Reason.path_taken(path) }
+    if not has_copy(tree.readable, look, name) or not holds(tree.readable, path, contents) {
+      fail Reason.path_taken(path)
+    }
 
-    // The fingerprint says that it's this photo. Whoever saved it may not have made it durable.
+    // Whoever saved it may not have made it durable.
     tree.sync_parent(path)
   }
 
   path
+}
+
+// A copy's name isn't enough to go by, since it may have been cut short or written over.
+fn holds(tree: grants.Readable, path: Str, contents: [u8]) -> Bool {
+  found = tree.read(path, max_bytes: contents.size) catch io.Error { reason: :too_large, .. } {
+    return false
+  }
+
+  found == contents
 }

@@ -24,8 +24,21 @@ test "a copy is saved in its look's folder" {
 
 test "a copy that someone has marked up isn't replaced" {
   Fs.write_file("tree/12_13/Anna/_./a.jpg", "abc, with notes")
-  path = save_copy(grants.writable("tree"), look, Name("a.jpg"), "abc")
+  path = "12_13/Anna/_./a.jpg"
+  expect save_copy(grants.writable("tree"), look, Name("a.jpg"), "abc") fails Reason.path_taken(
+    path
+  )
   expect Fs.files["tree/{path}"] == "abc, with notes"
+}
+
+test "a file that's already there counts as the copy only if every byte is the same" {
+  found = each("", "ab", "abc", "abd", "xbc", "abcd")
+  Fs.write_file("tree/12_13/Anna/_./a.jpg", found)
+  saved = some(save_copy(grants.writable("tree"), look, Name("a.jpg"), "abc")) catch Reason(_) {
+    none
+  }
+
+  expect (saved is not none) == (found == "abc")
 }
 
 test "a full disk is a failure, and leaves no part of a copy" {
