@@ -407,6 +407,22 @@ test "two calls at once file each photo once" {
   expect reports.all(report => report.filed.size == 4 and report.matches_tree())
 }
 
+test "two calls at once with different schedules don't both file a photo" {
+  slates = [slate(fast)]
+  _ = fast.photograph("1.JPG", at("09:30"))
+  looks = [dry, wet]
+  _ = simulate(only: [], () => tasks.map_index(2, index => {
+    schedule = Schedule([Window { look: looks[index], start: at("09:00"), end: at("10:00") }])
+    some(
+      file_photos(grants.readable("cards"), slates, schedule, grants.writable("tree"))
+    ) catch io.Error { reason: :busy, .. } {
+      none
+    }
+  }))
+
+  expect tree_files().size == 1
+}
+
 test "after any failure or crash, another call finishes the job for good" {
   slates = shoot_morning()
   simulate(() => sim.with_crashes(() => {
