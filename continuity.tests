@@ -489,6 +489,21 @@ test "a copy that someone moved still counts, unless it's in a hidden folder suc
 
 // A call's slate may be out by some hours, and its schedule may spell Anna's name either way.
 data Call { slate_error: Nudge, is_respelled: Bool }
+
+fn Call.make(self, right: Slate) -> Report {
+  character = if @is_respelled { "ANNA" } else { "Anna" }
+  schedule = Schedule([
+    Window { look: Look { ..dry, character }, start: at("09:00"), end: at("10:00") },
+    Window { look: Look { ..wet, character }, start: at("10:00"), end: at("12:00") },
+  ])
+  slates = [Slate { ..right, timecode: right.timecode + 1h * @slate_error }]
+  file_photos(grants.readable("cards"), slates, schedule, grants.writable("tree"))
+}
+
+fn copies_of(photo: Str) -> Int {
+  tree_files().count(path => Fs.files["tree/{path}"] == Fs.files["cards/{photo}"])
+}
+
 type Step = photograph(Hour) | file(Call) | remove_first_copy
 type Steps = List<Step> where it.size <= 12
 
@@ -505,24 +520,34 @@ test "no series of calls gives a photo two copies, or changes a file" (steps: St
       }
       :file(call) => {
         earlier = Fs.files
-        character = if call.is_respelled { "ANNA" } else { "Anna" }
-        schedule = Schedule([
-          Window { look: Look { ..dry, character }, start: at("09:00"), end: at("10:00") },
-          Window { look: Look { ..wet, character }, start: at("10:00"), end: at("12:00") },
-        ])
-        slates = [Slate { ..right, timecode: right.timecode + 1h * call.slate_error }]
-        report = file_photos(grants.readable("cards"), slates, schedule, grants.writable("tree"))
+        report = call.make(right)
 
         expect earlier.all((path, contents) => Fs.files[path] == contents)
         expect report.filed.size + report.unmatched.size == photos.size
         expect report.filed.all(is_in_tree)
         for photo in photos {
-          copies = tree_files().count(path => Fs.files["tree/{path}"] == Fs.files["cards/{photo}"])
           has_copy = report.reason_for(photo) is none | some(:filed_elsewhere(_))
-          expect copies == if has_copy { 1 } else { 0 }
+          expect copies_of(photo) == if has_copy { 1 } else { 0 }
         }
       }
     }
+  }
+}
+
+type Calls = List<Call> where 2 <= it.size <= 3
+
+test "of any calls at once, one gets through, and no photo gets two copies" (calls: Calls) {
+  right = slate(fast)
+  photos = [fast.photograph("1.JPG", at("09:30")), fast.photograph("2.JPG", at("10:30"))]
+  outcomes = simulate(only: [], () => tasks.map_index(calls.size, index => {
+    some(calls[index].make(right)) catch io.Error { reason: :busy, .. } { none }
+  }))
+
+  reports = outcomes.filter_map(outcome => outcome)
+  expect not reports.is_empty() and reports.all(report => report.filed.all(is_in_tree))
+  for photo in photos {
+    is_filed = reports.any(report => report.reason_for(photo) is none)
+    expect copies_of(photo) == if is_filed { 1 } else { 0 }
   }
 }
 
