@@ -28,7 +28,7 @@ fn main() {
 - **Photos** can be JPEG, HEIC, or a raw format that's built on TIFF, such as DNG, CR2, NEF or ARW. The capture time is Exif's DateTimeOriginal, with its subsecond.
 - **Times.** A timecode is a time of day, and `ShootDay.at` gives it a date. For a time after midnight, use the next date, or add `24h`. Time zones play no part.
 - **Unmatched.** Every file that isn't filed is listed with a reason, such as `:outside_windows`, `:several_looks`, `:no_slate`, `:no_capture_time` or `:path_taken`.
-- **Calling it again** adds only the photos that are new, so it also finishes a call that failed or crashed.
+- **Calling it again** adds only the photos that are new, so it also finishes a call that failed or crashed. A tree takes one call at a time, and another fails with `:busy`.
 
 To try the demo, which reads its slates and schedule from CSV files:
 
@@ -74,12 +74,12 @@ Each of these is about one call. They trust Stet's own libraries to list, read a
 - **Unmatched has a cause.** It isn't a file, it couldn't be read, no capture time was found, matching turned it away, the tree already had a file with its copy's name, or its copy's path was refused. That the report names the right cause is only tested.
 - **Names.** Apart from the tree itself, each folder that's made is part of a matched look's path, which is three folders deep, and a copy goes directly inside that. No name is empty, has a slash or a backslash, or starts with a dot, so none is "..".
 - **Schedules.** One is refused exactly when a window ends before it starts, or two different looks would share a folder.
-- **Nothing is harmed.** The package only reads, makes folders and saves new files, so it never replaces or removes anything.
+- **Nothing is harmed.** The package only reads, makes folders, saves new files and locks a file of its own, so it never replaces or removes anything. It holds that lock whenever it looks for earlier copies or saves one.
 
 ## What's only tested
 - Reading timecodes, recognizing each format and reading its capture time. A photo in each format is filed from end to end, but the files are built by hand from the formats' layouts, and none came from a real camera.
 - How a look's folders and a copy are spelled, and that different photos get different names.
-- That a photo isn't copied a second time by a later call, by two like calls at once, or after a crash or a failing disk, and that a reported copy survives a power cut.
+- That a photo isn't copied a second time by a later call, by calls at once, or after a crash or a failing disk, and that a reported copy survives a power cut.
 - Refusing a tree that's the photo folder or holds a slate's photo.
 
 One check inside the `cursor` library, which reads HEIC files, isn't proved and is made at run time.

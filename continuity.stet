@@ -43,12 +43,22 @@ spec fn Report.mentions(self, photo: Text) -> Int {
   @filed.count(item => item.photo == photo) + @unmatched.count(item => item.photo == photo)
 }
 
+// The lock lasts until its file is closed.
+spec fn holds_lock() -> Bool {
+  last grants.File.lock(_, mode) returned _
+    and mode == :exclusive
+    and grants.Writable.with_open never returned _
+    and grants.Writable.with_open never failed _
+}
+
 // Copies each photo into `tree`, under the look that was being shot when it was taken. `photos` has
 // a folder for each camera, and `slates` has a slate for each.
 //
 // A bad slate is refused before anything is written. If a copy can't be saved, the call fails, and
 // keeps the copies that it has made. Calling it again finishes the job. But if something else
 // has a copy's path, only that photo is held back, and it's listed as unmatched.
+//
+// While one call is filing into a tree, another fails with an `io.Error` whose reason is `:busy`.
 pub fn file_photos(
   photos: grants.Readable,
   slates: [Slate],
@@ -122,28 +132,39 @@ pub fn file_photos(
     grants.Writable.make_folders,
     grants.Writable.save_new,
     grants.Writable.sync_parent,
+    grants.Writable.with_open,
+    grants.File.lock,
   ]
+
+  // The tree is only searched and added to while no other call can do so.
+  claim before trees.EarlierCopies.find(_) { holds_lock() }
+  claim before grants.Writable.save_new(_, _, _) { holds_lock() }
+  claim before grants.Writable.with_open(_, name, _, _) {
+    name == trees.lock_file and grants.Writable.with_open never called
+  }
 
   cameras = photo_folder.read_clocks(photos, slates)
   entries = photo_folder.list(photos, slates, tree.readable)
   tree.make_folders(".")
-  earlier = trees.EarlierCopies.find(tree.readable)
+  trees.with_lock(tree, () => {
+    earlier = trees.EarlierCopies.find(tree.readable)
 
-  var report = Report { clocks: cameras, filed: [], unmatched: [] }
-  for index, entry in entries {
-    invariant every photo: Text {
-      report.mentions(photo) == entries[..index].count(done => done.name == photo)
+    var report = Report { clocks: cameras, filed: [], unmatched: [] }
+    for index, entry in entries {
+      invariant every photo: Text {
+        report.mentions(photo) == entries[..index].count(done => done.name == photo)
+      }
+
+      filed = file_photo(photos, entry, cameras, schedule, tree, earlier) catch Reason(reason) {
+        report.unmatched.push(Unmatched { photo: entry.name, reason })
+        continue
+      }
+
+      report.filed.push(filed)
     }
 
-    filed = file_photo(photos, entry, cameras, schedule, tree, earlier) catch Reason(reason) {
-      report.unmatched.push(Unmatched { photo: entry.name, reason })
-      continue
-    }
-
-    report.filed.push(filed)
-  }
-
-  report
+    report
+  })
 }
 
 fn file_photo(

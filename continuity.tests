@@ -34,7 +34,8 @@ fn file_cards(slates: [Slate]) -> Report {
 }
 
 fn tree_files() -> List<Text> {
-  Fs.files.keys().filter_map(path => path.strip_prefix("tree/").map(rest => "{rest}")).sorted()
+  paths = Fs.files.keys().filter_map(path => path.strip_prefix("tree/").map(rest => "{rest}"))
+  paths.filter(path => path != trees.lock_file).sorted()
 }
 
 fn Report.reason_for(self, photo: Str) -> Reason? {
@@ -395,7 +396,7 @@ test "a camera's folder is refused as the tree, since its photos would be in nei
   expect Fs.files == originals
 }
 
-// The call that finds the other saving the same copy gives way.
+// The call that finds the other at work gives way.
 test "two calls at once file each photo once" {
   slates = shoot_morning()
   outcomes = simulate(only: [], () => tasks.map_index(2, _ => {
@@ -565,7 +566,8 @@ fn expect_three_folders_and_a_copy(look: Look) {
 
   parts = report.filed[0].filed_as.split('/').list()
   expect parts.size == 4 and not parts.has("..")
-  expect grants.readable("out").walk(_ => true).map(entry => entry.name)
+  made = grants.readable("out").walk(_ => true).map(entry => entry.name)
+  expect made.filter(path => path != "tree/{trees.lock_file}")
     == List.filled_by(5, depth => (["tree"].list() + parts[..depth]).join("/"))
 }
 

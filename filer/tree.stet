@@ -32,6 +32,19 @@ pub fn copy_path(look: Look, name: Name) -> Text {
   "{look.folder()}/{name.text}"
 }
 
+// This empty file is never removed, or two calls could each lock a file of that name.
+pub const lock_file = ".continuity.lock"
+
+// Runs `work` as the tree's only filer, or fails with `:busy`. Two that overlapped wouldn't see
+// each other's copies. The lock ends with the call, even if that crashes.
+pub inline fn with_lock<T: Owned, E>(tree: grants.Writable, work: fn() -> T fails E | io.Error) -> T
+    fails E | io.Error {
+  tree.with_open(lock_file, durable: false, file => {
+    file.lock(:exclusive)
+    work()
+  })
+}
+
 // The files that were in the tree before this run. A copy's name says which photo it's of.
 pub type EarlierCopies { path_by_name: Map<Text, Text> }
 
