@@ -278,6 +278,13 @@ test "filing again adds only the new photos" {
   expect later.filed.size == 5 and later.matches_tree()
 }
 
+test "filing again needs no room for the copies that are already there" {
+  slates = shoot_morning()
+  first = file_cards(slates)
+  Fs.free_bytes = 0
+  expect file_cards(slates) == first
+}
+
 test "mending a mistyped slate doesn't file a photo a second time" {
   right = slate(fast)
   _ = fast.photograph("1.JPG", at("09:30"))
