@@ -222,6 +222,12 @@ fn file_photo(
     earlier.path_of(name) is none or trees.has_copy(_, look, name) returned true
   }
 
+  // Saving writes the whole photo before it tries the name, so it's only done where there's
+  // nothing.
+  claim before grants.Writable.save_new(_, path, _) {
+    last grants.Readable.stat(_, seen) returned none and seen == path
+  }
+
   // A file is never turned away without a cause.
   claim if fails Reason(_) {
     entry.stat.kind != :file
