@@ -235,7 +235,9 @@ fn file_photo(
       or photo_folder.read returned none
       or placement.place failed _
       or (last trees.copy_name(_, _) returned name and earlier.path_of(name) is not none)
-      or grants.Writable.save_new failed _
+      or (last placement.place(_, _, _, _) returned placed
+        and last trees.copy_name(_, _) returned name
+        and grants.Readable.stat(name: trees.copy_path(placed.look, name)) returned some(_))
   }
 
   // Nor is it called unreadable because the call ran out of time.

@@ -86,14 +86,12 @@ pub fn has_copy(tree: grants.Readable, look: Look, name: Name) -> Bool {
 pub fn save_copy(tree: grants.Writable, look: Look, name: Name, contents: [u8]) -> Text {
   path = copy_path(look, name)
   tree.make_folders(look.folder())
-  tree.save_new(path, contents) catch e {
-    if e.reason is not :exists { fail e }
-    if not has_copy(tree.readable, look, name) or not holds(tree.readable, path, contents) {
-      fail Reason.path_taken(path)
-    }
-
+  match tree.readable.stat(path) {
+    none => tree.save_new(path, contents)
     // Whoever saved it may not have made it durable.
-    tree.sync_parent(path)
+    some(found) if found.kind == :file and holds(tree.readable, path, contents) =>
+      tree.sync_parent(path)
+    some(_) => fail Reason.path_taken(path)
   }
 
   path
