@@ -126,6 +126,9 @@ pub fn file_photos(
     photo_folder.read_clocks returned _ and photo_folder.list returned _
   }
 
+  // No file is read whole if it's larger than a photo can be, on a card or in the tree.
+  claim before grants.Readable.read(_, _, max_bytes) { max_bytes <= photo_folder.max_photo_bytes }
+
   // Nothing is replaced, renamed or removed.
   claim never uses files except [
     files.read,

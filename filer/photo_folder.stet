@@ -7,6 +7,10 @@ import ./clocks { Clocks, InvalidSlate, Slate }
 import ./names { is_hidden }
 import ./photo_file
 
+// A photo is read into memory whole. A TIFF's offsets can't reach past this, and JPEGs and HEICs
+// are far smaller, so a larger file is damaged or is a video.
+pub const max_photo_bytes = 1 << 32
+
 pub data Photo { contents: List<u8>, captured: Moment }
 
 // Nothing in the tree is taken for a camera's photo, so any that were there would go unreported.
