@@ -75,6 +75,7 @@ Each of these is about one call. They trust Stet's own libraries to list, read a
 - **Names.** Apart from the tree itself, each folder that's made is part of a matched look's path, which is three folders deep, and a copy goes directly inside that. No name is empty, has a slash or a backslash, or starts with a dot, so none is "..".
 - **Schedules.** One is refused exactly when a window ends before it starts, or two different looks would share a folder.
 - **Nothing is harmed.** The package only reads, makes folders, saves new files and locks a file of its own, so it never replaces or removes anything. It holds that lock whenever it looks for earlier copies or saves one.
+- **Memory.** No file over 4 GiB is read whole. A smaller one that starts like a photo is, so the importer needs room for its largest photo twice over.
 
 ## What's only tested
 - Reading timecodes, recognizing each format and reading its capture time. A photo in each format is filed from end to end, but the files are built by hand from the formats' layouts, and none came from a real camera.

@@ -2,7 +2,6 @@
 
 import grants
 import io
-import system
 import ./clocks { Clocks, InvalidSlate, Slate }
 import ./names { is_hidden }
 import ./photo_file
@@ -87,16 +86,16 @@ pub fn read(photos: grants.Readable, path: Str) -> Photo? {
       }
   }
 
-  // A video is never read into memory, and a photo is never too large to be.
+  // Only a file that starts like a photo is read whole, and no smaller limit turns one away.
   claim before grants.Readable.read(_, _, max_bytes) {
-    last photo_file.has_signature(_) returned true and max_bytes == system.no_limit
+    last photo_file.has_signature(_) returned true and max_bytes == max_photo_bytes
   }
 
   if not photo_file.has_signature(photos.read_bytes_at(path, 0, photo_file.signature_size)) {
     return none
   }
 
-  contents = photos.read(path)
+  contents = photos.read(path, max_bytes: max_photo_bytes)
   captured = try photo_file.capture_time(contents)
   Photo { contents, captured }
 }
