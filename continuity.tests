@@ -387,6 +387,14 @@ test "a tree inside the photo folder isn't read as photos" {
   ) fails TreeIsPhotoFolder {}
 }
 
+test "an original that's in a tree inside the photo folder is still reported" {
+  slates = [fast.photograph_slate("100/slate.JPG", at("08:00"))]
+  _ = fast.photograph("101/1.JPG", at("09:30"))
+  tree = grants.writable("cards/A/101")
+  report = file_photos(grants.readable("cards"), slates, todays_schedule(), tree)
+  expect report.unmatched.map(item => item.photo) == ["A/100/slate.JPG", "A/101/1.JPG"]
+}
+
 test "a camera's folder is refused as the tree, since its photos would be in neither list" {
   slates = [slate(slow), fast.photograph_slate("DCIM/slate.JPG", at("08:00"))]
   for camera in [fast, slow] { _ = camera.photograph("DCIM/1.JPG", at("09:30")) }
