@@ -171,15 +171,21 @@ table FolderName | text: Str {
 type Folders = List<FolderName> where it.size <= 6
 data CardFile { folders: Folders, is_hidden: Bool, is_photo: Bool }
 
+// Puts this file in `cards/{top}`, and returns its path in the photo folder.
+fn CardFile.write(self, index: Int, top: Str = "") -> Text {
+  name = "{if @is_hidden { "." } else { "" }}{index}.JPG"
+  path = top + (@folders.map(folder => folder.text) + [name]).join("/")
+  photo = stand_in_jpeg(at("09:30") + fast.clock_error)
+  Fs.write_file("cards/{path}", if @is_photo { photo } else { [] })
+  path
+}
+
 test "every file in any layout is filed or listed, or its hidden folder is" (files: [CardFile]) {
   slates = [slate(fast)]
   var filed = Set<Text>(), unmatched = Set.of([slates[0].photo])
   for index, file in files {
     folders = file.folders.map(folder => folder.text)
-    path = (folders + ["{if file.is_hidden { "." } else { "" }}{index}.JPG"]).join("/")
-    photo = stand_in_jpeg(at("09:30") + fast.clock_error)
-    Fs.write_file("cards/{path}", if file.is_photo { photo } else { [] })
-
+    path = file.write(index)
     if file.folders.find(:hidden) is some(depth) {
       unmatched.add(folders[..=depth].join("/"))
     } else if file.is_photo and file.folders.first() == :camera {
@@ -193,6 +199,27 @@ test "every file in any layout is filed or listed, or its hidden folder is" (fil
   expect report.filed.map(item => item.photo) == filed.keys().sorted()
   expect report.unmatched.map(item => item.photo) == unmatched.keys().sorted()
   expect report.matches_tree()
+}
+
+test "wherever the tree is on a card, each original is reported, and no copy is" (
+  files: [CardFile],
+  place: FolderName,
+) {
+  slates = [slate(fast)]
+  var originals = [slates[0].photo].list()
+  for index, file in files { originals.push(file.write(index, top: "A/")) }
+
+  tree = grants.writable("cards/A/{place.text}")
+  for _ in 0..2 {
+    report = file_photos(grants.readable("cards"), slates, todays_schedule(), tree)
+    reported = report.filed.map(item => item.photo) + report.unmatched.map(item => item.photo)
+    expect originals.all(path => reported.count(item => stands_for(item, path)) == 1)
+    expect reported.all(item => originals.any(path => stands_for(item, path)))
+  }
+}
+
+fn stands_for(item: Str, path: Str) -> Bool {
+  item == path or (item.ends_with(FolderName.hidden.text) and path.starts_with("{item}/"))
 }
 
 test "a missing photo folder is a failure, and not an empty shoot" {
