@@ -172,7 +172,7 @@ pub fn file_photos(
 
 fn file_photo(
   photos: grants.Readable,
-  entry: io.Entry,
+  entry: photo_folder.Entry,
   cameras: Clocks,
   schedule: Schedule,
   tree: grants.Writable,
@@ -233,7 +233,7 @@ fn file_photo(
 
   // A file is never turned away without a cause.
   claim if fails Reason(_) {
-    entry.stat.kind != :file
+    entry.ruled_out is not none
       or photo_folder.read failed _
       or photo_folder.read returned none
       or placement.place failed _
@@ -244,9 +244,9 @@ fn file_photo(
   }
 
   // Nor is it called unreadable because the call ran out of time.
-  claim never (fails Reason.unreadable(:canceled | :busy))
+  claim if entry.ruled_out is none { never (fails Reason.unreadable(:canceled | :busy)) }
 
-  if entry.stat.kind != :file { fail Reason.not_opened }
+  if entry.ruled_out is some(reason) { fail reason }
   found = photo_folder.read(photos, entry.name) catch e {
     // One damaged file shouldn't hold up the rest, but running out of time says nothing about it.
     if e.reason is :canceled | :busy { fail e }

@@ -420,6 +420,7 @@ test "an original that's in a tree inside the photo folder is still reported" {
   tree = grants.writable("cards/A/101")
   report = file_photos(grants.readable("cards"), slates, todays_schedule(), tree)
   expect report.unmatched.map(item => item.photo) == ["A/100/slate.JPG", "A/101/1.JPG"]
+  expect report.reason_for("A/101/1.JPG") == :in_tree
 }
 
 test "a camera's folder is refused as the tree, since its photos would be in neither list" {
@@ -506,7 +507,7 @@ test "a copy that's found in place is made durable before it's reported" {
 
 test "running out of time fails the call, and isn't blamed on a photo" {
   slates = shoot_morning()
-  entry = grants.readable("cards").walk(_ => true)[1]
+  entry = photo_folder.Entry { name: "A/1.JPG", ruled_out: none }
   cameras = photo_folder.read_clocks(grants.readable("cards"), slates)
   tree = grants.writable("tree")
   tree.make_folders(".")

@@ -5,6 +5,8 @@ import io
 import ./clocks { Clocks, InvalidSlate, Slate }
 import ./names { is_hidden }
 import ./photo_file
+import ./placement { Reason }
+import ./tree as trees
 
 // A photo is read into memory whole. A TIFF's offsets can't reach past this, and JPEGs and HEICs
 // are far smaller, so a larger file is damaged or is a video.
@@ -12,7 +14,7 @@ pub const max_photo_bytes = 1 << 32
 
 pub data Photo { contents: List<u8>, captured: Moment }
 
-// Nothing in the tree is taken for a camera's photo, so any that were there would go unreported.
+// Nothing in the tree is taken for a camera's photo, so none that were there would be filed.
 pub data TreeIsPhotoFolder {}
 
 TreeIsPhotoFolder is Shown {
@@ -21,41 +23,79 @@ TreeIsPhotoFolder is Shown {
   }
 }
 
-// Lists by path everything that has to be accounted for, which is all but the folders that it went
-// into. The tree may be inside the photo folder, and is then left out.
-pub fn list(photos: grants.Readable, slates: [Slate], tree: grants.Readable) -> List<io.Entry> {
-  // Only a folder is ever left out, and nothing is added or listed twice.
+// Something that the report has to account for. It's only read if nothing has ruled it out.
+pub data Entry { name: Text, ruled_out: Reason? }
+
+// Lists by path all but the folders that it went into. The tree may be inside the photo folder, and
+// then the copies in it are left out too.
+pub fn list(photos: grants.Readable, slates: [Slate], tree: grants.Readable) -> List<Entry> {
+  // Only a folder or a file of the package's own is left out, and nothing is added or listed twice.
   claim if succeeds {
     any grants.Readable.walk(_, _) returned found {
-      every name: Text {
-        found.count(entry => entry.name == name and entry.stat.kind != :folder)
-          <= result.count(entry => entry.name == name)
-          <= found.count(entry => entry.name == name)
+      any path_of_tree(_, _) returned inner_tree {
+        every name: Text {
+          found.count(
+            entry => entry.name == name
+              and entry.stat.kind != :folder
+              and not is_own(name, inner_tree)
+          )
+            <= result.count(entry => entry.name == name)
+            <= found.count(entry => entry.name == name)
+        }
+      }
+    }
+  }
+
+  // A file is only ruled out for being in the tree.
+  claim if succeeds {
+    any grants.Readable.walk(_, _) returned found {
+      any path_of_tree(_, _) returned inner_tree {
+        every entry in result {
+          entry.ruled_out is none
+            or path_in(inner_tree, entry.name) is not none
+            or found.any(other => other.name == entry.name and other.stat.kind != :file)
+        }
       }
     }
   }
 
   tree_stat = tree.stat(".")
   if is_same(photos.stat("."), tree_stat) { fail TreeIsPhotoFolder {} }
-  entries = photos.walk(folder => {
-    // It goes into every folder, however deep, unless that's hidden or is the tree.
-    claim if succeeds and not result {
-      is_hidden(folder) or any grants.Readable.stat(_, name) returned some(stat) {
-        name == folder and tree_stat is some(skipped) and stat.is_same_file(skipped)
-      }
-    }
+  found = photos.walk(folder => {
+    // It goes into every folder, however deep, unless that's hidden.
+    claim if succeeds and not result { is_hidden(folder) }
 
-    not is_hidden(folder) and not is_same(photos.stat(folder), tree_stat)
+    not is_hidden(folder) or is_same(photos.stat(folder), tree_stat)
   })
 
-  if entries.first_where(entry => is_same(entry.stat, tree_stat)) is some(inner_tree) {
-    prefix = "{inner_tree.name}/"
-    if slates.any(slate => slate.photo.starts_with(prefix)) { fail TreeIsPhotoFolder {} }
-  }
+  inner_tree = path_of_tree(found, tree_stat)
+  if slates.any(slate => path_in(inner_tree, slate.photo) is not none) { fail TreeIsPhotoFolder {} }
 
-  entries.filter(entry => {
-    entry.stat.kind != :folder or (is_hidden(entry.name) and not is_same(entry.stat, tree_stat))
+  kept = found.filter(entry => {
+    if entry.stat.kind != :folder { return not is_own(entry.name, inner_tree) }
+    is_hidden(entry.name) and entry.name != inner_tree
   })
+
+  kept.map(entry => Entry { name: entry.name, ruled_out: reason_to_skip(entry, inner_tree) })
+}
+
+fn reason_to_skip(entry: io.Entry, inner_tree: Text?) -> Reason? {
+  if entry.stat.kind != :file { return :not_opened }
+  if path_in(inner_tree, entry.name) is none { none } else { :in_tree }
+}
+
+// Returns none unless the tree is inside the photo folder.
+fn path_of_tree(found: [io.Entry], tree_stat: io.Stat?) -> Text? {
+  (try found.first_where(entry => is_same(entry.stat, tree_stat))).name
+}
+
+// Returns the rest of `path`, if it's below `folder`.
+fn path_in(folder: Text?, path: Str) -> Str? {
+  (try path.strip_prefix(try folder)).strip_prefix("/")
+}
+
+fn is_own(path: Str, inner_tree: Text?) -> Bool {
+  path_in(inner_tree, path) is some(rest) and trees.is_own_file(rest)
 }
 
 fn is_same(first: io.Stat?, second: io.Stat?) -> Bool {

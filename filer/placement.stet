@@ -22,6 +22,9 @@ pub type Reason =
   | filed_elsewhere(Text)
   // Something else is at its copy's path: a folder, a link, or a copy that's damaged or edited.
   | path_taken(Text)
+  // The tree is inside the photo folder, and this file is in it, but isn't a copy in a look's
+  // folder. It isn't filed, since it could be a renamed copy of any camera's photo.
+  | in_tree
 
 Reason is Shown {
   fn text(self) -> Text {
@@ -34,6 +37,7 @@ Reason is Shown {
       :several_looks(at, looks) => "at {at} it could be {looks.map(look => "{look}").join(" or ")}"
       :filed_elsewhere(path) => "it's already filed as {path}, by another slate or schedule"
       :path_taken(path) => "its copy belongs at {path}, but what's there isn't an exact copy"
+      :in_tree => "it's in the tree, where nothing is taken for a camera's photo"
     }
   }
 }

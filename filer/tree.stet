@@ -45,6 +45,18 @@ pub inline fn with_lock<T: Owned, E>(tree: grants.Writable, work: fn() -> T fail
   })
 }
 
+// Whether this path in the tree is the lock's, or is placed and named as a copy is.
+pub fn is_own_file(path: Str) -> Bool {
+  if path == lock_file { return true }
+  name = names.last_in(path)
+  stem = name.cut_last('.').0
+  path.count("/") == 3 and (ends_with_fingerprint(name) or ends_with_fingerprint(stem))
+}
+
+fn ends_with_fingerprint(text: Str) -> Bool {
+  text.cut_last('_').1 is some(digits) and codec.from_hex(digits)?.size == fingerprint_bytes
+}
+
 // The files that were in the tree before this run. A copy's name says which photo it's of.
 pub type EarlierCopies { path_by_name: Map<Text, Text> }
 

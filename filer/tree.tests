@@ -16,6 +16,23 @@ test "the longest names leave room for the fingerprint" {
   expect name.size <= 255 and name.contains("_ba7816bf8f01.")
 }
 
+test "any copy is known by its path" (camera: Text, file: Text, contents: [u8]) {
+  expect is_own_file(copy_path(look, copy_name("{camera}/{file}", contents)))
+}
+
+test "an original isn't taken for a copy" {
+  expect not is_own_file(
+    each(
+      "IMG_202701070930.JPG",
+      "A/DCIM/100/IMG_0002.JPG",
+      "A/DCIM/100/IMG_20270107093000.JPG",
+      "A/DCIM/100/IMG_anna-dry-001.JPG",
+      "A/DCIM/A_ba7816bf8f01.d/scan",
+      "A/{lock_file}",
+    )
+  )
+}
+
 test "a copy is saved in its look's folder" {
   path = save_copy(grants.writable("tree"), look, Name("a.jpg"), "abc")
   expect path == "12_13/Anna/_./a.jpg"
