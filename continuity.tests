@@ -277,6 +277,28 @@ test "a camera folder that can't be listed is a failure, and not an empty card" 
   expect file_cards(slates) fails io.Error { reason: :denied, .. }
 }
 
+// A damaged card can name a file in a folder, and then say that it's missing when it's looked up.
+// A listing with each file's details then leaves it out, as the next call's will.
+fn damage_card(lost: Str) {
+  skipped = Fs.list_with_stat.calls.size
+  _ = grants.readable("cards").walk(folder => not names.is_hidden(folder))
+  for call in Fs.list_with_stat.calls[skipped..] {
+    :ok(entries) = call.result else panic("the card can be listed")
+    Fs.list_with_stat.answer_next(:ok(entries.filter(entry => entry.name != names.last_in(lost))))
+  }
+}
+
+test "a photo that a damaged card can't look up is still reported" {
+  slates = [slate(fast)]
+  lost = fast.photograph("DCIM/1.JPG", at("09:30"))
+  kept = fast.photograph("DCIM/2.JPG", at("09:30"))
+  damage_card(lost)
+
+  report = file_cards(slates)
+  expect report.filed.map(item => item.photo) == [kept]
+  expect report.reason_for(lost) == :unreadable(:missing)
+}
+
 // Two cameras each take a photo of two looks.
 fn shoot_morning() -> List<Slate> {
   for camera in [fast, slow] {
