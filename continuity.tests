@@ -299,6 +299,26 @@ test "a photo that a damaged card can't look up is still reported" {
   expect report.reason_for(lost) == :unreadable(:missing)
 }
 
+test "in any layout, losing a file changes just its own line of the report" (
+  lost: CardFile,
+  others: [CardFile],
+) {
+  slates = [slate(fast)]
+  for index, file in others { _ = file.write(index) }
+  path = lost.write(others.size)
+  healthy = file_cards(slates)
+  damage_card(path)
+
+  report = file_cards(slates)
+  expect report.filed == healthy.filed.filter(item => item.photo != path)
+  var unmatched = healthy.unmatched.filter(item => item.photo != path)
+  if not lost.folders.has(:hidden) {
+    unmatched.push(Unmatched { photo: path, reason: :unreadable(:missing) })
+  }
+
+  expect report.unmatched == unmatched.sorted_by(item => item.photo)
+}
+
 // Two cameras each take a photo of two looks.
 fn shoot_morning() -> List<Slate> {
   for camera in [fast, slow] {
