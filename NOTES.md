@@ -23,6 +23,6 @@
 - Copies are recognized by those names. One that's been moved to another folder is listed as `:filed_elsewhere`, but hidden folders such as the trash aren't searched.
 - If anything but an exact copy is at a copy's path, such as a folder, a link or a copy that's been cut short or edited, it's left alone, and the photo is listed as `:path_taken`. The other photos are still filed.
 - If an earlier call filed a photo under a look that it doesn't now match, it's listed as `:filed_elsewhere`, and that copy stays. So after mending a slate or the schedule, remove those copies and call again. On a disk that tells case apart, that includes a look whose name only changed case.
-- A hidden file is treated like any other. Links, devices and hidden folders among the photos aren't opened, and are listed as unmatched. So is a file that can't be read or is over 4 GiB, but a folder that can't be listed fails the call, there or in the tree.
+- A hidden file is treated like any other. Links, devices and hidden folders among the photos aren't opened, and are listed as unmatched. So is a file that can't be read, is over 4 GiB, or is named by a damaged card that then can't find it, but a folder that can't be listed fails the call, there or in the tree.
 - The tree is created if it's missing. It may be inside the photo folder, and then nothing in it is taken for a photo. A file that's three folders down in it and named like a copy isn't listed, and any other is listed as `:in_tree`. The call fails if the tree is the photo folder itself, or has a slate's photo in it.
 - A call locks an empty file, `.continuity.lock`, which stays at the top of the tree. Another call into that tree doesn't wait, but fails with `:busy`. A disk that can't lock files fails the call. On Node and Bun, a lock only keeps out calls in the same process.

@@ -69,7 +69,7 @@ Each of these is about one call. They trust Stet's own libraries to list, read a
 
 - **Offsets.** A camera's offset is its slate's timecode minus the slate photo's capture time, and a filed photo's corrected time is its capture time plus its own camera's offset. The capture time is read from the same bytes that are filed. That it's read correctly is only tested.
 - **Windows.** A photo is filed under a look only if its corrected time is in one of that look's windows, counting the start but not the end, and in no other look's. Matching never turns away a time that fits exactly one look, if its camera has a slate.
-- **Every file is accounted for.** The search of the photo folder goes into every folder, however deep, unless that's hidden. Each file that it finds, hidden or not, is in the report exactly once, as filed or as unmatched, apart from the package's own files in a tree that's inside the photo folder. Recognizing those is only tested, and so is listing a hidden folder in place of its files.
+- **Every file is accounted for.** The search of the photo folder goes into every folder, however deep, unless that's hidden. Each file that it finds, hidden or not, is in the report exactly once, as filed or as unmatched, apart from the package's own files in a tree that's inside the photo folder. Recognizing those is only tested, and so are listing a hidden folder in place of its files, and noticing a name that a damaged card can't look up.
 - **Filed means that it's there.** A photo is reported as filed only if its own bytes were saved at that path, or were read back from a file that was already there. A photo is saved at most once, with its own bytes, and never if it's listed as unmatched.
 - **Unmatched has a cause.** It isn't a file, it's in the tree, it couldn't be read, no capture time was found, matching turned it away, the tree already had a file with its copy's name, or something was at its copy's path. That the report names the right cause is only tested.
 - **Names.** Apart from the tree itself, each folder that's made is part of a matched look's path, which is three folders deep, and a copy goes directly inside that. No name is empty, has a slash or a backslash, or starts with a dot, so none is "..".

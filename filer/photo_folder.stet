@@ -29,31 +29,15 @@ pub data Entry { name: Text, ruled_out: Reason? }
 // Lists by path all but the folders that it went into. The tree may be inside the photo folder, and
 // then the copies in it are left out too.
 pub fn list(photos: grants.Readable, slates: [Slate], tree: grants.Readable) -> List<Entry> {
-  // Only a folder or a file of the package's own is left out, and nothing is added or listed twice.
+  // It's what was found and what was lost, with nothing added, dropped or listed twice.
   claim if succeeds {
     any grants.Readable.walk(_, _) returned found {
-      any path_of_tree(_, _) returned inner_tree {
-        every name: Text {
-          found.count(
-            entry => entry.name == name
-              and entry.stat.kind != :folder
-              and not is_own(name, inner_tree)
-          )
-            <= result.count(entry => entry.name == name)
-            <= found.count(entry => entry.name == name)
-        }
-      }
-    }
-  }
-
-  // A file is only ruled out for being in the tree.
-  claim if succeeds {
-    any grants.Readable.walk(_, _) returned found {
-      any path_of_tree(_, _) returned inner_tree {
-        every entry in result {
-          entry.ruled_out is none
-            or path_in(inner_tree, entry.name) is not none
-            or found.any(other => other.name == entry.name and other.stat.kind != :file)
+      any entries_for(sifted, _) returned kept {
+        any lost_entries(_, searched) returned lost {
+          sifted == found and searched == found and every entry: Entry {
+            result.count(other => other == entry)
+              == kept.count(other => other == entry) + lost.count(other => other == entry)
+          }
         }
       }
     }
@@ -61,15 +45,37 @@ pub fn list(photos: grants.Readable, slates: [Slate], tree: grants.Readable) -> 
 
   tree_stat = tree.stat(".")
   if is_same(photos.stat("."), tree_stat) { fail TreeIsPhotoFolder {} }
+
+  // Each folder's names are read just ahead of the walk, so a file that arrives isn't thought lost.
+  var named = photos.list_names(".")
   found = photos.walk(folder => {
     // It goes into every folder, however deep, unless that's hidden.
     claim if succeeds and not result { is_hidden(folder) }
 
-    not is_hidden(folder) or is_same(photos.stat(folder), tree_stat)
+    if is_hidden(folder) and not is_same(photos.stat(folder), tree_stat) { return false }
+    named.append(photos.list_names(folder).map(name => "{folder}/{name}"))
+    true
   })
 
   inner_tree = path_of_tree(found, tree_stat)
   if slates.any(slate => path_in(inner_tree, slate.photo) is not none) { fail TreeIsPhotoFolder {} }
+  (entries_for(found, inner_tree) + lost_entries(named, found)).sorted_by(entry => entry.name[..])
+}
+
+fn entries_for(found: [io.Entry], inner_tree: Text?) -> List<Entry> {
+  // Only a folder or a file of the package's own is left out, and nothing is added or listed twice.
+  claim every name: Text {
+    found.count(entry => entry.name == name and not may_leave_out(entry, inner_tree))
+      <= result.count(entry => entry.name == name)
+      <= found.count(entry => entry.name == name)
+  }
+
+  // A file is only ruled out for being in the tree.
+  claim every entry in result {
+    entry.ruled_out is none
+      or path_in(inner_tree, entry.name) is not none
+      or found.any(other => other.name == entry.name and other.stat.kind != :file)
+  }
 
   kept = found.filter(entry => {
     if entry.stat.kind != :folder { return not is_own(entry.name, inner_tree) }
@@ -77,6 +83,26 @@ pub fn list(photos: grants.Readable, slates: [Slate], tree: grants.Readable) -> 
   })
 
   kept.map(entry => Entry { name: entry.name, ruled_out: reason_to_skip(entry, inner_tree) })
+}
+
+spec fn may_leave_out(entry: io.Entry, inner_tree: Text?) -> Bool {
+  entry.stat.kind == :folder or is_own(entry.name, inner_tree)
+}
+
+// A damaged card can name a file and then say that it's missing, and a walk passes over that name.
+fn lost_entries(named: [Text], found: [io.Entry]) -> List<Entry> {
+  claim every name: Text {
+    result.count(entry => entry.name == name)
+      == if found.any(entry => entry.name == name) {
+        0
+      } else {
+        named.count(other => other == name)
+      }
+  }
+
+  seen = Set.of(found.map(entry => entry.name))
+  lost = named.filter(name => not seen.has(name))
+  lost.map(name => Entry { name, ruled_out: :unreadable(:missing) })
 }
 
 fn reason_to_skip(entry: io.Entry, inner_tree: Text?) -> Reason? {
