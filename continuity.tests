@@ -270,6 +270,18 @@ test "a bad slate is refused before anything is filed" {
   expect tree_files() == []
 }
 
+test "a slate that's a link to another camera's photo is refused" {
+  slates = shoot_morning()
+  file_details.make_symlink("../B/slate.JPG", "cards/A/link.JPG")
+  expect file_cards([Slate { ..slates[0], photo: "A/link.JPG" }]) fails InvalidSlate(_)
+}
+
+test "a slate that spells its camera in another case is refused, though the disk finds it" {
+  Fs.ignores_case = true
+  slates = shoot_morning()
+  expect file_cards([Slate { ..slates[0], photo: "a/slate.JPG" }]) fails InvalidSlate(_)
+}
+
 test "a camera folder that can't be listed is a failure, and not an empty card" {
   slates = [slate(fast)]
   _ = slow.photograph("1.JPG", at("09:30"))
