@@ -74,6 +74,19 @@ pub fn file_photos(
     }
   }
 
+  // A camera only has an offset if it has a slate, and that's one of its own photos.
+  claim if succeeds {
+    every camera, _ in result.clocks.offsets {
+      slates.any(slate => clocks.camera_of(slate.photo) == camera)
+    }
+  }
+
+  claim if succeeds {
+    any photo_folder.list(_, _, _) returned entries {
+      every slate in slates { entries.any(entry => entry.is_photo_of(slate)) }
+    }
+  }
+
   claim if succeeds {
     every item in result.filed { item.placement.is_right(item.photo, result.clocks, schedule) }
   }

@@ -2,8 +2,8 @@
 
 import grants
 import io
-import ./clocks { Clocks, InvalidSlate, Slate }
-import ./names { is_hidden }
+import ./clocks { Clocks, InvalidSlate, Slate, camera_of }
+import ./names { is_hidden, path_key }
 import ./photo_file
 import ./placement { Reason }
 import ./tree as trees
@@ -25,6 +25,13 @@ TreeIsPhotoFolder is Shown {
 
 // Something that the report has to account for. It's only read if nothing has ruled it out.
 pub data Entry { name: Text, ruled_out: Reason? }
+
+// A disk that ignores case finds a photo by any spelling, but a camera is known by its exact name.
+pub fn Entry.is_photo_of(self, slate: Slate) -> Bool {
+  @ruled_out is none
+    and camera_of(@name) == camera_of(slate.photo)
+    and path_key(@name) == path_key(slate.photo)
+}
 
 // Lists by path all but the folders that it went into. The tree may be inside the photo folder, and
 // then the copies in it are left out too.
@@ -173,6 +180,10 @@ pub fn read_clocks(photos: grants.Readable, slates: [Slate]) -> Clocks {
         path == slate.photo and result.offset_for(path) == slate.timecode - photo.captured
       }
     }
+  }
+
+  claim if succeeds {
+    every camera, _ in result.offsets { slates.any(slate => camera_of(slate.photo) == camera) }
   }
 
   var cameras = Clocks()
