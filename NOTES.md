@@ -15,7 +15,7 @@
 
 ## Other rules
 - A slate's own photo is treated like any other, so it's usually unmatched. A camera's offset also applies to photos that it took before its slate.
-- A slate that's missing, has no capture time, isn't in a camera's folder or is a camera's second fails the call before anything is written.
+- A slate that's missing, has no capture time, isn't in a camera's folder or is a camera's second fails the call before anything is written. So does one that's behind a link or a hidden folder, or that spells its camera's folder in another case.
 - Drop-frame timecode may have a semicolon before its frames, and is read like any other.
 - A schedule is refused if a window ends before it starts, or if two different looks would share a folder, even just on a disk that ignores case.
 - In a name, `_` replaces each of `/ \ : * ? " < > |`, a control character or a leading dot. Spaces around a name are dropped, and an empty one becomes `_`. If a look's folder can't be made, as when a name is too long for the disk or a file has it, the call fails.

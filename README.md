@@ -67,7 +67,7 @@ test "a slow camera's photo is filed by the slate's time" with continuity {
 ## What's proved
 Each of these is about one call. They trust Stet's own libraries to list, read and save files, and to compare names without case.
 
-- **Offsets.** A camera's offset is its slate's timecode minus the slate photo's capture time, and a filed photo's corrected time is its capture time plus its own camera's offset. The capture time is read from the same bytes that are filed. That it's read correctly is only tested.
+- **Offsets.** A camera's offset is its slate's timecode minus the slate photo's capture time, and a filed photo's corrected time is its capture time plus its own camera's offset. A camera with no slate has no offset, and a slate's photo is one that was found in its camera's folder. The capture time is read from the same bytes that are filed. That it's read correctly is only tested.
 - **Windows.** A photo is filed under a look only if its corrected time is in one of that look's windows, counting the start but not the end, and in no other look's. Matching never turns away a time that fits exactly one look, if its camera has a slate.
 - **Every file is accounted for.** The search of the photo folder goes into every folder, however deep, unless that's hidden. Each file that it finds, hidden or not, is in the report exactly once, as filed or as unmatched, apart from the package's own files in a tree that's inside the photo folder. Recognizing those is only tested, and so are listing a hidden folder in place of its files, and noticing a name that a damaged card can't look up.
 - **Filed means that it's there.** A photo is reported as filed only if its own bytes were saved at that path, or were read back from a file that was already there. A photo is saved at most once, with its own bytes, and never if it's listed as unmatched.

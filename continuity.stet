@@ -161,6 +161,12 @@ pub fn file_photos(
 
   cameras = photo_folder.read_clocks(photos, slates)
   entries = photo_folder.list(photos, slates, tree.readable)
+  for slate in slates {
+    if not entries.any(entry => entry.is_photo_of(slate)) {
+      fail InvalidSlate.not_listed(slate.photo)
+    }
+  }
+
   tree.make_folders(".")
   trees.with_lock(tree, () => {
     earlier = trees.EarlierCopies.find(tree.readable)

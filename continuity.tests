@@ -273,13 +273,20 @@ test "a bad slate is refused before anything is filed" {
 test "a slate that's a link to another camera's photo is refused" {
   slates = shoot_morning()
   file_details.make_symlink("../B/slate.JPG", "cards/A/link.JPG")
-  expect file_cards([Slate { ..slates[0], photo: "A/link.JPG" }]) fails InvalidSlate(_)
+  expect file_cards([Slate { ..slates[0], photo: "A/link.JPG" }]) fails InvalidSlate.not_listed(_)
 }
 
 test "a slate that spells its camera in another case is refused, though the disk finds it" {
   Fs.ignores_case = true
   slates = shoot_morning()
-  expect file_cards([Slate { ..slates[0], photo: "a/slate.JPG" }]) fails InvalidSlate(_)
+  expect file_cards([Slate { ..slates[0], photo: "a/slate.JPG" }]) fails InvalidSlate.not_listed(_)
+  expect not Fs.is_folder("tree")
+}
+
+test "the rest of a slate's path may be in any case that the disk finds" {
+  Fs.ignores_case = true
+  slates = shoot_morning()
+  expect file_cards([Slate { ..slates[0], photo: "A/SLATE.jpg" }]).filed.size == 2
 }
 
 test "a camera folder that can't be listed is a failure, and not an empty card" {

@@ -7,7 +7,12 @@ import time
 pub data Slate { photo: Text, timecode: Moment }
 
 // Each case holds the slate's photo.
-pub type InvalidSlate = no_camera(Text) | no_capture_time(Text) | second_for_camera(Text)
+pub type InvalidSlate =
+  | no_camera(Text)
+  | no_capture_time(Text)
+  | second_for_camera(Text)
+  // Its path leads to a photo, but not to one that's among its camera's.
+  | not_listed(Text)
 
 InvalidSlate is Shown {
   fn text(self) -> Text {
@@ -15,6 +20,8 @@ InvalidSlate is Shown {
       :no_camera(photo) => "the slate photo {photo} isn't in a camera's folder"
       :no_capture_time(photo) => "the slate photo {photo} has no capture time"
       :second_for_camera(photo) => "the slate photo {photo} is for a camera that already has one"
+      :not_listed(photo) => "the slate photo {photo} is behind a link or a hidden folder, "
+        + "or its camera's folder is spelled another way"
     }
   }
 }
