@@ -500,6 +500,18 @@ test "a camera's folder is refused as the tree, since its photos would be in nei
   expect Fs.files == originals
 }
 
+test "a look whose folder is in the photo folder is refused" {
+  camera = StandInCamera { ..fast, name: "Anna", photo_folder: "shoot/12" }
+  slates = [slate(camera)]
+  _ = camera.photograph("1.JPG", at("09:30"))
+  originals = Fs.files
+
+  cards = grants.readable("shoot/12")
+  tree = grants.writable("shoot")
+  expect file_photos(cards, slates, todays_schedule(), tree) fails TreeIsPhotoFolder {}
+  expect Fs.files == originals
+}
+
 // The call that finds the other at work gives way.
 test "two calls at once file each photo once" {
   slates = shoot_morning()
