@@ -512,6 +512,28 @@ test "a look whose folder is in the photo folder is refused" {
   expect Fs.files == originals
 }
 
+// Anna's dry look has the folder 12/Anna/Dry.
+test "wherever the photo folder is in the tree, it's refused or left as it was" {
+  Fs.ignores_case = each(false, true)
+  names_to_try = ["12", "Anna", "ANNA", "Dry", "cards"]
+  parts = List.filled_by(each(1..=3), _ => each(names_to_try))
+  camera = StandInCamera { ..fast, photo_folder: "shoot/{parts.join("/")}" }
+  slates = [slate(camera)]
+  _ = camera.photograph("1.JPG", at("09:30"))
+
+  shoot: Path = "shoot"
+  cards = grants.readable(shoot.inside(parts.join("/")) else panic("those are plain names"))
+  originals = cards.walk(_ => true).map(entry => entry.name)
+  outcome = some(
+    file_photos(cards, slates, todays_schedule(), grants.writable(shoot))
+  ) catch TreeIsPhotoFolder(_) {
+    none
+  }
+
+  expect cards.walk(_ => true).map(entry => entry.name) == originals
+  if parts[0] != "12" or parts.has("cards") { expect outcome?.filed.size == 1 }
+}
+
 // The call that finds the other at work gives way.
 test "two calls at once file each photo once" {
   slates = shoot_morning()
