@@ -25,4 +25,5 @@
 - If an earlier call filed a photo under a look that it doesn't now match, it's listed as `:filed_elsewhere`, and that copy stays. So after mending a slate or the schedule, remove those copies and call again. On a disk that tells case apart, that includes a look whose name only changed case.
 - A hidden file is treated like any other. Links, devices and hidden folders among the photos aren't opened, and are listed as unmatched. So is a file that can't be read, is over 4 GiB, or is named by a damaged card that then can't find it, but a folder that can't be listed fails the call, there or in the tree.
 - The tree is created if it's missing. It may be inside the photo folder, and then nothing in it is taken for a photo. A file that's three folders down in it and named like a copy isn't listed, and any other is listed as `:in_tree`. The call fails if the tree is the photo folder itself, or has a slate's photo in it.
+- The photo folder may be inside the tree, but the call fails if a look's folder would be in it.
 - A call locks an empty file, `.continuity.lock`, which stays at the top of the tree. Another call into that tree doesn't wait, but fails with `:busy`. A disk that can't lock files fails the call. On Node and Bun, a lock only keeps out calls in the same process.

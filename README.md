@@ -4,7 +4,7 @@ A Stet package that files a film shoot's continuity photos under scene, characte
     cards/A/IMG_0002.JPG  ->  filed/12/Anna/Dry/A_IMG_0002_66e5f92cb2b9.JPG
 
 ## Using it
-Add it with `stet add DIR set/continuity`, and write `may use files` under its entry in package.stet. It can reach only the two folders that you hand it, and can't write to the one with the photos.
+Add it with `stet add DIR set/continuity`, and write `may use files` under its entry in package.stet. It can reach only the two folders that you hand it, and can write only in the tree.
 
 ```stet
 import grants
@@ -81,6 +81,6 @@ Each of these is about one call. They trust Stet's own libraries to list, read a
 - Reading timecodes, recognizing each format and reading its capture time. A photo in each format is filed from end to end, but the files are built by hand from the formats' layouts, and none came from a real camera.
 - How a look's folders and a copy are spelled, and that different photos get different names.
 - That a photo isn't copied a second time by a later call, by calls at once, or after a crash or a failing disk, and that a reported copy survives a power cut.
-- Refusing a tree that's the photo folder or holds a slate's photo.
+- Refusing a tree that's the photo folder, holds a slate's photo, or would put a look's folder in the photo folder.
 
 One check inside the `cursor` library, which reads HEIC files, isn't proved and is made at run time.

@@ -136,7 +136,10 @@ pub fn file_photos(
 
   // Nothing is written until the slates and the photo folder have been accepted.
   claim before grants.Writable.make_folders(_, _, _) {
-    photo_folder.read_clocks returned _ and photo_folder.list returned _
+    photo_folder.read_clocks returned _
+      and photo_folder.list returned _
+      and photo_folder.check_slates returned _
+      and photo_folder.check_looks returned _
   }
 
   // No file is read whole if it's larger than a photo can be, on a card or in the tree.
@@ -161,11 +164,8 @@ pub fn file_photos(
 
   cameras = photo_folder.read_clocks(photos, slates)
   entries = photo_folder.list(photos, slates, tree.readable)
-  for slate in slates {
-    if not entries.any(entry => entry.is_photo_of(slate)) {
-      fail InvalidSlate.not_listed(slate.photo)
-    }
-  }
+  photo_folder.check_slates(slates, entries)
+  photo_folder.check_looks(photos, schedule, tree.readable)
 
   tree.make_folders(".")
   trees.with_lock(tree, () => {

@@ -730,6 +730,15 @@ test "a look whose folder can't be made fails the call" {
   expect tree_files() == ["12/Ben"]
 }
 
+test "a look whose folder can't be made does no harm if it has no photos" {
+  slates = shoot_morning()
+  Fs.write_file("tree/12/Ben", "not a folder")
+  look = Look { ..dry, character: each("Ben", "{"x".repeat(256)}") }
+  schedule = Schedule([Window { look, start: at("14:00"), end: at("15:00") }])
+  expect file_photos(grants.readable("cards"), slates, schedule, grants.writable("tree")).filed
+    == []
+}
+
 // Few hours and looks, so that windows often touch and overlap, and photos land on their edges.
 type Hour = Int where 0 <= it <= 5
 type Nudge = Int where -1 <= it <= 1

@@ -6,6 +6,7 @@ import ./clocks { Clocks, InvalidSlate, Slate, camera_of }
 import ./names { is_hidden, path_key }
 import ./photo_file
 import ./placement { Reason }
+import ./schedule { Look, Schedule }
 import ./tree as trees
 
 // A photo is read into memory whole. A TIFF's offsets can't reach past this, and JPEGs and HEICs
@@ -14,12 +15,13 @@ pub const max_photo_bytes = 1 << 32
 
 pub data Photo { contents: List<u8>, captured: Moment }
 
-// Nothing in the tree is taken for a camera's photo, so none that were there would be filed.
+// The two folders overlap, so that originals would be taken for copies, or copies for originals.
 pub data TreeIsPhotoFolder {}
 
 TreeIsPhotoFolder is Shown {
   fn text(self) -> Text {
-    "the tree can't be the photo folder, or have a camera's slate photo in it"
+    "the tree can't be the photo folder, have a camera's slate photo in it, "
+      + "or have a look's folder in the photo folder"
   }
 }
 
@@ -129,6 +131,35 @@ fn path_in(folder: Text?, path: Str) -> Str? {
 
 fn is_own(path: Str, inner_tree: Text?) -> Bool {
   path_in(inner_tree, path) is some(rest) and trees.is_own_file(rest)
+}
+
+pub fn check_slates(slates: [Slate], entries: [Entry]) fails InvalidSlate {
+  claim succeeds == every slate in slates { entries.any(entry => entry.is_photo_of(slate)) }
+
+  for slate in slates {
+    if not entries.any(entry => entry.is_photo_of(slate)) { fail :not_listed(slate.photo) }
+  }
+}
+
+// A copy that was saved among the originals would be taken for one by the next call.
+pub fn check_looks(photos: grants.Readable, schedule: Schedule, tree: grants.Readable) {
+  for window in schedule.windows {
+    if is_in_way_of(photos, window.look, tree) { fail TreeIsPhotoFolder {} }
+  }
+}
+
+// Whether the photo folder is in the tree, as this look's folder or one above it.
+fn is_in_way_of(photos: grants.Readable, look: Look, tree: grants.Readable) -> Bool {
+  photos_stat = photos.stat(".")
+  parts = look.folder().split('/').list()
+  for depth in 1..=parts.size {
+    // No folder has a name that's too long for the disk.
+    stat = tree.stat(parts[..depth].join("/")) catch io.Error { reason: :invalid, .. } { none }
+    if stat?.kind != :folder { return false }
+    if is_same(stat, photos_stat) { return true }
+  }
+
+  false
 }
 
 fn is_same(first: io.Stat?, second: io.Stat?) -> Bool {
