@@ -91,6 +91,7 @@ fn sample_photos() -> List<(Text, List<u8>)> {
     ("JPG", concat([samples.hex("ffd8"), profile, profile, exif, samples.hex("ffd9")])),
     ("NEF", samples.big_endian_exif()),
     ("CR2", samples.little_endian_exif() + List.filled(200_000, u8(7))),
+    ("DNG", samples.tiff_ep()),
     ("HEIC", samples.heic(brand: "heic")),
     ("HIF", samples.heic(brand: "heix")),
     ("heif", samples.heic(brand: "mif1")),

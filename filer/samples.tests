@@ -37,6 +37,16 @@ pub fn little_endian_exif() -> List<u8> {
   ])
 }
 
+// A raw file that follows TIFF/EP, as a DNG may. It has that same time, but in its first directory,
+// beside a DNGVersion, and no Exif directory.
+pub fn tiff_ep() -> List<u8> {
+  concat([
+    hex("4949 2a00 08000000 0300 0390 0200 14000000 32000000 9192 0200 03000000 32350000"),
+    hex("12c6 0100 04000000 01040000 00000000"),
+    "2027:01:07 09:15:02\0",
+  ])
+}
+
 pub fn box(kind: Str, contents: [u8]) -> List<u8> {
   concat([u32(contents.size + 8).be_bytes(), kind, contents])
 }
