@@ -37,3 +37,41 @@ test "an unset or impossible date is no capture time" {
 test "data that's cut off before the end of the date has no capture time" {
   expect capture_time(big_endian_exif()[..each(0..100)]) is none
 }
+
+type Place = first_directory | exif_directory
+
+// A field is a tag, a kind, a count and a value, which take this many bytes.
+const field_parts = [2, 2, 4, 4]
+
+fn put_number(edit data: List<u8>, number: Int, size: Int, is_big_endian: Bool) {
+  bytes = copy u32(number).le_bytes()[..size]
+  data.append(if is_big_endian { bytes.reversed() } else { bytes })
+}
+
+// The date is at 8, then comes the Exif directory at 28, and the first directory is last.
+test "a capture time is read from either directory, among any other fields" (
+  place: Place,
+  has_exif_directory: Bool,
+  is_big_endian: Bool,
+  other_tags: List<u8>,
+) {
+  date = [[date_time_original_tag, ascii_kind, 20, 8]].list()
+  others = other_tags.map(tag => [Int(tag), ascii_kind, 20, 8])
+  exif = if place == :exif_directory { others + date } else { others }
+  var first = if place == :first_directory { others + date } else { others }
+  if has_exif_directory or place == :exif_directory { first.push([exif_directory_tag, 4, 1, 28]) }
+
+  var data = hex(if is_big_endian { "4d4d 002a" } else { "4949 2a00" })
+  put_number(edit data, 28 + 2 + exif.size * field_size + 4, 4, is_big_endian)
+  data.extend("2027:01:07 09:15:02\0")
+  for directory in [exif, first] {
+    put_number(edit data, directory.size, 2, is_big_endian)
+    for field in directory {
+      for index, size in field_parts { put_number(edit data, field[index], size, is_big_endian) }
+    }
+
+    data.put_be32(0)
+  }
+
+  expect capture_time(data) == time.parse("2027-01-07T09:15:02Z")
+}
