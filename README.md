@@ -25,7 +25,7 @@ fn main() {
 ```
 
 - **Cameras.** The photo folder has one folder for each camera, with any folders inside that. A call takes one slate for each camera, so make a call for each day.
-- **Photos** can be JPEG, HEIC, or a raw format that's built on TIFF, such as DNG, CR2, NEF or ARW. The capture time is Exif's DateTimeOriginal, with its subsecond.
+- **Photos** can be JPEG, HEIC, or a raw format that's a plain TIFF file, such as DNG, CR2, NEF or ARW. CR3, RAF, ORF and RW2 aren't read, and are listed as `:no_capture_time`. The capture time is Exif's DateTimeOriginal, with its subsecond.
 - **Times.** A timecode is a time of day, and `ShootDay.at` gives it a date. For a time after midnight, use the next date, or add `24h`. Time zones play no part.
 - **Unmatched.** Every file that isn't filed is listed with a reason, such as `:outside_windows`, `:several_looks`, `:no_slate`, `:no_capture_time` or `:path_taken`.
 - **Calling it again** adds only the photos that are new, so it also finishes a call that failed or crashed. A tree takes one call at a time, and another fails with `:busy`.

@@ -17,10 +17,20 @@ type Tiff { bytes: [u8], is_big_endian: Bool }
 pub fn capture_time(bytes: [u8]) -> Moment? {
   if not bytes.starts_with("MM") and not bytes.starts_with("II") { return none }
   tiff = Tiff { bytes, is_big_endian: bytes.starts_with("MM") }
-  pointer = try tiff.find_field(try tiff.long(4), exif_directory_tag)
-  directory = try tiff.long(pointer + 8)
-  second = try parse_date_time(try tiff.text(directory, date_time_original_tag))
-  subsecond = tiff.text(directory, subsecond_original_tag) else return second
+  first = try tiff.long(4)
+
+  // A raw file that follows TIFF/EP, as a DNG may, keeps the same fields in its first directory.
+  tiff.time_in_exif_directory(first) else tiff.time_in(first)
+}
+
+fn Tiff.time_in_exif_directory(self, first: u32) -> Moment? {
+  pointer = try @find_field(first, exif_directory_tag)
+  @time_in(try @long(pointer + 8))
+}
+
+fn Tiff.time_in(self, directory: u32) -> Moment? {
+  second = try parse_date_time(try @text(directory, date_time_original_tag))
+  subsecond = @text(directory, subsecond_original_tag) else return second
   second + parse_fraction(subsecond)
 }
 
