@@ -143,7 +143,7 @@ pub fn file_photos(
   }
 
   // No file is read whole if it's larger than a photo can be, on a card or in the tree.
-  claim before grants.Readable.read(_, _, max_bytes) { max_bytes <= photo_folder.max_photo_bytes }
+  claim before grants.Readable.read(_, _, max_bytes) { max_bytes <= 4 * 1024 * 1024 * 1024 }
 
   // Nothing is replaced, renamed or removed.
   claim never uses files except [

@@ -25,6 +25,12 @@ test "the date of the last edit doesn't stand in for a missing capture time" {
   expect capture_time(big_endian_exif().replace(hex("9003"), hex("9004"))) is none
 }
 
+test "if both directories have a capture time, the Exif one's is taken" {
+  // This makes the first directory's DateTime of 2030 a DateTimeOriginal.
+  data = big_endian_exif().replace(hex("0132 0002"), hex("9003 0002"))
+  expect capture_time(data) == time.parse("2027-01-07T09:15:02.250Z")
+}
+
 test "a date that isn't stored as text is no capture time" {
   expect capture_time(big_endian_exif().replace(hex("9003 0002"), hex("9003 0003"))) is none
 }

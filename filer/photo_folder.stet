@@ -11,7 +11,7 @@ import ./tree as trees
 
 // A photo is read into memory whole. A TIFF's offsets can't reach past this, and JPEGs and HEICs
 // are far smaller, so a larger file is damaged or is a video.
-pub const max_photo_bytes = 1 << 32
+const max_photo_bytes = 1 << 32
 
 pub data Photo { contents: List<u8>, captured: Moment }
 
@@ -192,7 +192,7 @@ pub fn read(photos: grants.Readable, path: Str) -> Photo? {
 
   // Only a file that starts like a photo is read whole, and no smaller limit turns one away.
   claim before grants.Readable.read(_, _, max_bytes) {
-    last photo_file.has_signature(_) returned true and max_bytes == max_photo_bytes
+    last photo_file.has_signature(_) returned true and max_bytes == 4 * 1024 * 1024 * 1024
   }
 
   if not photo_file.has_signature(photos.read_bytes_at(path, 0, photo_file.signature_size)) {

@@ -16,6 +16,10 @@ test "the longest names leave room for the fingerprint" {
   expect name.size <= 255 and name.contains("_ba7816bf8f01.")
 }
 
+// A later call finds a copy by its name, so cutting it anywhere else would file its photo again.
+expect copy_name("A/{"x".repeat(199)}.{"y".repeat(41)}", "abc").text
+  == "A_{"x".repeat(198)}_ba7816bf8f01.{"y".repeat(40)}"
+
 test "any copy is known by its path" (camera: Text, file: Text, contents: [u8]) {
   expect is_own_file(copy_path(look, copy_name("{camera}/{file}", contents)))
 }
