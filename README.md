@@ -65,15 +65,15 @@ test "a slow camera's photo is filed by the slate's time" with continuity {
 ```
 
 ## What's proved
-Each of these is about one call. They trust Stet's own libraries to list, read and save files, and to compare names without case.
+Each of these is about one call. They trust Stet's own libraries to list, read and save files, and to compare names without case. That a call succeeds when it should, and that each step is handed the right folder, are only tested.
 
-- **Offsets.** A camera's offset is its slate's timecode minus the slate photo's capture time, and a filed photo's corrected time is its capture time plus its own camera's offset. A camera with no slate has no offset, and a slate's photo is one that was found in its camera's folder. The capture time is read from the same bytes that are filed. That it's read correctly is only tested.
+- **Offsets.** A camera's offset is its slate's timecode minus the slate photo's capture time, and a filed photo's corrected time is its capture time plus its own camera's offset. A camera with no slate has no offset. The capture time is read from the same bytes that are filed. That it's read correctly is only tested.
 - **Windows.** A photo is filed under a look only if its corrected time is in one of that look's windows, counting the start but not the end, and in no other look's. Matching never turns away a time that fits exactly one look, if its camera has a slate.
 - **Every file is accounted for.** The search of the photo folder goes into every folder, however deep, unless that's hidden. Each file that it finds, hidden or not, is in the report exactly once, as filed or as unmatched, apart from the package's own files in a tree that's inside the photo folder. Recognizing those is only tested, and so are listing a hidden folder in place of its files, and noticing a name that a damaged card can't look up.
 - **Filed means that it's there.** A photo is reported as filed only if its own bytes were saved at that path, or were read back from a file that was already there. A photo is saved at most once, with its own bytes, and never if it's listed as unmatched.
 - **Unmatched has a cause.** It isn't a file, it's in the tree, it couldn't be read, no capture time was found, matching turned it away, the tree already had a file with its copy's name, or something was at its copy's path. That the report names the right cause is only tested.
-- **Names.** Apart from the tree itself, each folder that's made is part of a matched look's path, which is three folders deep, and a copy goes directly inside that. No name is empty, has a slash or a backslash, or starts with a dot, so none is "..".
-- **Schedules.** One is refused exactly when a window ends before it starts, or two different looks would share a folder.
+- **Names.** Apart from the tree itself, each folder that's made is part of a matched look's path, which is three folders deep, and a copy goes directly inside that. None of those names is empty, has a slash or a backslash, or starts with a dot, so none is "..".
+- **Schedules.** One is refused exactly when a window ends before it starts, or two different looks' folders are spelled alike but for case or how an accent was typed. Spelling and comparing them is only tested.
 - **Nothing is harmed.** The package only reads, makes folders, saves new files and locks a file of its own, so it never replaces or removes anything. It holds that lock whenever it looks for earlier copies or saves one.
 - **Memory.** No file over 4 GiB is read whole. A smaller one that starts like a photo is, so the importer needs room for its largest photo twice over.
 
@@ -81,6 +81,7 @@ Each of these is about one call. They trust Stet's own libraries to list, read a
 - Reading timecodes, recognizing each format and reading its capture time. A photo in each format is filed from end to end, but the files are built by hand from the formats' layouts, and none came from a real camera.
 - How a look's folders and a copy are spelled, and that different photos get different names.
 - That a photo isn't copied a second time by a later call, by calls at once, or after a crash or a failing disk, and that a reported copy survives a power cut.
+- Refusing a slate whose photo isn't among its own camera's.
 - Refusing a tree that's the photo folder, holds a slate's photo, or would put a look's folder in the photo folder.
 
 One check inside the `cursor` library, which reads HEIC files, isn't proved and is made at run time.
