@@ -7,6 +7,7 @@ must only panic explicitly
 
 import grants
 import io
+import ./filer/choices as choosing
 import ./filer/clocks
 import ./filer/names
 import ./filer/photo_folder
@@ -27,6 +28,12 @@ pub type InvalidSchedule = schedules.InvalidSchedule
 pub type Slate = clocks.Slate
 pub type InvalidSlate = clocks.InvalidSlate
 pub type Clocks = clocks.Clocks
+
+pub type Choice = choosing.Choice
+pub type Scope = choosing.Scope
+pub type Who = choosing.Who
+pub type InvalidChoice = choosing.InvalidChoice
+pub type ChoiceProblem = choosing.ChoiceProblem
 
 pub type Placement = placement.Placement
 pub type Reason = placement.Reason
@@ -52,11 +59,12 @@ spec fn holds_lock() -> Bool {
 }
 
 // Copies each photo into `tree`, under the look that was being shot when it was taken. `photos` has
-// a folder for each camera, and `slates` has a slate for each.
+// a folder for each camera, and `slates` has a slate for each. `choices` say who is in the photos
+// of a shared setup. Like slates, they have to be given on each call.
 //
-// A bad slate is refused before anything is written. If a copy can't be saved, the call fails, and
-// keeps the copies that it has made. Calling it again finishes the job. But if something else
-// has a copy's path, only that photo is held back, and it's listed as unmatched.
+// A bad slate or choice is refused before anything is written. If a copy can't be saved, the call
+// fails, and keeps the copies that it has made. Calling it again finishes the job. But if something
+// else has a copy's path, only that photo is held back, and it's listed as unmatched.
 //
 // While one call is filing into a tree, another fails with an `io.Error` whose reason is `:busy`.
 pub fn file_photos(
@@ -64,7 +72,8 @@ pub fn file_photos(
   slates: [Slate],
   schedule: Schedule,
   tree: grants.Writable,
-) -> Report fails InvalidSlate | TreeIsPhotoFolder | io.Error uses files {
+  choices: [Choice] = [],
+) -> Report fails InvalidSlate | InvalidChoice | TreeIsPhotoFolder | io.Error uses files {
   // Each slate's camera has the offset that its slate gives.
   claim if succeeds {
     every slate in slates {
@@ -107,7 +116,7 @@ pub fn file_photos(
 
   claim if succeeds {
     every item in result.unmatched {
-      any file_photo(_, entry, _, _, _, _) failed Reason(reason) {
+      any file_photo(_, entry, _, _, _, _, _) failed Reason(reason) {
         item.photo == entry.name and item.reason == reason
       }
     }
@@ -117,7 +126,7 @@ pub fn file_photos(
 
   // A copy is only ever saved under a look that a photo was placed in.
   claim before grants.Writable.save_new(_, path, _) {
-    last placement.place(_, _, _, _) returned placed
+    last placement.place(_, _, _, _, _) returned placed
       and last trees.copy_name(_, _) returned name
       and path == trees.copy_path(placed.look, name)
   }
@@ -125,7 +134,7 @@ pub fn file_photos(
   // Besides the tree itself, the only folders that are made are those of such a look.
   claim before grants.Writable.make_folders(_, folder, _) {
     folder == "."
-      or (last placement.place(_, _, _, _) returned placed and folder == placed.look.folder())
+      or (last placement.place(_, _, _, _, _) returned placed and folder == placed.look.folder())
   }
 
   // Whatever the schedule and the cards say, no name adds a level or leads out of its folder.
@@ -134,12 +143,13 @@ pub fn file_photos(
     folder == "." or names.is_safe_path(folder, 3)
   }
 
-  // Nothing is written until the slates and the photo folder have been accepted.
+  // Nothing is written until the slates, the choices and the photo folder have been accepted.
   claim before grants.Writable.make_folders(_, _, _) {
     photo_folder.read_clocks returned _
       and photo_folder.list returned _
       and photo_folder.check_slates returned _
       and photo_folder.check_looks returned _
+      and photo_folder.check_choices returned _
   }
 
   // No file is read whole if it's larger than a photo can be, on a card or in the tree.
@@ -166,6 +176,7 @@ pub fn file_photos(
   entries = photo_folder.list(photos, slates, tree.readable)
   photo_folder.check_slates(slates, entries)
   photo_folder.check_looks(photos, schedule, tree.readable)
+  checked = photo_folder.check_choices(photos, choices, schedule, tree.readable)
 
   tree.make_folders(".")
   trees.with_lock(tree, () => {
@@ -177,7 +188,9 @@ pub fn file_photos(
         report.mentions(photo) == entries[..index].count(done => done.name == photo)
       }
 
-      filed = file_photo(photos, entry, cameras, schedule, tree, earlier) catch Reason(reason) {
+      filed = file_photo(
+        photos, entry, cameras, schedule, checked, tree, earlier,
+      ) catch Reason(reason) {
         report.unmatched.push(Unmatched { photo: entry.name, reason })
         continue
       }
@@ -194,6 +207,7 @@ fn file_photo(
   entry: photo_folder.Entry,
   cameras: Clocks,
   schedule: Schedule,
+  choices: [Choice],
   tree: grants.Writable,
   earlier: trees.EarlierCopies,
 ) -> Filed {
@@ -204,7 +218,7 @@ fn file_photo(
   // The time that was judged and the bytes that are saved both come from this photo.
   claim before grants.Writable.save_new(_, _, contents) {
     last photo_folder.read(_, path) returned some(photo)
-      and last placement.place(_, _, _, _) returned placed
+      and last placement.place(_, _, _, _, _) returned placed
       and path == entry.name
       and placed.captured == photo.captured
       and contents == photo.contents
@@ -235,7 +249,7 @@ fn file_photo(
 
   claim if fails Reason(_) { grants.Writable.save_new never returned _ }
   claim if succeeds {
-    last placement.place(_, _, _, _) returned placed and result.placement == placed
+    last placement.place(_, _, _, _, _) returned placed and result.placement == placed
   }
 
   // A photo gets one copy at most. If it already has one, that has to be under the same look.
@@ -257,7 +271,7 @@ fn file_photo(
       or photo_folder.read returned none
       or placement.place failed _
       or (last trees.copy_name(_, _) returned name and earlier.path_of(name) is not none)
-      or (last placement.place(_, _, _, _) returned placed
+      or (last placement.place(_, _, _, _, _) returned placed
         and last trees.copy_name(_, _) returned name
         and grants.Readable.stat(name: trees.copy_path(placed.look, name)) returned some(_))
   }
@@ -274,10 +288,11 @@ fn file_photo(
 
   photo = found else fail Reason.no_capture_time
   name = trees.copy_name(entry.name, photo.contents)
+  counted = choosing.counted_for(entry.name, choices)
 
   // An earlier copy that this call disagrees with may be misfiled, or may be from another day's
   // schedule. So it's reported, and left where it is.
-  placed = placement.place(entry.name, photo.captured, cameras, schedule) catch reason {
+  placed = placement.place(entry.name, photo.captured, cameras, schedule, counted) catch reason {
     fail if earlier.path_of(name) is some(path) { Reason.filed_elsewhere(path) } else { reason }
   }
 

@@ -610,7 +610,7 @@ test "running out of time fails the call, and isn't blamed on a photo" {
   earlier = trees.EarlierCopies.find(tree.readable)
 
   expect tasks.limit_waits(0s, () => {
-    file_photo(grants.readable("cards"), entry, cameras, todays_schedule(), tree, earlier)
+    file_photo(grants.readable("cards"), entry, cameras, todays_schedule(), [], tree, earlier)
   }) fails io.Error { reason: :canceled, .. }
 }
 

@@ -2,6 +2,7 @@
 
 import grants
 import io
+import ./choices { Choice, InvalidChoice, in_order }
 import ./clocks { Clocks, InvalidSlate, Slate, camera_of }
 import ./names { is_hidden, path_key }
 import ./photo_file
@@ -224,4 +225,27 @@ pub fn read_clocks(photos: grants.Readable, slates: [Slate]) -> Clocks {
   }
 
   cameras
+}
+
+pub fn check_choices(
+  photos: grants.Readable,
+  choices: [Choice],
+  schedule: Schedule,
+  tree: grants.Readable,
+) -> List<Choice> {
+  checked = in_order(choices)
+  for choice in checked {
+    if not choice.is_in(schedule) { fail InvalidChoice { choice, problem: :not_in_schedule } }
+    if choice.covers is :camera(camera) and not has_camera(photos, camera, tree) {
+      fail InvalidChoice { choice, problem: :no_such_camera }
+    }
+  }
+
+  checked
+}
+
+// It goes by the listing, since a disk that ignores case would find the folder by any spelling.
+fn has_camera(photos: grants.Readable, camera: Str, tree: grants.Readable) -> Bool {
+  found = photos.list(".").first_where(entry => entry.name == camera) else return false
+  found.stat.kind == :folder and not is_hidden(camera) and not is_same(found.stat, tree.stat("."))
 }

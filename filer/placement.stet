@@ -1,11 +1,13 @@
 // Decides which look a photo belongs to.
 
 import system
+import ./choices { Choice }
 import ./clocks { Clocks, correct }
 import ./schedule { Look, Schedule }
 
-// `captured` is by the camera's clock, and `corrected` is by the slate's.
-pub data Placement { look: Look, captured: Moment, corrected: Moment }
+// `captured` is by the camera's clock, and `corrected` is by the slate's. `choices` is those that
+// counted for the photo.
+pub data Placement { look: Look, captured: Moment, corrected: Moment, choices: List<Choice> = [] }
 
 // Why a photo wasn't filed. Each Moment is its corrected time.
 pub type Reason =
@@ -18,7 +20,9 @@ pub type Reason =
   | outside_windows(Moment)
   // A guess could put it under the wrong actor, so a person has to choose.
   | several_looks(Moment, List<Look>)
-  // An earlier call, with another slate or schedule, left a copy at this path in the tree.
+  // None of the looks that were being shot fits all of the choices that counted.
+  | against_choices(Moment, List<Look>, List<Choice>)
+  // An earlier call, with another slate, schedule or choice, left a copy at this path in the tree.
   | filed_elsewhere(Text)
   // Something else is at its copy's path: a folder, a link, or a copy that's damaged or edited.
   | path_taken(Text)
@@ -35,23 +39,39 @@ Reason is Shown {
       :no_slate => "it isn't from a camera that has a slate"
       :outside_windows(at) => "no look was being shot at {at}"
       :several_looks(at, looks) => "at {at} it could be {looks.map(look => "{look}").join(" or ")}"
-      :filed_elsewhere(path) => "it's already filed as {path}, by another slate or schedule"
+      :against_choices(at, looks, counted) => {
+        shot = looks.map(look => "{look}").join(" or ")
+        "at {at} it could only be {shot}, but {counted.map(choice => "{choice}").join(" and ")}"
+      }
+      :filed_elsewhere(path) => "it's already filed as {path}, by another slate, schedule or choice"
       :path_taken(path) => "its copy belongs at {path}, but what's there isn't an exact copy"
       :in_tree => "it's in the tree, where nothing is taken for a camera's photo"
     }
   }
 }
 
-pub fn place(photo: Str, captured: Moment, clocks: Clocks, schedule: Schedule) -> Placement
-    fails Reason {
+// `counted` is the choices that count for this photo.
+pub fn place(
+  photo: Str,
+  captured: Moment,
+  clocks: Clocks,
+  schedule: Schedule,
+  counted: [Choice] = [],
+) -> Placement fails Reason {
   claim if succeeds {
-    result.captured == captured and result.is_right(photo, clocks, schedule)
+    result.captured == captured
+      and result.choices == counted
+      and result.is_right(photo, clocks, schedule)
+  }
+
+  claim if succeeds and counted.is_empty() {
+    schedule.is_only_shooting(result.look, result.corrected)
   }
 
   // A photo that fits exactly one look is never turned away.
   claim every look: Look {
     if clocks.offset_for(photo) is some(offset)
-        and schedule.is_only_shooting(look, captured + offset) {
+        and is_only_one_left(look, captured + offset, schedule, counted) {
       succeeds
     }
   }
@@ -60,13 +80,27 @@ pub fn place(photo: Str, captured: Moment, clocks: Clocks, schedule: Schedule) -
   corrected = correct(captured, offset)
   looks = schedule.looks_at(corrected)
   if looks.is_empty() { fail :outside_windows(corrected) }
-  if looks.size > 1 { fail :several_looks(corrected, looks) }
-  Placement { look: looks[0], captured, corrected }
+
+  left = looks.filter(look => counted.all(choice => choice.fits(look)))
+  if left.is_empty() { fail :against_choices(corrected, looks, copy counted) }
+  if left.size > 1 { fail :several_looks(corrected, left) }
+  Placement { look: left[0], captured, corrected, choices: copy counted }
 }
 
-// The time was corrected by this photo's own camera's offset, and is in no other look's window.
+// The time was corrected by this photo's own camera's offset, and leaves no other look.
 pub spec fn Placement.is_right(self, photo: Str, clocks: Clocks, schedule: Schedule) -> Bool {
   clocks.offset_for(photo) is some(offset)
     and @corrected == @captured + offset
-    and schedule.is_only_shooting(@look, @corrected)
+    and is_only_one_left(@look, @corrected, schedule, @choices)
+}
+
+// The look was being shot at this time, and fits every choice.
+spec fn is_left(look: Look, at: Moment, schedule: Schedule, counted: [Choice]) -> Bool {
+  schedule.is_shooting(look, at) and every choice in counted { choice.fits(look) }
+}
+
+spec fn is_only_one_left(look: Look, at: Moment, schedule: Schedule, counted: [Choice]) -> Bool {
+  is_left(look, at, schedule, counted) and every window in schedule.windows {
+    window.look == look or not is_left(window.look, at, schedule, counted)
+  }
 }

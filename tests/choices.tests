@@ -1,0 +1,153 @@
+// Choices, as an importer sees them. Anna and Ben share a setup from 09:00 to 10:00.
+
+import continuity { Choice, ChoiceProblem, InvalidChoice, Look, Reason, Report, Schedule, Scope }
+import continuity { ShootDay, Slate, StandInCamera, Window }
+import file_details
+import grants
+import io
+import time
+
+with continuity
+
+const day = ShootDay { date: time.Date { year: 2027, month: 1, day: 7 }, frame_rate: 24 }
+const dry = Look { scene: "12", character: "Anna", name: "Dry" }
+const suit = Look { scene: "12", character: "Ben", name: "Suit" }
+const wet = Look { scene: "12", character: "Anna", name: "Wet" }
+const gown = Look { scene: "14", character: "Anna", name: "Gown" }
+
+const camera_a = StandInCamera { name: "A", clock_error: -45m }
+const camera_b = StandInCamera { name: "B", clock_error: 2h }
+
+fn at(clock: Str) -> Moment {
+  day.at("{clock}:00:00") catch _ { panic("that's a time") }
+}
+
+fn todays_schedule() -> Schedule {
+  Schedule([
+    Window { look: dry, start: at("09:00"), end: at("10:00") },
+    Window { look: suit, start: at("09:00"), end: at("10:00") },
+    Window { look: wet, start: at("09:45"), end: at("10:00") },
+    Window { look: gown, start: at("11:00"), end: at("12:00") },
+  ])
+}
+
+fn shoot() -> List<Slate> {
+  _ = camera_a.photograph("9998.JPG", at("09:05"))
+  _ = camera_a.photograph("9999.JPG", at("09:06"))
+  _ = camera_a.photograph("0001.JPG", at("09:07"))
+  _ = camera_a.photograph("0002.JPG", at("09:50"))
+  _ = camera_a.photograph("0003.JPG", at("10:00"))
+  _ = camera_a.photograph("0004.JPG", at("11:30"))
+  _ = camera_b.photograph("1.JPG", at("09:06"))
+  _ = camera_b.photograph("2.JPG", at("11:10"))
+  [camera_a, camera_b].map(camera => camera.photograph_slate("s.JPG", at("08:00")))
+}
+
+fn file_cards(slates: [Slate], choices: [Choice]) -> Report {
+  tree = grants.writable("tree")
+  continuity.file_photos(grants.readable("cards"), slates, todays_schedule(), tree, choices)
+}
+
+fn anna(covers: Scope) -> Choice { Choice { covers, who: :character("Anna") } }
+fn ben(covers: Scope) -> Choice { Choice { covers, who: :character("Ben") } }
+
+// Each filed photo, with its look and the choices that counted.
+fn filings(report: Report) -> List<(Text, Look, List<Choice>)> {
+  report.filed.map(item => (item.photo, item.placement.look, item.placement.choices))
+}
+
+fn reason_for(report: Report, photo: Str) -> Reason? {
+  (try report.unmatched.first_where(item => item.photo == photo)).reason
+}
+
+// The folder of each file in the tree that has this photo's bytes.
+fn copies_of(photo: Str) -> List<Text> {
+  paths = Fs.files.keys().filter(path => Fs.files[path] == Fs.files["cards/{photo}"])
+  paths.filter_map(path => path.strip_prefix("tree/").map(rest => "{rest.cut_last('/').0}"))
+}
+
+fn expect_refused(slates: [Slate], choice: Choice, problem: ChoiceProblem) {
+  good = anna(:camera("A"))
+  expect file_cards(slates, [good, choice]) fails InvalidChoice { choice, problem }
+  expect not Fs.is_folder("tree")
+}
+
+test "with no choices, the photos of a shared setup are unmatched" {
+  report = file_cards(shoot(), [])
+  expect filings(report) == [("A/0004.JPG", gown, []), ("B/2.JPG", gown, [])]
+  expect report.unmatched.map(item => (item.photo, item.reason)) == [
+    ("A/0001.JPG", :several_looks(at("09:07"), [dry, suit])),
+    ("A/0002.JPG", :several_looks(at("09:50"), [dry, suit, wet])),
+    ("A/0003.JPG", :outside_windows(at("10:00"))),
+    ("A/9998.JPG", :several_looks(at("09:05"), [dry, suit])),
+    ("A/9999.JPG", :several_looks(at("09:06"), [dry, suit])),
+    ("A/s.JPG", :outside_windows(at("08:00"))),
+    ("B/1.JPG", :several_looks(at("09:06"), [dry, suit])),
+    ("B/s.JPG", :outside_windows(at("08:00"))),
+  ]
+}
+
+test "a change of mind leaves the first copy, and makes no other" {
+  slates = shoot()
+  is_ben = ben(:camera("B"))
+  first = file_cards(slates, [is_ben])
+  expect filings(first) == [("A/0004.JPG", gown, []), ("B/1.JPG", suit, [is_ben])]
+  expect reason_for(first, "B/2.JPG") == :against_choices(at("11:10"), [gown], [is_ben])
+
+  files = Fs.files
+  expect file_cards(slates, [is_ben]) == first and Fs.files == files
+
+  is_anna = anna(:camera("B"))
+  third = file_cards(slates, [is_anna])
+  expect reason_for(third, "B/1.JPG") == :filed_elsewhere(first.filed[1].filed_as)
+  expect filings(third) == [("A/0004.JPG", gown, []), ("B/2.JPG", gown, [is_anna])]
+
+  fourth = file_cards(slates, [])
+  expect reason_for(fourth, "B/1.JPG") == :filed_elsewhere(first.filed[1].filed_as)
+  expect copies_of("B/1.JPG") == ["12/Ben/Suit"]
+}
+
+test "a choice may be for a camera with no slate or no photos, and changes nothing" {
+  slates = shoot()
+  io.make_folders("cards/C")
+  Fs.write_file("cards/B/clip.MOV", "a video")
+  report = file_cards(slates[..1], [ben(:camera("B")), ben(:camera("C"))])
+  expect reason_for(report, "B/1.JPG") == :no_slate
+  expect report == file_cards(slates[..1], [])
+}
+
+test "a choice is refused unless the schedule has its character or look, spelled just so" {
+  choice = Choice {
+    covers: :camera("A"),
+    who: each(:character("anna"), :look(Look { ..suit, scene: "14" })),
+  }
+
+  expect_refused(shoot(), choice, :not_in_schedule)
+}
+
+test "a choice is refused unless its camera is a folder at the top, spelled just so" {
+  Fs.ignores_case = each(false, true)
+  slates = shoot()
+  io.make_folders("cards/A/DCIM")
+  io.make_folders("cards/.Trashes")
+  Fs.write_file("cards/notes", "")
+  file_details.make_symlink("A", "cards/link")
+  camera = each("C", "a", "A/", "A/DCIM", ".Trashes", "notes", "link", "", ".", "..")
+  expect_refused(slates, ben(:camera(camera)), :no_such_camera)
+}
+
+test "a tree inside the photo folder isn't a camera" {
+  slates = shoot()
+  io.make_folders("cards/filed")
+  choice = ben(:camera("filed"))
+  tree = grants.writable("cards/filed")
+  expect continuity.file_photos(grants.readable("cards"), slates, todays_schedule(), tree, [
+    choice,
+  ]) fails InvalidChoice { choice, problem: :no_such_camera }
+}
+
+test "a refusal says which choice it is, and why" {
+  refusal = InvalidChoice { choice: ben(:camera("C")), problem: :no_such_camera }
+  expect "{refusal}"
+    == `the choice "camera C is Ben" is refused, since the photo folder has no such camera`
+}
