@@ -176,7 +176,7 @@ pub fn file_photos(
   entries = photo_folder.list(photos, slates, tree.readable)
   photo_folder.check_slates(slates, entries)
   photo_folder.check_looks(photos, schedule, tree.readable)
-  checked = photo_folder.check_choices(photos, choices, schedule, tree.readable)
+  checked = photo_folder.check_choices(photos, choices, entries, schedule, tree.readable)
 
   tree.make_folders(".")
   trees.with_lock(tree, () => {
@@ -207,7 +207,7 @@ fn file_photo(
   entry: photo_folder.Entry,
   cameras: Clocks,
   schedule: Schedule,
-  choices: [Choice],
+  choices: [choosing.CheckedChoice],
   tree: grants.Writable,
   earlier: trees.EarlierCopies,
 ) -> Filed {
@@ -288,7 +288,8 @@ fn file_photo(
 
   photo = found else fail Reason.no_capture_time
   name = trees.copy_name(entry.name, photo.contents)
-  counted = choosing.counted_for(entry.name, choices)
+  counted =
+    choosing.counted_for(choosing.Shot { path: entry.name, captured: photo.captured }, choices)
 
   // An earlier copy that this call disagrees with may be misfiled, or may be from another day's
   // schedule. So it's reported, and left where it is.

@@ -1,19 +1,26 @@
 // Lets a person say who is in a photo, which a time alone can't tell when actors share a setup.
 
+import system
 import ./clocks { camera_of }
 import ./schedule { Look, Schedule }
 
 // A name has to be spelled exactly as it is in the schedule.
 pub type Who = character(Text) | look(Look)
 
-// A camera is named by its folder.
-pub type Scope = camera(Text)
+// A photo is named by its path in the photo folder, and a camera by its folder.
+pub type Scope =
+  | photo(Text)
+  // Every photo that their camera captured from the first's time to the last's, both included.
+  | run(Text, Text)
+  | camera(Text)
 
 pub data Choice { covers: Scope, who: Who }
 
 Choice is Shown {
   fn text(self) -> Text {
     photos = match @covers {
+      :photo(photo) => "the photo {photo}"
+      :run(first, last) => "the run from {first} to {last}"
       :camera(camera) => "camera {camera}"
     }
 
@@ -24,7 +31,17 @@ Choice is Shown {
   }
 }
 
-pub type ChoiceProblem = not_in_schedule | no_such_camera
+// Each Text is the photo that's at fault.
+pub type ChoiceProblem =
+  | not_in_schedule
+  | no_such_camera
+  | unreadable(Text, system.FsError)
+  | no_capture_time(Text)
+  | no_camera(Text)
+  // Its path leads to a photo, but not to one that's among its camera's.
+  | not_listed(Text)
+  | different_cameras
+  | ends_before_start
 
 pub data InvalidChoice { choice: Choice, problem: ChoiceProblem }
 
@@ -33,6 +50,13 @@ InvalidChoice is Shown {
     why = match @problem {
       :not_in_schedule => "the schedule has no such character or look"
       :no_such_camera => "the photo folder has no such camera"
+      :unreadable(photo, error) => "{photo} couldn't be read: {error}"
+      :no_capture_time(photo) => "{photo} has no capture time"
+      :no_camera(photo) => "{photo} isn't in a camera's folder"
+      :not_listed(photo) => "{photo} is in the tree, or behind a link or a hidden folder, "
+        + "or its camera's folder is spelled another way"
+      :different_cameras => "its ends are from different cameras"
+      :ends_before_start => "its last photo was captured before its first"
     }
 
     "the choice \"{@choice}\" is refused, since {why}"
@@ -62,6 +86,8 @@ pub fn in_order(choices: [Choice]) -> List<Choice> {
 // No two different choices have the same key.
 fn Choice.sort_key(self) -> (List<Text>, List<Text>) {
   photos: List<Text> = match @covers {
+    :photo(photo) => ["photo", photo]
+    :run(first, last) => ["run", first, last]
     :camera(camera) => ["camera", camera]
   }
 
@@ -71,7 +97,33 @@ fn Choice.sort_key(self) -> (List<Text>, List<Text>) {
   }
 }
 
-// Returns the choices that count for this photo.
-pub fn counted_for(photo: Str, choices: [Choice]) -> List<Choice> {
-  choices.filter(choice => choice.covers is :camera(camera) and camera_of(photo) == camera)
+// A photo, as a choice knows it. `captured` is by its camera's clock.
+pub data Shot { path: Text, captured: Moment }
+
+// What a choice covers, once the photos that it names have been read.
+pub type Reach = photo(Shot) | run(Shot, Shot) | camera(Text)
+
+pub data CheckedChoice { choice: Choice, reach: Reach }
+
+fn Reach.covers(self, shot: Shot) -> Bool {
+  camera = camera_of(shot.path)
+  match self {
+    :photo(named) => named.path == shot.path
+    :run(first, last) =>
+      camera_of(first.path) == camera and first.captured <= shot.captured <= last.captured
+    :camera(named) => camera == named
+  }
+}
+
+table breadth(reach: Reach) -> Int {
+  :photo(_)  => 1
+  :run(_, _) => 2
+  :camera(_) => 3
+}
+
+// Returns the choices that count for this photo, which are those of the narrowest kind to cover it.
+pub fn counted_for(shot: Shot, choices: [CheckedChoice]) -> List<Choice> {
+  covering = choices.filter(item => item.reach.covers(shot))
+  narrowest = covering.map(item => breadth(item.reach)).min() else return []
+  covering.filter(item => breadth(item.reach) == narrowest).map(item => item.choice)
 }

@@ -2,7 +2,9 @@
 
 import grants
 import io
-import ./choices { Choice, InvalidChoice, in_order }
+import ./choices {
+  CheckedChoice, Choice, ChoiceProblem, InvalidChoice, Reach, Scope, Shot, in_order,
+}
 import ./clocks { Clocks, InvalidSlate, Slate, camera_of }
 import ./names { is_hidden, path_key }
 import ./photo_file
@@ -230,18 +232,64 @@ pub fn read_clocks(photos: grants.Readable, slates: [Slate]) -> Clocks {
 pub fn check_choices(
   photos: grants.Readable,
   choices: [Choice],
+  entries: [Entry],
   schedule: Schedule,
   tree: grants.Readable,
-) -> List<Choice> {
-  checked = in_order(choices)
-  for choice in checked {
+) -> List<CheckedChoice> {
+  if choices.is_empty() { return [] }
+  listed =
+    Set.of(entries.filter(entry => entry.ruled_out is none).map(entry => listed_as(entry.name)))
+
+  var checked = List<CheckedChoice>()
+  for choice in in_order(choices) {
     if not choice.is_in(schedule) { fail InvalidChoice { choice, problem: :not_in_schedule } }
-    if choice.covers is :camera(camera) and not has_camera(photos, camera, tree) {
-      fail InvalidChoice { choice, problem: :no_such_camera }
+    reach = reach_of(photos, choice.covers, listed, tree) catch ChoiceProblem(problem) {
+      fail InvalidChoice { choice, problem }
     }
+
+    checked.push(CheckedChoice { choice, reach })
   }
 
   checked
+}
+
+// Two paths with the same key name the same photo, by the rule of `Entry.is_photo_of`.
+fn listed_as(path: Str) -> (Text?, Text) { (camera_of(path), path_key(path)) }
+
+fn reach_of(
+  photos: grants.Readable,
+  scope: Scope,
+  listed: Set<(Text?, Text)>,
+  tree: grants.Readable,
+) -> Reach {
+  match scope {
+    :photo(path) => :photo(read_named(photos, path, listed))
+    :run(first_path, last_path) => {
+      first = read_named(photos, first_path, listed)
+      last = read_named(photos, last_path, listed)
+      if camera_of(first_path) != camera_of(last_path) { fail ChoiceProblem.different_cameras }
+      if last.captured < first.captured { fail ChoiceProblem.ends_before_start }
+      :run(first, last)
+    }
+    :camera(camera) => {
+      if not has_camera(photos, camera, tree) { fail ChoiceProblem.no_such_camera }
+      :camera(camera)
+    }
+  }
+}
+
+// Reads a photo that a choice names, and refuses what would be refused as a slate's.
+fn read_named(photos: grants.Readable, path: Str, listed: Set<(Text?, Text)>) -> Shot {
+  found = read(photos, path) catch e {
+    // Running out of time says nothing about the choice.
+    if e.reason is :canceled | :busy { fail e }
+    fail ChoiceProblem.unreadable(path, e.reason)
+  }
+
+  photo = found else fail ChoiceProblem.no_capture_time(path)
+  if camera_of(path) is none { fail ChoiceProblem.no_camera(path) }
+  if not listed.has(listed_as(path)) { fail ChoiceProblem.not_listed(path) }
+  Shot { path, captured: photo.captured }
 }
 
 // It goes by the listing, since a disk that ignores case would find the folder by any spelling.

@@ -87,6 +87,63 @@ test "with no choices, the photos of a shared setup are unmatched" {
   ]
 }
 
+test "a run goes by capture time, across the counter's wrap" {
+  run = anna(:run("A/9998.JPG", "A/0003.JPG"))
+  report = file_cards(shoot(), [run])
+  expect filings(report) == [
+    ("A/0001.JPG", dry, [run]),
+    ("A/0004.JPG", gown, []),
+    ("A/9998.JPG", dry, [run]),
+    ("A/9999.JPG", dry, [run]),
+    ("B/2.JPG", gown, []),
+  ]
+  expect reason_for(report, "A/0002.JPG") == :several_looks(at("09:50"), [dry, wet])
+  expect reason_for(report, "A/0003.JPG") == :outside_windows(at("10:00"))
+  expect reason_for(report, "B/1.JPG") == :several_looks(at("09:06"), [dry, suit])
+}
+
+test "a run covers its camera's photos of the same instant as an end, in any folder" {
+  slates = shoot()
+  burst = camera_a.photograph("other/burst.JPG", at("09:06"))
+  for nudge in [-1us, 1us] { _ = camera_a.photograph("{nudge}.JPG", at("09:06") + nudge) }
+  report = file_cards(slates, [ben(:run("A/9999.JPG", "A/9999.JPG"))])
+  expect report.filed.map(item => item.photo) == ["A/0004.JPG", "A/9999.JPG", burst, "B/2.JPG"]
+}
+
+test "only the narrowest kind of choice counts, in any order and however often it's given" {
+  slates = shoot()
+  camera = ben(:camera("A"))
+  run = anna(:run("A/9999.JPG", "A/0002.JPG"))
+  photo = ben(:photo("A/0001.JPG"))
+  look = Choice { covers: :photo("A/0002.JPG"), who: :look(wet) }
+  choices = [camera, run, photo, look].list()
+
+  report = file_cards(slates, each(choices, choices.reversed(), choices + choices))
+  expect filings(report) == [
+    ("A/0001.JPG", suit, [photo]),
+    ("A/0002.JPG", wet, [look]),
+    ("A/9998.JPG", suit, [camera]),
+    ("A/9999.JPG", dry, [run]),
+    ("B/2.JPG", gown, []),
+  ]
+  expect reason_for(report, "A/0004.JPG") == :against_choices(at("11:30"), [gown], [camera])
+  expect file_cards(slates, choices) == report
+}
+
+test "a photo in two runs that disagree isn't filed" {
+  first = anna(:run("A/9998.JPG", "A/9999.JPG"))
+  second = ben(:run("A/9999.JPG", "A/0001.JPG"))
+  report = file_cards(shoot(), each([first, second], [second, first]))
+  expect filings(report) == [
+    ("A/0001.JPG", suit, [second]),
+    ("A/0004.JPG", gown, []),
+    ("A/9998.JPG", dry, [first]),
+    ("B/2.JPG", gown, []),
+  ]
+  expect reason_for(report, "A/9999.JPG")
+    == :against_choices(at("09:06"), [dry, suit], [first, second])
+}
+
 test "a change of mind leaves the first copy, and makes no other" {
   slates = shoot()
   is_ben = ben(:camera("B"))
@@ -111,14 +168,15 @@ test "a choice may be for a camera with no slate or no photos, and changes nothi
   slates = shoot()
   io.make_folders("cards/C")
   Fs.write_file("cards/B/clip.MOV", "a video")
-  report = file_cards(slates[..1], [ben(:camera("B")), ben(:camera("C"))])
+  scopes: List<Scope> = [:camera("B"), :photo("B/1.JPG"), :run("B/1.JPG", "B/2.JPG"), :camera("C")]
+  report = file_cards(slates[..1], [ben(each(scopes))])
   expect reason_for(report, "B/1.JPG") == :no_slate
   expect report == file_cards(slates[..1], [])
 }
 
 test "a choice is refused unless the schedule has its character or look, spelled just so" {
   choice = Choice {
-    covers: :camera("A"),
+    covers: each(Scope.photo("A/9998.JPG"), :camera("A")),
     who: each(:character("anna"), :look(Look { ..suit, scene: "14" })),
   }
 
@@ -144,6 +202,44 @@ test "a tree inside the photo folder isn't a camera" {
   expect continuity.file_photos(grants.readable("cards"), slates, todays_schedule(), tree, [
     choice,
   ]) fails InvalidChoice { choice, problem: :no_such_camera }
+}
+
+test "a choice is refused if its photo would be refused as a slate's" {
+  Fs.ignores_case = true
+  slates = shoot()
+  Fs.write_file("cards/A/clip.MOV", "a video")
+  Fs.write_file("cards/loose.JPG", Fs.files["cards/A/9998.JPG"])
+  _ = camera_a.photograph(".Trashes/1.JPG", at("09:06"))
+  file_details.make_symlink("../B/1.JPG", "cards/A/link.JPG")
+
+  problems: List<(Text, ChoiceProblem)> = [
+    ("A/7.JPG", :unreadable("A/7.JPG", :missing)),
+    ("../A/9998.JPG", :unreadable("../A/9998.JPG", :invalid)),
+    ("A/clip.MOV", :no_capture_time("A/clip.MOV")),
+    ("loose.JPG", :no_camera("loose.JPG")),
+    ("A/.Trashes/1.JPG", :not_listed("A/.Trashes/1.JPG")),
+    ("A/link.JPG", :not_listed("A/link.JPG")),
+    ("a/9998.JPG", :not_listed("a/9998.JPG")),
+  ]
+  (path, problem) = each(problems)
+  scopes: List<Scope> = [:photo(path), :run(path, "A/0004.JPG"), :run("A/s.JPG", path)]
+  expect_refused(slates, ben(each(scopes)), problem)
+}
+
+test "a choice is refused if its photo is in the tree" {
+  slates = shoot()
+  photo = camera_a.photograph("filed/1.JPG", at("09:06"))
+  choice = ben(:photo(photo))
+  tree = grants.writable("cards/A/filed")
+  expect continuity.file_photos(grants.readable("cards"), slates, todays_schedule(), tree, [
+    choice,
+  ]) fails InvalidChoice { choice, problem: :not_listed(photo) }
+}
+
+test "a run is refused if it goes between cameras, or backward" {
+  slates = shoot()
+  expect_refused(slates, ben(:run("A/9998.JPG", "B/1.JPG")), :different_cameras)
+  expect_refused(slates, ben(:run("A/0001.JPG", "A/9998.JPG")), :ends_before_start)
 }
 
 test "a refusal says which choice it is, and why" {
