@@ -116,7 +116,7 @@ pub fn file_photos(
 
   claim if succeeds {
     every item in result.unmatched {
-      any file_photo(_, entry, _, _, _, _, _) failed Reason(reason) {
+      any file_photo(_, entry, _, _, _, _, _, _) failed Reason(reason) {
         item.photo == entry.name and item.reason == reason
       }
     }
@@ -181,6 +181,7 @@ pub fn file_photos(
   tree.make_folders(".")
   trees.with_lock(tree, () => {
     earlier = trees.EarlierCopies.find(tree.readable)
+    var saved = trees.EarlierCopies()
 
     var report = Report { clocks: cameras, filed: [], unmatched: [] }
     for index, entry in entries {
@@ -189,12 +190,13 @@ pub fn file_photos(
       }
 
       filed = file_photo(
-        photos, entry, cameras, schedule, checked, tree, earlier,
+        photos, entry, cameras, schedule, checked, tree, earlier, saved,
       ) catch Reason(reason) {
         report.unmatched.push(Unmatched { photo: entry.name, reason })
         continue
       }
 
+      saved.add(filed.filed_as)
       report.filed.push(filed)
     }
 
@@ -210,6 +212,7 @@ fn file_photo(
   choices: [choosing.CheckedChoice],
   tree: grants.Writable,
   earlier: trees.EarlierCopies,
+  saved: trees.EarlierCopies,  // What this call has filed so far.
 ) -> Filed {
   claim if succeeds {
     result.photo == entry.name and result.placement.is_right(entry.name, cameras, schedule)
@@ -258,6 +261,13 @@ fn file_photo(
     earlier.path_of(name) is none or trees.has_copy(_, look, name) returned true
   }
 
+  claim before trees.save_copy(_, look, name, _) {
+    last choosing.counted_for(_, _) returned counted
+      and (counted.is_empty()
+        or saved.path_of(name) is none
+        or trees.has_copy(_, look, name) returned true)
+  }
+
   // Saving writes the whole photo before it tries the name, so it's only done where there's
   // nothing.
   claim before grants.Writable.save_new(_, path, _) {
@@ -271,6 +281,10 @@ fn file_photo(
       or photo_folder.read returned none
       or placement.place failed _
       or (last trees.copy_name(_, _) returned name and earlier.path_of(name) is not none)
+      or (last trees.copy_name(_, _) returned name
+        and last choosing.counted_for(_, _) returned counted
+        and not counted.is_empty()
+        and saved.path_of(name) is not none)
       or (last placement.place(_, _, _, _, _) returned placed
         and last trees.copy_name(_, _) returned name
         and grants.Readable.stat(name: trees.copy_path(placed.look, name)) returned some(_))
@@ -288,16 +302,20 @@ fn file_photo(
 
   photo = found else fail Reason.no_capture_time
   name = trees.copy_name(entry.name, photo.contents)
-  counted =
-    choosing.counted_for(choosing.Shot { path: entry.name, captured: photo.captured }, choices)
+  counted = choosing.counted_for(photo.shot(entry.name, name), choices)
+
+  // Identical files whose names differ in case are one photo to a choice, even where the disk would
+  // take a copy of each.
+  found_copy =
+    earlier.path_of(name) else (if counted.is_empty() { none } else { saved.path_of(name) })
 
   // An earlier copy that this call disagrees with may be misfiled, or may be from another day's
   // schedule. So it's reported, and left where it is.
   placed = placement.place(entry.name, photo.captured, cameras, schedule, counted) catch reason {
-    fail if earlier.path_of(name) is some(path) { Reason.filed_elsewhere(path) } else { reason }
+    fail if found_copy is some(path) { Reason.filed_elsewhere(path) } else { reason }
   }
 
-  if earlier.path_of(name) is some(path) and not trees.has_copy(tree.readable, placed.look, name) {
+  if found_copy is some(path) and not trees.has_copy(tree.readable, placed.look, name) {
     fail Reason.filed_elsewhere(path)
   }
 

@@ -608,9 +608,19 @@ test "running out of time fails the call, and isn't blamed on a photo" {
   tree = grants.writable("tree")
   tree.make_folders(".")
   earlier = trees.EarlierCopies.find(tree.readable)
+  saved = trees.EarlierCopies()
 
   expect tasks.limit_waits(0s, () => {
-    file_photo(grants.readable("cards"), entry, cameras, todays_schedule(), [], tree, earlier)
+    file_photo(
+      grants.readable("cards"),
+      entry,
+      cameras,
+      todays_schedule(),
+      [],
+      tree,
+      earlier,
+      saved,
+    )
   }) fails io.Error { reason: :canceled, .. }
 }
 

@@ -98,7 +98,13 @@ fn Choice.sort_key(self) -> (List<Text>, List<Text>) {
 }
 
 // A photo, as a choice knows it. `captured` is by its camera's clock.
-pub data Shot { path: Text, captured: Moment }
+pub data Shot { path: Text, copy_key: Text, captured: Moment }
+
+// Identical files that share a copy are one photo. The path is for a file that's changed since the
+// choice was checked, as it may while a card is being unloaded.
+fn Shot.is_same_photo(self, other: Shot) -> Bool {
+  @path == other.path or (camera_of(@path) == camera_of(other.path) and @copy_key == other.copy_key)
+}
 
 // What a choice covers, once the photos that it names have been read.
 pub type Reach = photo(Shot) | run(Shot, Shot) | camera(Text)
@@ -108,7 +114,7 @@ pub data CheckedChoice { choice: Choice, reach: Reach }
 fn Reach.covers(self, shot: Shot) -> Bool {
   camera = camera_of(shot.path)
   match self {
-    :photo(named) => named.path == shot.path
+    :photo(named) => named.is_same_photo(shot)
     :run(first, last) =>
       camera_of(first.path) == camera and first.captured <= shot.captured <= last.captured
     :camera(named) => camera == named

@@ -6,7 +6,7 @@ import ./choices {
   CheckedChoice, Choice, ChoiceProblem, InvalidChoice, Reach, Scope, Shot, in_order,
 }
 import ./clocks { Clocks, InvalidSlate, Slate, camera_of }
-import ./names { is_hidden, path_key }
+import ./names { Name, is_hidden, path_key }
 import ./photo_file
 import ./placement { Reason }
 import ./schedule { Look, Schedule }
@@ -17,6 +17,10 @@ import ./tree as trees
 const max_photo_bytes = 1 << 32
 
 pub data Photo { contents: List<u8>, captured: Moment }
+
+pub fn Photo.shot(self, path: Str, copy_name: Name) -> Shot {
+  Shot { path, copy_key: path_key(copy_name.text), captured: @captured }
+}
 
 // The two folders overlap, so that originals would be taken for copies, or copies for originals.
 pub data TreeIsPhotoFolder {}
@@ -289,7 +293,7 @@ fn read_named(photos: grants.Readable, path: Str, listed: Set<(Text?, Text)>) ->
   photo = found else fail ChoiceProblem.no_capture_time(path)
   if camera_of(path) is none { fail ChoiceProblem.no_camera(path) }
   if not listed.has(listed_as(path)) { fail ChoiceProblem.not_listed(path) }
-  Shot { path, captured: photo.captured }
+  photo.shot(path, trees.copy_name(path, photo.contents))
 }
 
 // It goes by the listing, since a disk that ignores case would find the folder by any spelling.

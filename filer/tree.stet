@@ -57,9 +57,14 @@ fn ends_with_fingerprint(text: Str) -> Bool {
   text.cut_last('_').1 is some(digits) and codec.from_hex(digits)?.size == fingerprint_bytes
 }
 
-// The files that were in the tree before this run. A copy's name says which photo it's of.
+// Files that are already in the tree. A copy's name says which photo it's of.
 pub type EarlierCopies { path_by_name: Map<Text, Text> }
 
+pub fn EarlierCopies.new() -> EarlierCopies { EarlierCopies { path_by_name: Map() } }
+
+pub fn EarlierCopies.add(edit self, path: Str) { @path_by_name[key_of(path)] = path }
+
+// Returns all that were there before this run.
 pub fn EarlierCopies.find(tree: grants.Readable) -> EarlierCopies {
   // No file that the walk finds is forgotten.
   claim if succeeds {

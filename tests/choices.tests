@@ -164,6 +164,64 @@ test "a change of mind leaves the first copy, and makes no other" {
   expect copies_of("B/1.JPG") == ["12/Ben/Suit"]
 }
 
+test "a choice for a photo covers it on a card that was unloaded twice" {
+  slates = shoot()
+  Fs.write_file("cards/A/again/9998.JPG", Fs.files["cards/A/9998.JPG"])
+  choice = anna(:photo(each("A/9998.JPG", "A/again/9998.JPG")))
+  report = file_cards(slates, [choice])
+  expect filings(report)[1..3]
+    == [("A/9998.JPG", dry, [choice]), ("A/again/9998.JPG", dry, [choice])]
+  expect report.filed[1].filed_as == report.filed[2].filed_as
+  expect copies_of("A/9998.JPG") == ["12/Anna/Dry"]
+}
+
+test "choices that disagree about identical files file neither" {
+  Fs.ignores_case = each(false, true)
+  slates = shoot()
+  again = each("A/again/9998.JPG", "A/again/9998.jpg")
+  Fs.write_file("cards/{again}", Fs.files["cards/A/9998.JPG"])
+  choices = [anna(:photo("A/9998.JPG")), ben(:photo(again))]
+  report = file_cards(slates, choices)
+  for photo in ["A/9998.JPG", again] {
+    expect reason_for(report, photo) == :against_choices(at("09:05"), [dry, suit], copy choices)
+  }
+
+  expect copies_of("A/9998.JPG") == []
+}
+
+test "a choice gives one copy to identical files whose names differ in case" {
+  Fs.ignores_case = each(false, true)
+  slates = shoot()
+  Fs.write_file("cards/A/again/9998.jpg", Fs.files["cards/A/9998.JPG"])
+  choice = anna(each(Scope.photo("A/again/9998.jpg"), :camera("A")))
+  report = file_cards(slates, [choice])
+  expect copies_of("A/9998.JPG") == ["12/Anna/Dry"]
+
+  first = report.filed.first_where(item => item.photo == "A/9998.JPG") else panic("it's filed")
+  expect reason_for(report, "A/again/9998.jpg")
+    == if Fs.ignores_case { none } else { :filed_elsewhere(first.filed_as) }
+  expect file_cards(slates, [choice]) == report
+}
+
+test "a choice for a photo doesn't cover one that has other bytes, or another name or camera" {
+  slates = shoot()
+  _ = camera_a.photograph("again/9998.JPG", at("09:05"))
+  for path in ["A/renamed.JPG", "a/9998.JPG"] {
+    Fs.write_file("cards/{path}", Fs.files["cards/A/9998.JPG"])
+  }
+
+  lower = StandInCamera { ..camera_a, name: "a" }.photograph_slate("s.JPG", at("08:00"))
+  unchosen = file_cards(slates + [lower], [])
+  report = file_cards(slates + [lower], [anna(:photo("A/9998.JPG"))])
+  expect report.unmatched == unchosen.unmatched.filter(item => item.photo != "A/9998.JPG")
+}
+
+test "the rest of a choice's path may be in any case that the disk finds" {
+  Fs.ignores_case = true
+  choice = ben(:photo("A/9998.jpg"))
+  expect filings(file_cards(shoot(), [choice]))[1] == ("A/9998.JPG", suit, [choice])
+}
+
 test "a choice may be for a camera with no slate or no photos, and changes nothing" {
   slates = shoot()
   io.make_folders("cards/C")
