@@ -12,6 +12,7 @@ import ./filer/clocks
 import ./filer/names
 import ./filer/photo_folder
 import ./filer/placement
+import ./filer/questions
 import ./filer/schedule as schedules
 import ./filer/timecode
 import ./filer/tree as trees
@@ -37,14 +38,31 @@ pub type ChoiceProblem = choosing.ChoiceProblem
 
 pub type Placement = placement.Placement
 pub type Reason = placement.Reason
+pub type Question = questions.Question
 pub type TreeIsPhotoFolder = photo_folder.TreeIsPhotoFolder
 
 // `photo` is a path in the photo folder, and `filed_as` is its copy's path in the tree.
 pub data Filed { photo: Text, filed_as: Text, placement: Placement }
 pub data Unmatched { photo: Text, reason: Reason }
 
-// Each file in the photo folder is in one of the two lists, which are sorted by path.
-pub data Report { clocks: Clocks, filed: List<Filed>, unmatched: List<Unmatched> }
+// Each file in the photo folder is in `filed` or `unmatched`, which are sorted by path. `questions`
+// groups those that are unmatched for several looks, and is sorted by camera and then by time.
+pub data Report {
+  clocks: Clocks,
+  filed: List<Filed>,
+  unmatched: List<Unmatched>,
+  questions: List<Question> = [],
+}
+
+// The looks that each photo is unmatched between.
+fn Report.undecided(self) -> Map<Text, List<Look>> {
+  var looks_by_photo = Map<Text, List<Look>>()
+  for item in @unmatched {
+    if item.reason is :several_looks(_, looks) { looks_by_photo[item.photo] = looks }
+  }
+
+  looks_by_photo
+}
 
 spec fn Report.mentions(self, photo: Text) -> Int {
   @filed.count(item => item.photo == photo) + @unmatched.count(item => item.photo == photo)
@@ -116,7 +134,7 @@ pub fn file_photos(
 
   claim if succeeds {
     every item in result.unmatched {
-      any file_photo(_, entry, _, _, _, _, _, _) failed Reason(reason) {
+      any file_photo(_, entry, _, _, _, _, _, _, _) failed Reason(reason) {
         item.photo == entry.name and item.reason == reason
       }
     }
@@ -182,6 +200,7 @@ pub fn file_photos(
   trees.with_lock(tree, () => {
     earlier = trees.EarlierCopies.find(tree.readable)
     var saved = trees.EarlierCopies()
+    var capture_times = Map<Text, Moment>()
 
     var report = Report { clocks: cameras, filed: [], unmatched: [] }
     for index, entry in entries {
@@ -190,7 +209,15 @@ pub fn file_photos(
       }
 
       filed = file_photo(
-        photos, entry, cameras, schedule, checked, tree, earlier, saved,
+        photos,
+        entry,
+        cameras,
+        schedule,
+        checked,
+        tree,
+        earlier,
+        saved,
+        edit capture_times,
       ) catch Reason(reason) {
         report.unmatched.push(Unmatched { photo: entry.name, reason })
         continue
@@ -200,6 +227,7 @@ pub fn file_photos(
       report.filed.push(filed)
     }
 
+    report.questions = questions.find(capture_times, report.undecided())
     report
   })
 }
@@ -212,7 +240,8 @@ fn file_photo(
   choices: [choosing.CheckedChoice],
   tree: grants.Writable,
   earlier: trees.EarlierCopies,
-  saved: trees.EarlierCopies,  // What this call has filed so far.
+  saved: trees.EarlierCopies,             // What this call has filed so far.
+  edit capture_times: Map<Text, Moment>,  // This photo's is added, even if it's then turned away.
 ) -> Filed {
   claim if succeeds {
     result.photo == entry.name and result.placement.is_right(entry.name, cameras, schedule)
@@ -301,6 +330,7 @@ fn file_photo(
   }
 
   photo = found else fail Reason.no_capture_time
+  capture_times[entry.name] = photo.captured
   name = trees.copy_name(entry.name, photo.contents)
   counted = choosing.counted_for(photo.shot(entry.name, name), choices)
 

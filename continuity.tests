@@ -609,18 +609,11 @@ test "running out of time fails the call, and isn't blamed on a photo" {
   tree.make_folders(".")
   earlier = trees.EarlierCopies.find(tree.readable)
   saved = trees.EarlierCopies()
+  cards = grants.readable("cards")
+  var times = Map<Text, Moment>()
 
   expect tasks.limit_waits(0s, () => {
-    file_photo(
-      grants.readable("cards"),
-      entry,
-      cameras,
-      todays_schedule(),
-      [],
-      tree,
-      earlier,
-      saved,
-    )
+    file_photo(cards, entry, cameras, todays_schedule(), [], tree, earlier, saved, edit times)
   }) fails io.Error { reason: :canceled, .. }
 }
 

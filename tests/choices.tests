@@ -1,7 +1,7 @@
-// Choices, as an importer sees them. Anna and Ben share a setup from 09:00 to 10:00.
+// Choices and questions, as an importer sees them. Anna and Ben share a setup from 09:00 to 10:00.
 
 import continuity { Choice, ChoiceProblem, InvalidChoice, Look, Reason, Report, Schedule, Scope }
-import continuity { ShootDay, Slate, StandInCamera, Window }
+import continuity { Question, ShootDay, Slate, StandInCamera, Window }
 import file_details
 import grants
 import io
@@ -60,6 +60,10 @@ fn reason_for(report: Report, photo: Str) -> Reason? {
   (try report.unmatched.first_where(item => item.photo == photo)).reason
 }
 
+fn question(camera: Str, numbers: [Str], looks: [Look]) -> Question {
+  Question { camera, photos: numbers.map(number => "{camera}/{number}.JPG"), looks: copy looks }
+}
+
 // The folder of each file in the tree that has this photo's bytes.
 fn copies_of(photo: Str) -> List<Text> {
   paths = Fs.files.keys().filter(path => Fs.files[path] == Fs.files["cards/{photo}"])
@@ -85,6 +89,11 @@ test "with no choices, the photos of a shared setup are unmatched" {
     ("B/1.JPG", :several_looks(at("09:06"), [dry, suit])),
     ("B/s.JPG", :outside_windows(at("08:00"))),
   ]
+  expect report.questions == [
+    question("A", ["9998", "9999", "0001"], [dry, suit]),
+    question("A", ["0002"], [dry, suit, wet]),
+    question("B", ["1"], [dry, suit]),
+  ]
 }
 
 test "a run goes by capture time, across the counter's wrap" {
@@ -100,6 +109,8 @@ test "a run goes by capture time, across the counter's wrap" {
   expect reason_for(report, "A/0002.JPG") == :several_looks(at("09:50"), [dry, wet])
   expect reason_for(report, "A/0003.JPG") == :outside_windows(at("10:00"))
   expect reason_for(report, "B/1.JPG") == :several_looks(at("09:06"), [dry, suit])
+  expect report.questions
+    == [question("A", ["0002"], [dry, wet]), question("B", ["1"], [dry, suit])]
 }
 
 test "a run covers its camera's photos of the same instant as an end, in any folder" {
@@ -127,6 +138,7 @@ test "only the narrowest kind of choice counts, in any order and however often i
     ("B/2.JPG", gown, []),
   ]
   expect reason_for(report, "A/0004.JPG") == :against_choices(at("11:30"), [gown], [camera])
+  expect report.questions == [question("B", ["1"], [dry, suit])]
   expect file_cards(slates, choices) == report
 }
 
@@ -142,6 +154,59 @@ test "a photo in two runs that disagree isn't filed" {
   ]
   expect reason_for(report, "A/9999.JPG")
     == :against_choices(at("09:06"), [dry, suit], [first, second])
+  expect report.questions
+    == [question("A", ["0002"], [dry, suit, wet]), question("B", ["1"], [dry, suit])]
+}
+
+test "a question is split by any other photo that has a corrected time" {
+  slates = shoot()
+  is_ben = ben(:photo("A/9999.JPG"))
+  report = file_cards(slates, [is_ben])
+  expect filings(report)[1] == ("A/9999.JPG", suit, [is_ben])
+  split = [
+    question("A", ["9998"], [dry, suit]),
+    question("A", ["0001"], [dry, suit]),
+    question("A", ["0002"], [dry, suit, wet]),
+    question("B", ["1"], [dry, suit]),
+  ]
+  expect report.questions == split
+
+  dropped = file_cards(slates, [])
+  expect reason_for(dropped, "A/9999.JPG") is some(:filed_elsewhere(_))
+    and dropped.questions == split
+
+  Fs.write_file("tree/{report.filed[1].filed_as}", "marked up")
+  edited = file_cards(slates, [is_ben])
+  expect reason_for(edited, "A/9999.JPG") is some(:path_taken(_)) and edited.questions == split
+}
+
+test "a question isn't split by a file with no time, and photos of one instant go by path" {
+  slates = shoot()
+  Fs.write_file("cards/A/9998.MOV", "a video")
+  Fs.write_file("cards/A/again/9998.JPG", Fs.files["cards/A/9998.JPG"])
+  _ = camera_a.photograph("5.JPG", at("09:06"))
+  expect file_cards(slates, []).questions[0]
+    == question("A", ["9998", "again/9998", "5", "9999", "0001"], [dry, suit])
+}
+
+test "a question spans windows that give the same looks in another order" {
+  slates = shoot()
+  schedule = Schedule([
+    Window { look: dry, start: at("09:00"), end: at("09:06") },
+    Window { look: suit, start: at("09:00"), end: at("09:30") },
+    Window { look: dry, start: at("09:06"), end: at("09:30") },
+  ])
+  report =
+    continuity.file_photos(grants.readable("cards"), slates, schedule, grants.writable("tree"))
+  expect report.questions
+    == [question("A", ["9998", "9999", "0001"], [dry, suit]), question("B", ["1"], [suit, dry])]
+}
+
+test "questions go by the camera's name, though its paths sort later" {
+  second = StandInCamera { name: "A-2", clock_error: 0s }
+  _ = second.photograph("1.JPG", at("09:01"))
+  slates = shoot() + [second.photograph_slate("s.JPG", at("08:00"))]
+  expect file_cards(slates, []).questions.map(item => item.camera) == ["A", "A", "A-2", "B"]
 }
 
 test "a change of mind leaves the first copy, and makes no other" {
@@ -161,6 +226,7 @@ test "a change of mind leaves the first copy, and makes no other" {
 
   fourth = file_cards(slates, [])
   expect reason_for(fourth, "B/1.JPG") == :filed_elsewhere(first.filed[1].filed_as)
+  expect fourth.questions.map(item => item.camera) == ["A", "A"]
   expect copies_of("B/1.JPG") == ["12/Ben/Suit"]
 }
 
