@@ -5,6 +5,8 @@ import continuity { Question, ShootDay, Slate, StandInCamera, Window }
 import file_details
 import grants
 import io
+import sim
+import tasks
 import time
 
 with continuity
@@ -286,6 +288,30 @@ test "the rest of a choice's path may be in any case that the disk finds" {
   Fs.ignores_case = true
   choice = ben(:photo("A/9998.jpg"))
   expect filings(file_cards(shoot(), [choice]))[1] == ("A/9998.JPG", suit, [choice])
+}
+
+test "two calls at once that disagree about a photo don't both file it" {
+  slates = shoot()
+  choices = [anna(:photo("B/1.JPG")), ben(:camera("B"))]
+  _ = simulate(only: [], () => tasks.map_index(2, index => {
+    some(file_cards(slates, [choices[index]])) catch io.Error { reason: :busy, .. } { none }
+  }))
+
+  expect copies_of("B/1.JPG").size == 1
+}
+
+// Its camera's choice would put it under Ben, if its own were lost to a failed read.
+test "no failure or crash files a photo against its choice" {
+  photo = camera_a.photograph("1.JPG", at("09:05"))
+  Fs.write_file("cards/A/again/1.JPG", Fs.files["cards/{photo}"])
+  slates = [camera_a.photograph_slate("s.JPG", at("08:00"))]
+  choices = [ben(:camera("A")), anna(:photo(photo))]
+  simulate(() => sim.with_crashes(() => {
+    _ = file_cards(slates, choices) catch _ { return }
+  }))
+
+  expect file_cards(slates, choices).filed.size == 2
+  expect copies_of(photo) == ["12/Anna/Dry"]
 }
 
 test "a choice may be for a camera with no slate or no photos, and changes nothing" {

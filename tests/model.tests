@@ -1,0 +1,217 @@
+// Compares any series of calls, with any choices, with a slow model of the rules. The model knows
+// when each photo was really taken, and never sees a camera's clock or a copy's name.
+
+import continuity { Choice, Look, Question, Reason, Report, Schedule, Scope, StandInCamera, Window }
+import grants
+import time
+
+with continuity
+
+const cameras = [
+  StandInCamera { name: "A", clock_error: -45m },
+  StandInCamera { name: "B", clock_error: 2h },
+]
+
+const all_looks = [
+  Look { scene: "12", character: "Anna", name: "Dry" },
+  Look { scene: "12", character: "Ben", name: "Suit" },
+  Look { scene: "12", character: "Anna", name: "Wet" },
+  Look { scene: "14", character: "Anna", name: "Dry" },
+]
+
+// There are few of each, so that windows overlap, photos tie and choices meet.
+type Hour = Int where 0 <= it <= 4
+type LookNumber = Int where 0 <= it <= 3
+data Setup { look: LookNumber, start: Hour, hours: Hour }
+data Shot { camera: Bit, hour: Hour, is_unloaded_twice: Bool }
+type Bit = Int where 0 <= it <= 1
+
+// Its numbers pick among the shoot's files and windows.
+type Kind = photo | run | camera
+data Pick { kind: Kind, first: u8, last: u8, window: u8, is_whole_look: Bool }
+
+type Setups = List<Setup> where it.size <= 4
+type Shots = List<Shot> where 1 <= it.size <= 8
+type Picks = List<Pick> where it.size <= 5
+type Calls = List<Picks> where 1 <= it.size <= 3
+
+// Identical files have the same `original`.
+data File { path: Text, original: Text, camera: Text, at: Moment }
+
+data Model { files: List<File>, windows: List<Window>, copies: Map<Text, Look> = Map() }
+
+// What a report says of a file, leaving out the order of its lists and the name of its copy.
+type Answer =
+  | filed(Look, Set<Choice>)
+  | outside(Moment)
+  | several(Moment, Set<Look>)
+  | against(Moment, Set<Look>, Set<Choice>)
+  | elsewhere(Text)
+
+fn at(hour: Int) -> Moment {
+  time.Date { year: 2027, month: 1, day: 7 }.start_of_day() + 9h + 1h * hour
+}
+
+fn folder_of(look: Look) -> Text { "{look.scene}/{look.character}/{look.name}" }
+
+// Every shoot has one shared setup. Each camera's slate is its photo s.JPG.
+fn shoot(setups: [Setup], shots: [Shot]) -> Model {
+  shared = [Setup { look: 0, start: 1, hours: 3 }, Setup { look: 1, start: 1, hours: 3 }]
+  windows = (setups + shared).map(setup => Window {
+    look: all_looks[setup.look],
+    start: at(setup.start),
+    end: at(setup.start + setup.hours),
+  })
+
+  var files = List<File>()
+  for index, shot in shots {
+    camera = cameras[shot.camera]
+    path = camera.photograph("{index}.JPG", at(shot.hour))
+    file = File { path, original: path, camera: camera.name, at: at(shot.hour) }
+    files.push(file)
+    if shot.is_unloaded_twice {
+      again = "{camera.name}/again/{index}.JPG"
+      Fs.write_file("cards/{again}", Fs.files["cards/{path}"])
+      files.push(File { ..file, path: again })
+    }
+  }
+
+  for camera in cameras {
+    path = camera.photograph("s.JPG", at(-1))
+    files.push(File { path, original: path, camera: camera.name, at: at(-1) })
+  }
+
+  Model { files, windows }
+}
+
+fn Model.choice_for(self, pick: Pick) -> Choice {
+  first = @files[Int(pick.first) % @files.size]
+  later = @files.filter(file => file.camera == first.camera and file.at >= first.at)
+  look = @windows[Int(pick.window) % @windows.size].look
+  covers: Scope = match pick.kind {
+    :photo => :photo(first.path)
+    :run => :run(first.path, later[Int(pick.last) % later.size].path)
+    :camera => :camera(first.camera)
+  }
+
+  Choice { covers, who: if pick.is_whole_look { :look(look) } else { :character(look.character) } }
+}
+
+fn Model.file_at(self, path: Str) -> File {
+  @files.first_where(file => file.path == path) else panic("it's one of the shoot's")
+}
+
+fn Model.counted(self, file: File, choices: [Choice]) -> Set<Choice> {
+  photos = choices.filter(choice => {
+    choice.covers is :photo(path) and @file_at(path).original == file.original
+  })
+
+  runs = choices.filter(choice => {
+    :run(first, last) = choice.covers else return false
+    @file_at(first).camera == file.camera and @file_at(first).at <= file.at <= @file_at(last).at
+  })
+
+  if not photos.is_empty() { return Set.of(photos) }
+  if not runs.is_empty() { return Set.of(runs) }
+  Set.of(choices.filter(choice => choice.covers == :camera(file.camera)))
+}
+
+fn Model.answer(self, file: File, choices: [Choice]) -> Answer {
+  counted = @counted(file, choices)
+  open = @windows.filter(window => window.start <= file.at < window.end)
+  looks = Set.of(open.map(window => window.look))
+  left = looks.keys().filter(look => counted.all(choice => {
+    choice.who == :look(look) or choice.who == :character(look.character)
+  }))
+
+  if @copies.get(file.original) is some(look) and left != [look] {
+    return :elsewhere(folder_of(look))
+  }
+
+  if looks.is_empty() { return :outside(file.at) }
+  match left {
+    [] => :against(file.at, looks, counted)
+    [look] => :filed(look, counted)
+    else => :several(file.at, Set.of(left))
+  }
+}
+
+fn Model.questions(self, answers: Map<Text, Answer>) -> List<(Text, List<Text>, Set<Look>)> {
+  var questions = List<(Text, List<Text>, Set<Look>)>()
+  for camera in cameras {
+    files = @files.filter(file => file.camera == camera.name)
+    var previous = Set<Look>()
+    for file in files.sorted_by(file => (file.at, file.path[..])) {
+      looks = if answers[file.path] is :several(_, several) { several } else { Set<Look>() }
+      if not looks.is_empty() {
+        if looks != previous { questions.push((camera.name, [], looks)) }
+        questions[questions.size - 1].1.push(file.path)
+      }
+
+      previous = looks
+    }
+  }
+
+  questions
+}
+
+fn answers_in(report: Report) -> Map<Text, Answer> {
+  var answers = Map<Text, Answer>()
+  for item in report.filed {
+    answers[item.photo] = :filed(item.placement.look, Set.of(item.placement.choices))
+  }
+
+  for item in report.unmatched {
+    answers[item.photo] = match item.reason {
+      :outside_windows(time) => :outside(time)
+      :several_looks(time, looks) => :several(time, Set.of(looks))
+      :against_choices(time, looks, counted) => :against(time, Set.of(looks), Set.of(counted))
+      :filed_elsewhere(path) => :elsewhere(path.cut_last('/').0)
+      else => panic("nothing else is wrong with these photos")
+    }
+  }
+
+  answers
+}
+
+fn Model.file_cards(self, choices: [Choice]) -> Report {
+  slates =
+    cameras.map(camera => continuity.Slate { photo: "{camera.name}/s.JPG", timecode: at(-1) })
+  tree = grants.writable("tree")
+  continuity.file_photos(grants.readable("cards"), slates, Schedule(@windows), tree, choices)
+}
+
+fn folders_with_copy(file: File) -> List<Text> {
+  paths = Fs.files.keys().filter(path => Fs.files[path] == Fs.files["cards/{file.path}"])
+  paths.filter_map(path => path.strip_prefix("tree/").map(rest => "{rest.cut_last('/').0}"))
+}
+
+test "any calls with any choices agree with the model" (
+  setups: Setups,
+  shots: Shots,
+  calls: Calls,
+) {
+  set_time_limit(120s)
+  var model = shoot(setups, shots)
+  for picks in calls {
+    choices = picks.map(pick => model.choice_for(pick))
+    answers = Map.of(model.files, file => (file.path, model.answer(file, choices)))
+
+    report = model.file_cards(choices)
+    expect answers_in(report) == answers
+    expect report.questions.map(item => (item.camera, item.photos, Set.of(item.looks)))
+      == model.questions(answers)
+    expect model.file_cards(choices.reversed() + choices) == report
+
+    for file in copy model.files {
+      if answers[file.path] is :filed(look, _) { model.copies[file.original] = look }
+      expected: List<Text> = if model.copies.get(file.original) is some(look) {
+        [folder_of(look)]
+      } else {
+        []
+      }
+
+      expect folders_with_copy(file) == expected
+    }
+  }
+}
