@@ -27,15 +27,52 @@ fn main() {
 - **Cameras.** The photo folder has one folder for each camera, with any folders inside that. A call takes one slate for each camera, so make a call for each day.
 - **Photos** can be JPEG, HEIC, or a raw format that's a plain TIFF file, such as DNG, CR2, NEF or ARW. CR3, RAF, ORF and RW2 aren't read, and are listed as `:no_capture_time`. The capture time is Exif's DateTimeOriginal, with its subsecond.
 - **Times.** A timecode is a time of day, and `ShootDay.at` gives it a date. For a time after midnight, use the next date, or add `24h`. Time zones play no part.
-- **Unmatched.** Every file that isn't filed is listed with a reason, such as `:outside_windows`, `:several_looks`, `:no_slate`, `:no_capture_time` or `:path_taken`.
+- **Unmatched.** Every file that isn't filed is listed with a reason, such as `:outside_windows`, `:several_looks`, `:against_choices`, `:no_slate`, `:no_capture_time` or `:path_taken`.
 - **Calling it again** adds only the photos that are new, so it also finishes a call that failed or crashed. A tree takes one call at a time, and another fails with `:busy`.
 
 To try the demo, which reads its slates and schedule from CSV files:
 
     stet run demo/main.stet -- demo/shoot tmp/filed --date 2027-01-07
 
+## Shared setups
+When actors share a setup their windows overlap, and a time can't say who is in a photo. Those photos are unmatched as `:several_looks`, and `report.questions` groups them into batches. Each has a `camera`, the `photos` that it took in a row, and the `looks` that they could be. Show one to a person, turn their answer into a `Choice`, and call again. This test does that with a stand-in shoot:
+
+```stet
+import grants
+import set/continuity { Choice }
+
+test "a person's answers file a shared setup" with continuity {
+  shoot = continuity.stand_in_shared_shoot("cards")
+  cards = grants.readable("cards")
+  tree = grants.writable("filed")
+  [first, second] = continuity.file_photos(cards, shoot.slates, shoot.schedule, tree).questions
+    else panic("each camera has one question")
+  expect first.photos == ["A/anna1.JPG", "A/anna2.JPG", "A/ben.JPG"]
+  expect first.looks.map(look => look.character) == ["Anna", "Ben"]
+
+  // The first batch is all Anna but for its last photo, and the second camera followed Ben.
+  last = first.photos[first.photos.size - 1]
+  choices = [
+    Choice { covers: :run(first.photos[0], last), who: :look(first.looks[0]) },
+    Choice { covers: :photo(last), who: :character("Ben") },
+    Choice { covers: :camera(second.camera), who: :character("Ben") },
+  ]
+
+  report = continuity.file_photos(cards, shoot.slates, shoot.schedule, tree, choices)
+  expect report.filed.map(item => item.placement.look.character) == ["Anna", "Anna", "Ben", "Ben"]
+  expect report.questions == []
+}
+```
+
+- **A choice** names a `:character` or one whole `:look`. It covers one `:photo`, a whole `:camera`, or a `:run`, which is every photo of that camera captured from the first's time to the last's, both included. Identical files that share a copy are one photo.
+- **Only the narrowest kind counts:** one photo, then a run, then a camera. Order and repeats don't matter. So if a question is left by a choice for one photo, answer it with another for that photo.
+- **A choice only narrows** the looks that were being shot. If one fits every choice that counts, the photo is filed there, and `placement.choices` gives those choices. If several do, it's still `:several_looks`. If none does, it's `:against_choices`, even if just one look was being shot, and it's in no question.
+- **A run goes by time,** so it also covers a photo that has just the same time as one of its ends. If a camera records only whole seconds, that may be one that the question doesn't list. A `:photo` choice covers no other.
+- **Give the choices on every call,** since they aren't remembered. If you change or drop one so that a photo no longer matches its copy's look, it's `:filed_elsewhere`. To move it, remove that copy and call again.
+- **A bad choice** fails the call before anything is written, with an `InvalidChoice` that has the `choice` and its `problem`.
+
 ## Testing your importer
-A test that says `with continuity` gets a disk in memory. `stand_in_shoot` fills a folder on it from two cameras whose clocks are off, and a `StandInCamera` takes whichever photos you like.
+A test that says `with continuity` gets a disk in memory. `stand_in_shoot` fills a folder on it from two cameras whose clocks are off, `stand_in_shared_shoot` does so with a shared setup, and a `StandInCamera` takes whichever photos you like.
 
 ```stet
 import grants

@@ -53,6 +53,26 @@ pub fn stand_in_shoot(photo_folder: Str = "cards") -> StandInShoot {
   StandInShoot { slates, schedule }
 }
 
+// Fills `photo_folder` with a setup that 12/Anna/Dry and 12/Ben/Suit share. Camera A is 45 minutes
+// slow, and takes anna1.JPG, anna2.JPG and ben.JPG in that order. B is 2 hours fast, and takes
+// ben.JPG. Each also takes slate.JPG, which is in no window. With no choices, nothing is filed.
+pub fn stand_in_shared_shoot(photo_folder: Str = "cards") -> StandInShoot {
+  midnight = time.Date { year: 2027, month: 1, day: 7 }.start_of_day()
+  first = StandInCamera { name: "A", clock_error: -45m, photo_folder }
+  second = StandInCamera { name: "B", clock_error: 2h, photo_folder }
+  _ = first.photograph("anna1.JPG", midnight + 9h + 5m)
+  _ = first.photograph("anna2.JPG", midnight + 9h + 6m)
+  for camera in [first, second] { _ = camera.photograph("ben.JPG", midnight + 9h + 30m) }
+
+  anna = Look { scene: "12", character: "Anna", name: "Dry" }
+  ben = Look { scene: "12", character: "Ben", name: "Suit" }
+  windows = [anna, ben].map(look => Window { look, start: midnight + 9h, end: midnight + 10h })
+  schedule = Schedule(windows) catch _ { panic("the stand-in schedule is valid") }
+
+  slates = [first, second].map(camera => camera.photograph_slate("slate.JPG", midnight + 8h))
+  StandInShoot { slates, schedule }
+}
+
 // A JPEG of one gray pixel, taken when its camera's clock showed `captured`. The comment is stored
 // in it, so that two photos of the same instant can differ.
 pub fn stand_in_jpeg(captured: Moment, comment: Str = "") -> List<u8> {
