@@ -34,6 +34,8 @@ To try the demo, which reads its slates and schedule from CSV files:
 
     stet run demo/main.stet -- demo/shoot tmp/filed --date 2027-01-07
 
+It ends with a question, which `--choices demo/shoot/choices.csv` answers. A row there fills in `camera`, or `photo`, or for a run `photo` and `last_photo`. It names a `character`, and for a whole look also its `scene` and `look`.
+
 ## Shared setups
 When actors share a setup their windows overlap, and a time can't say who is in a photo. Those photos are unmatched as `:several_looks`, and `report.questions` groups them into batches. Each has a `camera`, the `photos` that it took in a row, and the `looks` that they could be. Show one to a person, turn their answer into a `Choice`, and call again. This test does that with a stand-in shoot:
 
