@@ -103,7 +103,7 @@ pub data Shot { path: Text, copy_key: Text, captured: Moment }
 // Identical files that share a copy are one photo. The path is for a file that's changed since the
 // choice was checked, as it may while a card is being unloaded.
 fn Shot.is_same_photo(self, other: Shot) -> Bool {
-  @path == other.path or (camera_of(@path) == camera_of(other.path) and @copy_key == other.copy_key)
+  @path == other.path or (@copy_key == other.copy_key and camera_of(@path) == camera_of(other.path))
 }
 
 // What a choice covers, once the photos that it names have been read.
@@ -112,12 +112,11 @@ pub type Reach = photo(Shot) | run(Shot, Shot) | camera(Text)
 pub data CheckedChoice { choice: Choice, reach: Reach }
 
 fn Reach.covers(self, shot: Shot) -> Bool {
-  camera = camera_of(shot.path)
   match self {
     :photo(named) => named.is_same_photo(shot)
-    :run(first, last) =>
-      camera_of(first.path) == camera and first.captured <= shot.captured <= last.captured
-    :camera(named) => camera == named
+    :run(first, last) => first.captured <= shot.captured <= last.captured
+      and camera_of(first.path) == camera_of(shot.path)
+    :camera(named) => camera_of(shot.path) == named
   }
 }
 
