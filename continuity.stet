@@ -68,6 +68,10 @@ spec fn Report.mentions(self, photo: Text) -> Int {
   @filed.count(item => item.photo == photo) + @unmatched.count(item => item.photo == photo)
 }
 
+spec fn Filed.is_chosen_by(self, shot: choosing.Shot, counted: [Choice]) -> Bool {
+  shot.path == @photo and shot.captured == @placement.captured and @placement.choices == counted
+}
+
 // The lock lasts until its file is closed.
 spec fn holds_lock() -> Bool {
   last grants.File.lock(_, mode) returned _
@@ -116,6 +120,26 @@ pub fn file_photos(
 
   claim if succeeds {
     every item in result.filed { item.placement.is_right(item.photo, result.clocks, schedule) }
+  }
+
+  // A photo is filed by just the choices that count for it, out of all that were given.
+  claim if succeeds {
+    any photo_folder.check_choices(_, given, _, _, _) returned checked {
+      given == choices and every item in result.filed {
+        any choosing.counted_for(shot, among) returned counted {
+          among == checked and item.is_chosen_by(shot, counted)
+        }
+      }
+    }
+  }
+
+  // Whatever else is said, a photo is never filed under someone else than a person said it shows.
+  claim if succeeds {
+    every item in result.filed {
+      every choice in choices {
+        if choice.covers == :photo(item.photo) { choice.fits(item.placement.look) }
+      }
+    }
   }
 
   // No photo is dropped, or both filed and unmatched, or reported twice.
@@ -245,6 +269,20 @@ fn file_photo(
 ) -> Filed {
   claim if succeeds {
     result.photo == entry.name and result.placement.is_right(entry.name, cameras, schedule)
+  }
+
+  claim if succeeds {
+    last choosing.counted_for(shot, among) returned counted
+      and among == choices
+      and result.is_chosen_by(shot, counted)
+  }
+
+  // Choices reach a photo in no other way, so one that none covers is placed as it is without any.
+  claim before placement.place(_, _, _, _, given) {
+    last choosing.counted_for(shot, among) returned counted
+      and shot.path == entry.name
+      and among == choices
+      and given == counted
   }
 
   // The time that was judged and the bytes that are saved both come from this photo.

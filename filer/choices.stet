@@ -111,6 +111,15 @@ pub type Reach = photo(Shot) | run(Shot, Shot) | camera(Text)
 
 pub data CheckedChoice { choice: Choice, reach: Reach }
 
+// It's of the same kind as this scope, and has the same photos or camera.
+pub spec fn Reach.is_for(self, scope: Scope) -> Bool {
+  match self {
+    :photo(named) => scope == :photo(named.path)
+    :run(first, last) => scope == :run(first.path, last.path)
+    :camera(camera) => scope == :camera(camera)
+  }
+}
+
 fn Reach.covers(self, shot: Shot) -> Bool {
   match self {
     :photo(named) => named.is_same_photo(shot)
@@ -128,7 +137,45 @@ table breadth(reach: Reach) -> Int {
 
 // Returns the choices that count for this photo, which are those of the narrowest kind to cover it.
 pub fn counted_for(shot: Shot, choices: [CheckedChoice]) -> List<Choice> {
+  claim every item in choices {
+    if item.counts_for(shot, choices) { result.has(item.choice) }
+  }
+
+  claim every choice in result {
+    any item in choices { item.choice == choice and item.counts_for(shot, choices) }
+  }
+
+  claim result.is_empty() == every item in choices { not item.is_about(shot) }
+
   covering = choices.filter(item => item.reach.covers(shot))
   narrowest = covering.map(item => breadth(item.reach)).min() else return []
-  covering.filter(item => breadth(item.reach) == narrowest).map(item => item.choice)
+  counted = covering.filter(item => breadth(item.reach) == narrowest)
+  prove every item in choices {
+    if item.is_about(shot) { narrowest <= breadth(item.reach) }
+  }
+
+  prove every item in counted { choices.has(item) and item.counts_for(shot, choices) }
+  counted.map(item => item.choice)
+}
+
+pub spec fn CheckedChoice.is_about(self, shot: Shot) -> Bool {
+  match @reach {
+    :photo(named) => camera_of(named.path) == camera_of(shot.path)
+      and (named.path == shot.path or named.copy_key == shot.copy_key)
+    :run(first, last) => camera_of(first.path) == camera_of(shot.path)
+      and not (shot.captured < first.captured or last.captured < shot.captured)
+    :camera(camera) => camera_of(shot.path) == camera
+  }
+}
+
+pub spec fn CheckedChoice.counts_for(self, shot: Shot, choices: [CheckedChoice]) -> Bool {
+  @is_about(shot) and every other in choices {
+    if other.is_about(shot) {
+      match @reach {
+        :photo(_) => true
+        :run(_, _) => other.reach is not :photo(_)
+        :camera(_) => other.reach is :camera(_)
+      }
+    }
+  }
 }

@@ -240,6 +240,19 @@ pub fn check_choices(
   schedule: Schedule,
   tree: grants.Readable,
 ) -> List<CheckedChoice> {
+  // No choice is dropped or made up, and each covers what it names.
+  claim if succeeds {
+    every choice in choices { result.any(item => item.choice == choice) }
+  }
+
+  claim if succeeds {
+    every item in result {
+      choices.has(item.choice)
+        and item.reach.is_for(item.choice.covers)
+        and schedule.windows.any(window => item.choice.fits(window.look))
+    }
+  }
+
   if choices.is_empty() { return [] }
   listed =
     Set.of(entries.filter(entry => entry.ruled_out is none).map(entry => listed_as(entry.name)))
@@ -266,6 +279,11 @@ fn reach_of(
   listed: Set<(Text?, Text)>,
   tree: grants.Readable,
 ) -> Reach {
+  claim if succeeds { result.is_for(scope) }
+  claim if succeeds and result is :run(first, last) {
+    camera_of(first.path) == camera_of(last.path) and first.captured <= last.captured
+  }
+
   match scope {
     :photo(path) => :photo(read_named(photos, path, listed))
     :run(first_path, last_path) => {
@@ -284,6 +302,13 @@ fn reach_of(
 
 // Reads a photo that a choice names, and refuses what would be refused as a slate's.
 fn read_named(photos: grants.Readable, path: Str, listed: Set<(Text?, Text)>) -> Shot {
+  claim if succeeds {
+    last read(_, name) returned some(photo)
+      and name == path
+      and result.path == path
+      and result.captured == photo.captured
+  }
+
   found = read(photos, path) catch e {
     // Running out of time says nothing about the choice.
     if e.reason is :canceled | :busy { fail e }

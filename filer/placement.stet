@@ -76,6 +76,26 @@ pub fn place(
     }
   }
 
+  // Choices only change the answer if a look was being shot, and then it says just what they left.
+  claim (fails Reason.no_slate) == (clocks.offset_for(photo) is none)
+  claim if clocks.offset_for(photo) is some(offset) {
+    (fails Reason.outside_windows(_)) == every window in schedule.windows {
+      not schedule.is_shooting(window.look, captured + offset)
+    }
+  }
+
+  claim if fails Reason.several_looks(at, listed) {
+    listed.size > 1
+      and every look: Look { listed.has(look) == is_left(look, at, schedule, counted) }
+  }
+
+  claim if fails Reason.against_choices(at, listed, given) {
+    given == counted and not counted.is_empty() and every look: Look {
+      listed.has(look) == schedule.is_shooting(look, at)
+        and not is_left(look, at, schedule, counted)
+    }
+  }
+
   offset = clocks.offset_for(photo) else fail :no_slate
   corrected = correct(captured, offset)
   looks = schedule.looks_at(corrected)
