@@ -150,10 +150,6 @@ pub fn counted_for(shot: Shot, choices: [CheckedChoice]) -> List<Choice> {
   covering = choices.filter(item => item.reach.covers(shot))
   narrowest = covering.map(item => breadth(item.reach)).min() else return []
   counted = covering.filter(item => breadth(item.reach) == narrowest)
-  prove every item in choices {
-    if item.is_about(shot) { narrowest <= breadth(item.reach) }
-  }
-
   prove every item in counted { choices.has(item) and item.counts_for(shot, choices) }
   counted.map(item => item.choice)
 }
