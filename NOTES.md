@@ -14,10 +14,9 @@
 8. No choices, in one call or over several, give a photo a second copy.
 
 ## Other rules
-- A choice names a character or one whole look. It covers one photo, a whole camera, or a run, which is every photo of one camera captured from its first photo's time to its last's, both included. A choice that covers a file covers those of its camera that share its copy.
-- Only the narrowest kind of choice that covers a photo counts: one photo, then a run, then a camera. Their order and repeats never matter, so the report gives those that counted sorted, and once each. They aren't remembered between calls.
-- Of the looks being shot at a photo's time, those that fit every choice that counts are kept. If one is left, the photo is filed. If several are, it's `:several_looks` with just those. If none is, it's `:against_choices`. A photo with no look being shot, no slate or no capture time keeps that reason.
-- A choice fails the call before anything is written if its character or look isn't in the schedule as spelled, its camera isn't in the photo folder, a photo that it names wouldn't do as a slate's, or it's a run that goes backward or between cameras.
+- A choice that covers a file covers those of its own camera that share its copy. Identical files from two cameras are two photos.
+- The report gives the choices that counted sorted, and once each. Of several bad choices, the first in that order is the one that's refused.
+- Whatever the choices, a photo with no look being shot, no slate or no capture time keeps that reason. `:several_looks` lists just the looks that the choices leave.
 - A choice may be for a camera that has no slate or no photos. A link, a hidden folder or the tree isn't a camera.
 - A question is a longest unbroken stretch of one camera's photos, by corrected time and then path, that are listed as `:several_looks` with the same looks, in any order. Any other photo with a corrected time breaks it, even one that's `:filed_elsewhere` or `:path_taken`. It lists each of several identical files. Questions are sorted by camera, then by time.
 - Each folder at the top of the photo folder is one camera, with one fixed offset. Drift isn't corrected.

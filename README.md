@@ -71,7 +71,15 @@ test "a person's answers file a shared setup" with continuity {
 - **A choice only narrows** the looks that were being shot. If one fits every choice that counts, the photo is filed there, and `placement.choices` gives those choices. If several do, it's still `:several_looks`. If none does, it's `:against_choices`, even if just one look was being shot, and it's in no question.
 - **A run goes by time,** so it also covers a photo that has just the same time as one of its ends. If a camera records only whole seconds, that may be one that the question doesn't list. A `:photo` choice covers no other.
 - **Give the choices on every call,** since they aren't remembered. If you change or drop one so that a photo no longer matches its copy's look, it's `:filed_elsewhere`. To move it, remove that copy and call again.
-- **A bad choice** fails the call before anything is written, with an `InvalidChoice` that has the `choice` and its `problem`.
+- **A bad choice** fails the call before anything is written, with an `InvalidChoice` that has the `choice` and its `problem`. Its character or look has to be in the schedule, spelled just so, and its camera in the photo folder. A photo that it names has to be one that would do as a slate's, and a run has to go forward on one camera.
+
+## Limits
+- **One folder is one camera.** Serial numbers aren't read, so two cameras' cards in one folder get the same offset.
+- **Drift isn't corrected.** At 23.976 or 29.97 non-drop, timecode falls behind a real clock by 3.6 seconds an hour, so late in the day a photo near a window's edge can land on the wrong side of it. A choice can't move it across.
+- **An edited copy doesn't count as filed,** since it can't be told from a damaged one. It's left alone, and its photo is `:path_taken` on each later call.
+- **A renamed or edited original is a new photo,** and gets a copy of its own. That includes one that's had a rating written into it, was only half unloaded, or is moved to another camera's folder.
+- **One look that can't be saved holds up the rest.** If its folder can't be made, the call fails at its first photo, and will until that's mended.
+- **Names aren't respelled for Windows or exFAT.** Those drop a dot at the end of a name, so the looks "Dry" and "Dry." would share a folder, and Windows refuses names such as CON.
 
 ## Testing your importer
 A test that says `with continuity` gets a disk in memory. `stand_in_shoot` fills a folder on it from two cameras whose clocks are off, `stand_in_shared_shoot` does so with a shared setup, and a `StandInCamera` takes whichever photos you like.
@@ -107,10 +115,12 @@ test "a slow camera's photo is filed by the slate's time" with continuity {
 Each of these is about one call. They trust Stet's own libraries to list, read and save files, and to compare names without case. That a call succeeds when it should, and that each step is handed the right folder, are only tested.
 
 - **Offsets.** A camera's offset is its slate's timecode minus the slate photo's capture time, and a filed photo's corrected time is its capture time plus its own camera's offset. A camera with no slate has no offset. The capture time is read from the same bytes that are filed. That it's read correctly is only tested.
-- **Windows.** A photo is filed under a look only if its corrected time is in one of that look's windows, counting the start but not the end, and in no other look's. Matching never turns away a time that fits exactly one look, if its camera has a slate.
+- **Windows.** A photo is filed under a look only if its corrected time is in one of that look's windows, counting the start but not the end, and every other look being shot then is ruled out by a choice that counts. Matching never turns away a photo that's left with exactly one look, if its camera has a slate.
+- **Choices.** A filed photo's look fits every choice that counts for it, and the report gives just those. They're the ones of the narrowest kind that covers it, by its path, its copy's name, its time or its camera. In particular, a photo is never filed against a choice that names its path. One that no choice covers is matched with none. That identical files have the same copy's name, and that a run's ends keep the times that were read, are only tested.
+- **Bad choices.** Nothing is written unless every choice's character or look is in the schedule, and every run goes forward on one camera. Refusing a camera or a photo, saying why, and accepting every good choice are only tested.
 - **Every file is accounted for.** The search of the photo folder goes into every folder, however deep, unless that's hidden. Each file that it finds, hidden or not, is in the report exactly once, as filed or as unmatched, apart from the package's own files in a tree that's inside the photo folder. Recognizing those is only tested, and so are listing a hidden folder in place of its files, and noticing a name that a damaged card can't look up.
 - **Filed means that it's there.** A photo is reported as filed only if its own bytes were saved at that path, or were read back from a file that was already there. A photo is saved at most once, with its own bytes, and never if it's listed as unmatched.
-- **Unmatched has a cause.** It isn't a file, it's in the tree, it couldn't be read, no capture time was found, matching turned it away, the tree already had a file with its copy's name, or something was at its copy's path. That the report names the right cause is only tested.
+- **Unmatched has a cause.** It isn't a file, it's in the tree, it couldn't be read, no capture time was found, matching turned it away, the tree already had a file with its copy's name or, if a choice counts for it, has just been given one, or something was at its copy's path. That the report names the right cause is only tested.
 - **Names.** Apart from the tree itself, each folder that's made is part of a matched look's path, which is three folders deep, and a copy goes directly inside that. None of those names is empty, has a slash or a backslash, or starts with a dot, so none is "..".
 - **Schedules.** One is refused exactly when a window ends before it starts, or two different looks' folders are spelled alike but for case or how an accent was typed. Spelling and comparing them is only tested.
 - **Nothing is harmed.** The package only reads, makes folders, saves new files and locks a file of its own, so it never replaces or removes anything. It holds that lock whenever it looks for earlier copies or saves one.
@@ -119,7 +129,8 @@ Each of these is about one call. They trust Stet's own libraries to list, read a
 ## What's only tested
 - Reading timecodes, recognizing each format and reading its capture time. A photo in each format is filed from end to end, but the files are built by hand from the formats' layouts, and none came from a real camera.
 - How a look's folders and a copy are spelled, and that different photos get different names.
-- That a photo isn't copied a second time by a later call, by calls at once, or after a crash or a failing disk, and that a reported copy survives a power cut.
+- That a photo isn't copied a second time by a later call, by other choices, by calls at once, or after a crash or a failing disk, and that a reported copy survives a power cut.
+- The questions, that the order of choices and their repeats don't show in a report, and that a photo's line in it is the same as with no choices if none covers it. Generated shoots and series of calls are compared with a slow model of the rules.
 - Refusing a slate whose photo isn't among its own camera's.
 - Refusing a tree that's the photo folder, holds a slate's photo, or would put a look's folder in the photo folder.
 
