@@ -617,6 +617,15 @@ test "running out of time fails the call, and isn't blamed on a photo" {
   }) fails io.Error { reason: :canceled, .. }
 }
 
+test "running out of time isn't blamed on a choice" {
+  _ = shoot_morning()
+  cards = grants.readable("cards")
+  choice = Choice { covers: :photo("A/1.JPG"), who: :look(dry) }
+  expect tasks.limit_waits(0s, () => {
+    photo_folder.check_choices(cards, [choice], [], todays_schedule(), grants.readable("tree"))
+  }) fails io.Error { reason: :canceled, .. }
+}
+
 test "a copy that someone moved still counts, unless it's in a hidden folder such as the trash" {
   slates = shoot_morning()
   first = file_cards(slates)

@@ -204,6 +204,14 @@ test "a question spans windows that give the same looks in another order" {
     == [question("A", ["9998", "9999", "0001"], [dry, suit]), question("B", ["1"], [suit, dry])]
 }
 
+test "a question ends with its camera's photos, even if the next camera's slate came last" {
+  for camera in [camera_a, camera_b] { _ = camera.photograph("1.JPG", at("09:05")) }
+  first = camera_a.photograph_slate("s.JPG", at("08:00"))
+  last = camera_b.photograph_slate("s.JPG", at("13:00"))
+  expect file_cards([first, last], []).questions
+    == [question("A", ["1"], [dry, suit]), question("B", ["1"], [dry, suit])]
+}
+
 test "questions go by the camera's name, though its paths sort later" {
   second = StandInCamera { name: "A-2", clock_error: 0s }
   _ = second.photograph("1.JPG", at("09:01"))
