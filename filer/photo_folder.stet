@@ -253,6 +253,14 @@ pub fn check_choices(
     }
   }
 
+  claim if succeeds {
+    every item in result {
+      if item.reach is :run(first, last) {
+        camera_of(first.path) == camera_of(last.path) and first.captured <= last.captured
+      }
+    }
+  }
+
   if choices.is_empty() { return [] }
   listed =
     Set.of(entries.filter(entry => entry.ruled_out is none).map(entry => listed_as(entry.name)))
@@ -280,9 +288,6 @@ fn reach_of(
   tree: grants.Readable,
 ) -> Reach {
   claim if succeeds { result.is_for(scope) }
-  claim if succeeds and result is :run(first, last) {
-    camera_of(first.path) == camera_of(last.path) and first.captured <= last.captured
-  }
 
   match scope {
     :photo(path) => :photo(read_named(photos, path, listed))
