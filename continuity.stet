@@ -277,6 +277,12 @@ fn file_photo(
       and result.is_chosen_by(shot, counted)
   }
 
+  claim if succeeds {
+    every item in choices {
+      if item.reach.is_for(:photo(entry.name)) { item.choice.fits(result.placement.look) }
+    }
+  }
+
   // Choices reach a photo in no other way, so one that none covers is placed as it is without any.
   claim before placement.place(_, _, _, _, given) {
     last choosing.counted_for(shot, among) returned counted

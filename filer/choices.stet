@@ -120,6 +120,12 @@ pub spec fn Reach.is_for(self, scope: Scope) -> Bool {
   }
 }
 
+// If it's a run, it stays on one camera, and doesn't end before it starts.
+pub spec fn Reach.goes_forward(self) -> Bool {
+  :run(first, last) = self else return true
+  camera_of(first.path) == camera_of(last.path) and first.captured <= last.captured
+}
+
 fn Reach.covers(self, shot: Shot) -> Bool {
   match self {
     :photo(named) => named.is_same_photo(shot)

@@ -249,15 +249,8 @@ pub fn check_choices(
     every item in result {
       choices.has(item.choice)
         and item.reach.is_for(item.choice.covers)
+        and item.reach.goes_forward()
         and schedule.windows.any(window => item.choice.fits(window.look))
-    }
-  }
-
-  claim if succeeds {
-    every item in result {
-      if item.reach is :run(first, last) {
-        camera_of(first.path) == camera_of(last.path) and first.captured <= last.captured
-      }
     }
   }
 
@@ -287,7 +280,7 @@ fn reach_of(
   listed: Set<(Text?, Text)>,
   tree: grants.Readable,
 ) -> Reach {
-  claim if succeeds { result.is_for(scope) }
+  claim if succeeds { result.is_for(scope) and result.goes_forward() }
 
   match scope {
     :photo(path) => :photo(read_named(photos, path, listed))
