@@ -1,7 +1,7 @@
 # Notes
 
 ## Open questions about the spec
-- **Are identical files one photo if their names differ only in case?** They share a copy on a disk that ignores case, and a later call on any disk takes one's copy for the other's. So a choice covers both, and they get one copy. On a disk that tells case apart, the second is then listed as `:filed_elsewhere`. If no choice covers them, one call there still gives each a copy.
+- **Should a copy that's already in the tree get the new name?** It doesn't, since rule 5 forbids renaming it and rule 3 forbids a second copy. So one that was saved with no time in its name, or by a slate that's since been mended, is reported as filed under the name that it has, and may sort out of order. To rename it, remove it and call again.
 
 ## Rules that must always hold
 1. A photo's corrected time is its capture time plus its own camera's offset, and the offset is the slate's timecode minus the slate photo's capture time.
@@ -12,23 +12,26 @@
 6. A choice only narrows. No photo is filed outside its look's window, or against a choice that counts for it.
 7. A photo that no choice covers gets the answer that it would get with no choices.
 8. No choices, in one call or over several, give a photo a second copy.
+9. Sorted by name, the copies that a call saves in a look's folder are in order of corrected time, to the second, whichever cameras took them.
+10. The time in a copy's name plays no part in which look its photo is filed under.
 
 ## Other rules
-- A choice that covers a file covers those of its own camera that share its copy. Identical files from two cameras are two photos.
+- Identical files from one camera whose names are the same, or differ only in case, are one photo, with or without a choice, and on any disk. A choice for one covers them all. They share a copy, which takes its spelling from the first of them by path unless it's already there, and each is reported as filed there. Identical files from two cameras are two photos.
 - The report gives the choices that counted sorted, and once each. Of several bad choices, the first in that order is the one that's refused.
 - Whatever the choices, a photo with no look being shot, no slate or no capture time keeps that reason. `:several_looks` lists just the looks that the choices leave.
 - A choice may be for a camera that has no slate or no photos. A link, a hidden folder or the tree isn't a camera.
 - A question is a longest unbroken stretch of one camera's photos, by corrected time and then path, that are listed as `:several_looks` with the same looks, in any order. Any other photo with a corrected time breaks it, even one that's `:filed_elsewhere` or `:path_taken`. It lists each of several identical files. Questions are sorted by camera, then by time.
 - Each folder at the top of the photo folder is one camera, with one fixed offset. Drift isn't corrected.
-- A photo is known by its camera's folder, its name and its bytes. If any of those changes, it's a new photo, and gets a copy of its own.
+- A photo is known by its camera's folder, its name and its bytes. If any of those changes, other than in case, it's a new photo, and gets a copy of its own.
 - A slate's own photo is treated like any other, so it's usually unmatched. A camera's offset also applies to photos that it took before its slate.
 - A slate that's missing, has no capture time, isn't in a camera's folder or is a camera's second fails the call before anything is written. So does one that's behind a link or a hidden folder, or that spells its camera's folder in another case.
 - Drop-frame timecode may have a semicolon before its frames, and is read like any other.
 - A schedule is refused if a window ends before it starts, or if two different looks would share a folder, even just on a disk that ignores case.
 - In a name, `_` replaces each of `/ \ : * ? " < > |`, a control character below the space, or a leading dot. Spaces around a name are dropped, and an empty one becomes `_`. A dot at the end, or a name such as CON, is kept. If a look's folder can't be made, as when a name is too long for the disk or a file has it, the call fails at that look's first photo.
-- A copy is named for its camera, its original name and a fingerprint of its contents. A very long name is shortened. Identical files with the same name from one camera share a copy.
-- Copies are recognized by those names. One that's been moved to another folder is listed as `:filed_elsewhere`, but hidden folders such as the trash aren't searched, even if a look's folder is a link into one.
-- If anything but an exact copy is at a copy's path, such as a folder, a link or a copy that's been cut short or edited, it's left alone, and the photo is listed as `:path_taken`. The other photos are still filed.
+- A copy is named for its corrected date and time, its camera, its original name and a fingerprint of its contents. A fraction of a second is dropped. The year has four digits, so a time outside the years 0 to 9999 is named as the nearest second inside them, and rule 9 can't hold among such photos.
+- A very long name is shortened to 200 bytes of camera and name, and 40 of extension. If the whole is still over 255 bytes, the extension is cut further. The time and the fingerprint are never cut.
+- Copies are recognized by those names, in any case, and with any time at the start or none. One that's in its look's folder counts as filed, and keeps its name. One that's been moved to another folder is listed as `:filed_elsewhere`, but hidden folders such as the trash aren't searched, even if a look's folder is a link into one.
+- If anything but an exact copy has such a name in the look's folder, such as a folder, a link or a copy that's been cut short or edited, it's left alone, and the photo is listed as `:path_taken`. The other photos are still filed.
 - If an earlier call filed a photo under a look that it doesn't now match, it's listed as `:filed_elsewhere`, and that copy stays. So after mending a slate or the schedule, or changing or dropping a choice, remove those copies and call again. On a disk that tells case apart, that includes a look whose name only changed case.
 - A hidden file is treated like any other. Links, devices and hidden folders among the photos aren't opened, and are listed as unmatched. So is a file that can't be read, is over 4 GiB, or is named by a damaged card that then can't find it, but a folder that can't be listed fails the call, there or in the tree.
 - The tree is created if it's missing. It may be inside the photo folder, and then nothing in it is taken for a photo. A file that's three folders down in it and named like a copy isn't listed, and any other is listed as `:in_tree`. The call fails if the tree is the photo folder itself, or has a slate's photo in it.
