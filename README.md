@@ -28,6 +28,7 @@ fn main() {
 - **Photos** can be JPEG, HEIC, or a raw format that's a plain TIFF file, such as DNG, CR2, NEF or ARW. CR3, RAF, ORF and RW2 aren't read, and are listed as `:no_capture_time`. The capture time is Exif's DateTimeOriginal, with its subsecond.
 - **Times.** A timecode is a time of day, and `ShootDay.at` gives it a date. For a time after midnight, use the next date, or add `24h`. Time zones play no part.
 - **Unmatched.** Every file that isn't filed is listed with a reason, such as `:outside_windows`, `:several_looks`, `:against_choices`, `:no_slate`, `:no_capture_time` or `:path_taken`.
+- **Identical files** from one camera are one photo if their names are the same, or differ only in case. They share a copy, which is spelled as the first of them by path, and each is reported as filed there.
 - **Calling it again** adds only the photos that are new, so it also finishes a call that failed or crashed. A tree takes one call at a time, and another fails with `:busy`.
 
 To try the demo, which reads its slates and schedule from CSV files:

@@ -9,7 +9,7 @@ import grants
 import io
 import ./filer/choices as choosing
 import ./filer/clocks
-import ./filer/names
+import ./filer/names { Name }
 import ./filer/photo_folder
 import ./filer/placement
 import ./filer/questions
@@ -158,7 +158,7 @@ pub fn file_photos(
 
   claim if succeeds {
     every item in result.unmatched {
-      any file_photo(_, entry, _, _, _, _, _, _, _) failed Reason(reason) {
+      any file_photo(_, entry, _, _, _, _, _, _, _, _) failed Reason(reason) {
         item.photo == entry.name and item.reason == reason
       }
     }
@@ -209,6 +209,7 @@ pub fn file_photos(
 
   // The tree is only searched and added to while no other call can do so.
   claim before trees.EarlierCopies.find(_) { holds_lock() }
+  claim before trees.LookFolders.name_in(_, _, _, _, _) { holds_lock() }
   claim before grants.Writable.save_new(_, _, _) { holds_lock() }
   claim before grants.Writable.with_open(_, name, _, _) {
     name == trees.lock_file and grants.Writable.with_open never called
@@ -223,7 +224,7 @@ pub fn file_photos(
   tree.make_folders(".")
   trees.with_lock(tree, () => {
     earlier = trees.EarlierCopies.find(tree.readable)
-    var saved = trees.EarlierCopies()
+    var saved = trees.FiledCopies(), folders = trees.LookFolders()
     var capture_times = Map<Text, Moment>()
 
     var report = Report { clocks: cameras, filed: [], unmatched: [] }
@@ -240,14 +241,14 @@ pub fn file_photos(
         checked,
         tree,
         earlier,
-        saved,
+        edit saved,
+        edit folders,
         edit capture_times,
       ) catch Reason(reason) {
         report.unmatched.push(Unmatched { photo: entry.name, reason })
         continue
       }
 
-      saved.add(filed.filed_as)
       report.filed.push(filed)
     }
 
@@ -264,7 +265,8 @@ fn file_photo(
   choices: [choosing.CheckedChoice],
   tree: grants.Writable,
   earlier: trees.EarlierCopies,
-  saved: trees.EarlierCopies,             // What this call has filed so far.
+  edit saved: trees.FiledCopies,
+  edit folders: trees.LookFolders,
   edit capture_times: Map<Text, Moment>,  // This photo's is added, even if it's then turned away.
 ) -> Filed {
   claim if succeeds {
@@ -317,10 +319,16 @@ fn file_photo(
     }
   }
 
+  // It's in its look's folder, under its own name or the one that its copy was found to have.
   claim if succeeds {
     last trees.copy_name(path, _) returned name
+      and last trees.keep_copy(_, look, kept, _) returned _
       and path == entry.name
-      and result.filed_as == trees.copy_path(result.placement.look, name)
+      and look == result.placement.look
+      and result.filed_as == trees.copy_path(look, kept)
+      and (kept == name
+        or trees.LookFolders.name_in returned kept
+        or (old saved).path_of(path, name) is some(shared) and kept == Name(names.last_in(shared)))
   }
 
   claim if fails Reason(_) { grants.Writable.save_new never returned _ }
@@ -328,17 +336,16 @@ fn file_photo(
     last placement.place(_, _, _, _, _) returned placed and result.placement == placed
   }
 
-  // A photo gets one copy at most. If it already has one, that has to be under the same look.
+  // A photo gets one copy at most. If it had one, that was under the same look, and has just gone.
   claim grants.Writable.save_new.calls.size <= 1
-  claim before trees.save_copy(_, look, name, _) {
-    earlier.path_of(name) is none or trees.has_copy(_, look, name) returned true
-  }
-
-  claim before trees.save_copy(_, look, name, _) {
-    last choosing.counted_for(_, _) returned counted
-      and (counted.is_empty()
-        or saved.path_of(name) is none
-        or trees.has_copy(_, look, name) returned true)
+  claim before grants.Writable.save_new(_, _, _) {
+    last trees.copy_name(_, _) returned name
+      and last placement.place(_, _, _, _, _) returned placed
+      and ((earlier.path_of(name) is none and (old saved).path_of(entry.name, name) is none)
+        or any trees.has_copy(_, look, kept) returned true {
+          look == placed.look
+            and grants.Readable.stat(name: trees.copy_path(look, kept)) returned none
+        })
   }
 
   // Saving writes the whole photo before it tries the name, so it's only done where there's
@@ -355,9 +362,10 @@ fn file_photo(
       or placement.place failed _
       or (last trees.copy_name(_, _) returned name and earlier.path_of(name) is not none)
       or (last trees.copy_name(_, _) returned name
-        and last choosing.counted_for(_, _) returned counted
-        and not counted.is_empty()
-        and saved.path_of(name) is not none)
+        and (old saved).path_of(entry.name, name) is not none)
+      or (last placement.place(_, _, _, _, _) returned placed
+        and last trees.LookFolders.name_in returned found
+        and grants.Readable.stat(name: trees.copy_path(placed.look, found)) returned some(_))
       or (last placement.place(_, _, _, _, _) returned placed
         and last trees.copy_name(_, _) returned name
         and grants.Readable.stat(name: trees.copy_path(placed.look, name)) returned some(_))
@@ -377,11 +385,8 @@ fn file_photo(
   capture_times[entry.name] = photo.captured
   name = trees.copy_name(entry.name, photo.contents)
   counted = choosing.counted_for(photo.shot(entry.name, name), choices)
-
-  // Identical files whose names differ in case are one photo to a choice, even where the disk would
-  // take a copy of each.
-  found_copy =
-    earlier.path_of(name) else (if counted.is_empty() { none } else { saved.path_of(name) })
+  shared = saved.path_of(entry.name, name)
+  found_copy = shared else earlier.path_of(name)
 
   // An earlier copy that this call disagrees with may be misfiled, or may be from another day's
   // schedule. So it's reported, and left where it is.
@@ -389,10 +394,14 @@ fn file_photo(
     fail if found_copy is some(path) { Reason.filed_elsewhere(path) } else { reason }
   }
 
-  if found_copy is some(path) and not trees.has_copy(tree.readable, placed.look, name) {
+  kept = shared.map(path => Name(names.last_in(path)))
+    else folders.name_in(tree.readable, placed.look, entry.name, name)
+  if found_copy is some(path) and not trees.has_copy(tree.readable, placed.look, kept) {
     fail Reason.filed_elsewhere(path)
   }
 
-  filed_as = trees.save_copy(tree, placed.look, name, photo.contents)
+  filed_as = trees.keep_copy(tree, placed.look, kept, photo.contents)
+    else trees.save_copy(tree, placed.look, name, photo.contents)
+  saved.add(entry.name, name, filed_as)
   Filed { photo: entry.name, filed_as, placement: placed }
 }

@@ -253,6 +253,53 @@ test "a card that was unloaded twice gets one copy of each photo" {
   expect report.filed.size == 2 and report.filed.all(is_in_tree) and tree_files().size == 1
 }
 
+test "identical files whose names differ only in case share the first one's copy" {
+  Fs.ignores_case = each(false, true)
+  slates = [slate(fast)]
+  photo = fast.photograph("DCIM/img.JPG", at("09:30"))
+  Fs.write_file("cards/A/again/IMG.jpg", Fs.files["cards/{photo}"])
+
+  report = file_cards(slates)
+  [only] = tree_files() else panic("they get one copy")
+  expect only.contains("A_img_") and only.ends_with(".JPG")
+  expect report.filed.map(item => item.filed_as) == [only, only]
+  expect file_cards(slates) == report
+
+  // A file that comes later finds that copy, though it's now the first by path.
+  Fs.write_file("cards/A/Backup/Img.Jpg", Fs.files["cards/{photo}"])
+  expect file_cards(slates).filed.map(item => item.filed_as) == [only, only, only]
+  expect tree_files() == [only]
+}
+
+test "a taken path holds back each of the identical files that share it" {
+  slates = [slate(fast)]
+  photo = fast.photograph("1.JPG", at("09:30"))
+  Fs.write_file("cards/A/again/1.jpg", Fs.files["cards/{photo}"])
+  taken = file_cards(slates).filed[0].filed_as
+  tree = grants.writable("tree")
+  tree.remove(taken)
+  if each(true, false) { tree.make_folders(taken) } else { Fs.write_file("tree/{taken}", "edited") }
+
+  files = Fs.files
+  report = file_cards(slates)
+  expect report.reason_for(each(photo, "A/again/1.jpg")) == :path_taken(taken)
+  expect Fs.files == files
+}
+
+test "only a disk that ignores case takes a copy for that of a camera spelled another way" {
+  Fs.ignores_case = each(false, true)
+  right = slate(fast)
+  _ = fast.photograph("1.JPG", at("09:30"))
+  first = file_cards([right]).filed[0].filed_as
+  io.rename("cards/A", "cards/moving")
+  io.rename("cards/moving", "cards/a")
+
+  report = file_cards([Slate { ..right, photo: "a/slate.JPG" }])
+  expect report.reason_for("a/1.JPG")
+    == if Fs.ignores_case { none } else { :filed_elsewhere(first) }
+  expect tree_files() == [first]
+}
+
 test "a bad slate is refused before anything is filed" {
   good = slate(fast)
   _ = fast.photograph("1.JPG", at("09:30"))
@@ -449,7 +496,7 @@ test "renaming a photo in another case doesn't file it a second time" {
   slates = shoot_morning()
   first = file_cards(slates)
   io.rename("cards/A/1.JPG", "cards/A/1.jpg")
-  expect file_cards(slates).reason_for("A/1.jpg") == :filed_elsewhere(first.filed[0].filed_as)
+  expect file_cards(slates).filed[0] == Filed { ..first.filed[0], photo: "A/1.jpg" }
   expect tree_files().size == 4
 }
 
@@ -608,12 +655,23 @@ test "running out of time fails the call, and isn't blamed on a photo" {
   tree = grants.writable("tree")
   tree.make_folders(".")
   earlier = trees.EarlierCopies.find(tree.readable)
-  saved = trees.EarlierCopies()
+  var saved = trees.FiledCopies(), folders = trees.LookFolders()
   cards = grants.readable("cards")
   var times = Map<Text, Moment>()
 
   expect tasks.limit_waits(0s, () => {
-    file_photo(cards, entry, cameras, todays_schedule(), [], tree, earlier, saved, edit times)
+    file_photo(
+      cards,
+      entry,
+      cameras,
+      todays_schedule(),
+      [],
+      tree,
+      earlier,
+      edit saved,
+      edit folders,
+      edit times,
+    )
   }) fails io.Error { reason: :canceled, .. }
 }
 

@@ -60,10 +60,6 @@ fn ends_with_fingerprint(text: Str) -> Bool {
 // Files that are already in the tree. A copy's name says which photo it's of.
 pub type EarlierCopies { path_by_name: Map<Text, Text> }
 
-pub fn EarlierCopies.new() -> EarlierCopies { EarlierCopies { path_by_name: Map() } }
-
-pub fn EarlierCopies.add(edit self, path: Str) { @path_by_name[key_of(path)] = path }
-
 // Returns all that were there before this run.
 pub fn EarlierCopies.find(tree: grants.Readable) -> EarlierCopies {
   // No file that the walk finds is forgotten.
@@ -94,6 +90,57 @@ pub fn EarlierCopies.path_of(self, name: Name) -> Text? { @path_by_name.get(key_
 
 fn key_of(path: Str) -> Text { names.path_key(names.last_in(path)) }
 
+// The copies that one call has filed. Files of one camera whose copies' names would differ only in
+// case are one photo, even where the disk would take a copy of each.
+pub type FiledCopies { path_by_photo: Map<(Text?, Text), Text> = Map() }
+
+pub fn FiledCopies.new() -> FiledCopies { FiledCopies {} }
+
+pub fn FiledCopies.add(edit self, photo: Str, name: Name, path: Str) {
+  @path_by_photo[(clocks.camera_of(photo), key_of(name.text))] = path
+}
+
+pub fn FiledCopies.path_of(self, photo: Str, name: Name) -> Text? {
+  @path_by_photo.get((clocks.camera_of(photo), key_of(name.text)))
+}
+
+// The names in each look's folder, by their keys. A folder is listed at its first photo, and by
+// the look's own path, since the search of the tree doesn't follow a link.
+pub type LookFolders { listings: Map<Look, Map<Text, List<Text>>> = Map() }
+
+pub fn LookFolders.new() -> LookFolders { LookFolders {} }
+
+// Returns the name to look for this photo's copy under, which is `name` unless the folder has it
+// spelled another way.
+pub fn LookFolders.name_in(
+  edit self,
+  tree: grants.Readable,
+  look: Look,
+  photo: Str,
+  name: Name,
+) -> Name {
+  listing = @listings.get_or_insert_by(look, () => list_by_key(tree, look))
+  alike = listing.get(key_of(name.text)) else return name
+  if alike.has(name.text) { return name }
+
+  // If it's the camera that's spelled another way, only the disk knows whether that's the same
+  // name.
+  Name(alike.first_where(found => is_from_camera_of(photo, found)) else return name)
+}
+
+fn list_by_key(tree: grants.Readable, look: Look) -> Map<Text, List<Text>> {
+  found = tree.list_names(look.folder()) catch io.Error { reason: :missing | :not_folder, .. } {
+    return Map()
+  }
+
+  found.group_by(name => key_of(name))
+}
+
+fn is_from_camera_of(photo: Str, copy_name: Str) -> Bool {
+  camera = clocks.camera_of(photo) else return false
+  copy_name.starts_with(Name("{camera}_".first_bytes(max_label_bytes)).text)
+}
+
 // This asks the disk, since only that knows whether 12/ANNA and 12/Anna are the same folder.
 pub fn has_copy(tree: grants.Readable, look: Look, name: Name) -> Bool {
   tree.stat(copy_path(look, name))?.kind == :file
@@ -103,14 +150,21 @@ pub fn has_copy(tree: grants.Readable, look: Look, name: Name) -> Bool {
 pub fn save_copy(tree: grants.Writable, look: Look, name: Name, contents: [u8]) -> Text {
   path = copy_path(look, name)
   tree.make_folders(look.folder())
-  match tree.readable.stat(path) {
-    none => tree.save_new(path, contents)
-    // Whoever saved it may not have made it durable.
-    some(found) if found.kind == :file and holds(tree.readable, path, contents) =>
-      tree.sync_parent(path)
-    some(_) => fail Reason.path_taken(path)
+  if keep_copy(tree, look, name, contents) is none { tree.save_new(path, contents) }
+  path
+}
+
+// Returns the path of the exact copy that has this name, or none if nothing has it.
+pub fn keep_copy(tree: grants.Writable, look: Look, name: Name, contents: [u8]) -> Text? {
+  path = copy_path(look, name)
+  found = try tree.readable.stat(path)
+  if found.kind != :file or not holds(tree.readable, path, contents) {
+    fail Reason.path_taken(path)
   }
 
+  // Whoever saved it may not have made it durable, or its folders.
+  tree.make_folders(look.folder())
+  tree.sync_parent(path)
   path
 }
 

@@ -274,9 +274,21 @@ test "a choice gives one copy to identical files whose names differ in case" {
   expect copies_of("A/9998.JPG") == ["12/Anna/Dry"]
 
   first = report.filed.first_where(item => item.photo == "A/9998.JPG") else panic("it's filed")
-  expect reason_for(report, "A/again/9998.jpg")
-    == if Fs.ignores_case { none } else { :filed_elsewhere(first.filed_as) }
+  expect report.filed.has(continuity.Filed { ..first, photo: "A/again/9998.jpg" })
   expect file_cards(slates, [choice]) == report
+}
+
+test "identical files from cameras whose names differ only in case are two photos" {
+  slates = shoot()
+  for file in ["s.JPG", "0004.JPG"] { Fs.write_file("cards/a/{file}", Fs.files["cards/A/{file}"]) }
+  both = slates + [Slate { photo: "a/s.JPG", timecode: at(each("08:00", "08:10")) }]
+  choices: List<Choice> = each([], [anna(:camera("a"))])
+
+  report = file_cards(both, choices)
+  expect report.filed.map(item => item.photo) == ["A/0004.JPG", "B/2.JPG", "a/0004.JPG"]
+  expect report.filed[0].filed_as.contains("A_0004") and report.filed[2].filed_as.contains("a_0004")
+  expect file_cards(both, choices) == report
+  expect copies_of("A/0004.JPG") == ["14/Anna/Gown", "14/Anna/Gown"]
 }
 
 test "a choice for a photo doesn't cover one that has other bytes, or another name or camera" {

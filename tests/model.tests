@@ -23,7 +23,7 @@ const all_looks = [
 type Hour = Int where 0 <= it <= 4
 type LookNumber = Int where 0 <= it <= 3
 data Setup { look: LookNumber, start: Hour, hours: Hour }
-data Shot { camera: Bit, hour: Hour, is_unloaded_twice: Bool }
+data Shot { camera: Bit, hour: Hour, is_unloaded_twice: Bool, is_then_lower_case: Bool }
 type Bit = Int where 0 <= it <= 1
 
 // Its numbers pick among the shoot's files and windows.
@@ -70,7 +70,7 @@ fn shoot(setups: [Setup], shots: [Shot]) -> Model {
     file = File { path, original: path, camera: camera.name, at: at(shot.hour) }
     files.push(file)
     if shot.is_unloaded_twice {
-      again = "{camera.name}/again/{index}.JPG"
+      again = "{camera.name}/again/{index}.{if shot.is_then_lower_case { "jpg" } else { "JPG" }}"
       Fs.write_file("cards/{again}", Fs.files["cards/{path}"])
       files.push(File { ..file, path: again })
     }
@@ -190,8 +190,10 @@ test "any calls with any choices agree with the model" (
   setups: Setups,
   shots: Shots,
   calls: Calls,
+  is_mac: Bool,
 ) {
   set_time_limit(120s)
+  Fs.ignores_case = is_mac
   var model = shoot(setups, shots)
   for picks in calls {
     choices = picks.map(pick => model.choice_for(pick))
