@@ -1,7 +1,7 @@
 # continuity
 A Stet package that files a film shoot's continuity photos under scene, character and look. It corrects each camera's clock by that camera's photo of a timecode slate, matches the corrected times against the schedule, and saves copies in a folder that you lend it.
 
-    cards/A/IMG_0002.JPG  ->  filed/12/Anna/Dry/A_IMG_0002_66e5f92cb2b9.JPG
+    cards/A/IMG_0002.JPG  ->  filed/12/Anna/Dry/2027-01-07_09-14-33_A_IMG_0002_66e5f92cb2b9.JPG
 
 ## Using it
 Add it with `stet add DIR set/continuity`, and write `may use files` under its entry in package.stet. It can reach only the two folders that you hand it, and can write only in the tree.

@@ -82,7 +82,8 @@ spec fn holds_lock() -> Bool {
 
 // Copies each photo into `tree`, under the look that was being shot when it was taken. `photos` has
 // a folder for each camera, and `slates` has a slate for each. `choices` say who is in the photos
-// of a shared setup. Like slates, they have to be given on each call.
+// of a shared setup. Like slates, they have to be given on each call. A new copy's name starts with
+// its corrected time.
 //
 // A bad slate or choice is refused before anything is written. If a copy can't be saved, the call
 // fails, and keeps the copies that it has made. Calling it again finishes the job. But if something
@@ -166,11 +167,11 @@ pub fn file_photos(
 
   claim never uses grants.Writable.save_new except [file_photo]
 
-  // A copy is only ever saved under a look that a photo was placed in.
+  // A copy is only ever saved under a look that a photo was placed in, with its corrected time.
   claim before grants.Writable.save_new(_, path, _) {
     last placement.place(_, _, _, _, _) returned placed
       and last trees.copy_name(_, _) returned name
-      and path == trees.copy_path(placed.look, name)
+      and path == trees.copy_path(placed.look, trees.timed_name(placed.corrected, name))
   }
 
   // Besides the tree itself, the only folders that are made are those of such a look.
@@ -209,7 +210,7 @@ pub fn file_photos(
 
   // The tree is only searched and added to while no other call can do so.
   claim before trees.EarlierCopies.find(_) { holds_lock() }
-  claim before trees.LookFolders.name_in(_, _, _, _, _) { holds_lock() }
+  claim before trees.LookFolders.name_in(_, _, _, _, _, _) { holds_lock() }
   claim before grants.Writable.save_new(_, _, _) { holds_lock() }
   claim before grants.Writable.with_open(_, name, _, _) {
     name == trees.lock_file and grants.Writable.with_open never called
@@ -326,7 +327,7 @@ fn file_photo(
       and path == entry.name
       and look == result.placement.look
       and result.filed_as == trees.copy_path(look, kept)
-      and (kept == name
+      and (kept == trees.timed_name(result.placement.corrected, name)
         or trees.LookFolders.name_in returned kept
         or (old saved).path_of(path, name) is some(shared) and kept == Name(names.last_in(shared)))
   }
@@ -367,8 +368,8 @@ fn file_photo(
         and last trees.LookFolders.name_in returned found
         and grants.Readable.stat(name: trees.copy_path(placed.look, found)) returned some(_))
       or (last placement.place(_, _, _, _, _) returned placed
-        and last trees.copy_name(_, _) returned name
-        and grants.Readable.stat(name: trees.copy_path(placed.look, name)) returned some(_))
+        and last trees.timed_name(_, _) returned timed
+        and grants.Readable.stat(name: trees.copy_path(placed.look, timed)) returned some(_))
   }
 
   // Nor is it called unreadable because the call ran out of time.
@@ -394,14 +395,16 @@ fn file_photo(
     fail if found_copy is some(path) { Reason.filed_elsewhere(path) } else { reason }
   }
 
+  // A copy that's already there keeps its name, whatever time that has.
+  timed = trees.timed_name(placed.corrected, name)
   kept = shared.map(path => Name(names.last_in(path)))
-    else folders.name_in(tree.readable, placed.look, entry.name, name)
+    else folders.name_in(tree.readable, placed.look, entry.name, name, timed)
   if found_copy is some(path) and not trees.has_copy(tree.readable, placed.look, kept) {
     fail Reason.filed_elsewhere(path)
   }
 
   filed_as = trees.keep_copy(tree, placed.look, kept, photo.contents)
-    else trees.save_copy(tree, placed.look, name, photo.contents)
+    else trees.save_copy(tree, placed.look, timed, photo.contents)
   saved.add(entry.name, name, filed_as)
   Filed { photo: entry.name, filed_as, placement: placed }
 }

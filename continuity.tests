@@ -69,10 +69,10 @@ test "photos from cameras with different clocks are filed by the slate's time" {
   report = file_cards(slates)
   expect report.clocks.offsets == Map.of_pairs([("A", -1h - 7s), ("B", 24h * 9000)])
   expect report.filed.map(item => "{item.photo} {item.filed_as.cut_last('_').0}") == [
-    "A/DCIM/1.JPG 12/Anna/Dry/A_1",
-    "A/DCIM/2.JPG 12_13/Anna/Wet/A_2",
-    "B/DCIM/1.JPG 12/Anna/Dry/B_1",
-    "B/DCIM/2.JPG 12_13/Ben/Suit/B_2",
+    "A/DCIM/1.JPG 12/Anna/Dry/2027-01-07_09-00-00_A_1",
+    "A/DCIM/2.JPG 12_13/Anna/Wet/2027-01-07_10-00-00_A_2",
+    "B/DCIM/1.JPG 12/Anna/Dry/2027-01-07_09-59-59_B_1",
+    "B/DCIM/2.JPG 12_13/Ben/Suit/2027-01-07_12-00-00_B_2",
   ]
   expect report.unmatched.map(item => item.photo) == ["A/slate.JPG", "B/slate.JPG"]
   expect tree_files() == report.filed.map(item => item.filed_as).sorted()

@@ -23,9 +23,10 @@ test "the sample shoot is filed" {
   expect run_demo([]) == [
     "camera A: offset -3607s",
     "camera B: offset 270s",
-    "filed A/IMG_0002.JPG as 12/Anna/Dry/A_IMG_0002_66e5f92cb2b9.JPG",
-    "filed B/DSC_0102.JPG as 13_14/Anna/After the rain/B_DSC_0102_2fb53d479664.JPG",
-    "filed B/DSC_0103.JPG as 13_14/Ben/Suit/B_DSC_0103_148dff42ff81.JPG",
+    "filed A/IMG_0002.JPG as 12/Anna/Dry/2027-01-07_09-14-33_A_IMG_0002_66e5f92cb2b9.JPG",
+    "filed B/DSC_0102.JPG as "
+      + "13_14/Anna/After the rain/2027-01-07_10-01-30_B_DSC_0102_2fb53d479664.JPG",
+    "filed B/DSC_0103.JPG as 13_14/Ben/Suit/2027-01-07_12-24-45_B_DSC_0103_148dff42ff81.JPG",
     "unmatched A/IMG_0001.JPG: no look was being shot at 2027-01-07T07:58:12.250Z",
     "unmatched A/IMG_0003.JPG: at 2027-01-07T11:45:00.000Z it could be "
       + "scene 13/14, Anna, After the rain or scene 13/14, Ben, Suit",

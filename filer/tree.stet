@@ -8,15 +8,20 @@ import ./clocks
 import ./names { Name }
 import ./placement { Reason }
 import ./schedule { Look }
+import ./time_prefix
 
 const fingerprint_bytes = 6
 
-// With the fingerprint, these keep a name within the 255 bytes that disks allow.
+// Disks allow no longer name.
+const max_name_bytes = 255
+
+// Copies are found by their names, so changing these would file a photo with a long one again.
 const max_label_bytes = 200
 const max_extension_bytes = 40
 
 // Names the copy of "A/DCIM/IMG_0002.JPG" as in "A_IMG_0002_3f9a1c07b2d4.JPG". Cameras reuse their
-// file names, so it takes a fingerprint of the contents to tell photos apart.
+// file names, so it takes a fingerprint of the contents to tell photos apart. A photo is known by
+// this name, which leaves out its time, since mending a slate changes that.
 pub fn copy_name(photo: Str, contents: [u8]) -> Name {
   (stem, extension) = names.last_in(photo).cut_last('.')
   label = if clocks.camera_of(photo) is some(camera) { "{camera}_{stem}" } else { "{stem}" }
@@ -24,6 +29,14 @@ pub fn copy_name(photo: Str, contents: [u8]) -> Name {
   ending = extension.map(text => ".{text.first_bytes(max_extension_bytes)}") else ""
   Name("{label.first_bytes(max_label_bytes)}_{fingerprint}{ending}")
 }
+
+// The name that a new copy is saved under.
+pub fn timed_name(corrected: Moment, name: Name) -> Name {
+  Name(time_prefix.of(corrected) + after_time(name))
+}
+
+// Leaves room for a time. The label is short enough that only a long extension is ever cut.
+fn after_time(name: Name) -> Str { name.text.first_bytes(max_name_bytes - time_prefix.size) }
 
 pub fn copy_path(look: Look, name: Name) -> Text {
   claim names.is_safe_path(result, 4)
@@ -57,7 +70,8 @@ fn ends_with_fingerprint(text: Str) -> Bool {
   text.cut_last('_').1 is some(digits) and codec.from_hex(digits)?.size == fingerprint_bytes
 }
 
-// Files that are already in the tree. A copy's name says which photo it's of.
+// Files that are already in the tree. A copy's name says which photo it's of. It may start with
+// any time, or with none if an older version saved it.
 pub type EarlierCopies { path_by_name: Map<Text, Text> }
 
 // Returns all that were there before this run.
@@ -66,7 +80,7 @@ pub fn EarlierCopies.find(tree: grants.Readable) -> EarlierCopies {
   claim if succeeds {
     any grants.Readable.walk(_, _) returned found {
       every entry in found {
-        entry.stat.kind != :file or result.path_by_name.has(key_of(entry.name))
+        entry.stat.kind != :file or is_known(entry.name, result.path_by_name)
       }
     }
   }
@@ -75,20 +89,41 @@ pub fn EarlierCopies.find(tree: grants.Readable) -> EarlierCopies {
   var path_by_name = Map<Text, Text>()
   for index, entry in entries {
     invariant every done in entries[..index] {
-      done.stat.kind != :file or path_by_name.has(key_of(done.name))
+      done.stat.kind != :file or is_known(done.name, path_by_name)
     }
 
-    key = key_of(entry.name)
-    if entry.stat.kind == :file and not path_by_name.has(key) { path_by_name[key] = entry.name }
+    if entry.stat.kind != :file { continue }
+    for key in keys_of_file(entry.name) {
+      if not path_by_name.has(key) { path_by_name[key] = entry.name }
+    }
   }
 
   EarlierCopies { path_by_name }
 }
 
+spec fn is_known(path: Str, path_by_name: Map<Text, Text>) -> Bool {
+  path_by_name.has(key_of(path)) and path_by_name.has(time_prefix.split(key_of(path)).1)
+}
+
 // Returns the path of a copy with this name, if there is one.
-pub fn EarlierCopies.path_of(self, name: Name) -> Text? { @path_by_name.get(key_of(name.text)) }
+pub fn EarlierCopies.path_of(self, name: Name) -> Text? {
+  @path_by_name.get(try keys_of_copy(name).first_where(key => @path_by_name.has(key)))
+}
 
 fn key_of(path: Str) -> Text { names.path_key(names.last_in(path)) }
+
+// A file is also known by its whole name, since what looks like a time may be its camera's name.
+fn keys_of_file(path: Str) -> List<Text> {
+  key = key_of(path)
+  (prefix, rest) = time_prefix.split(key)
+  if prefix.is_empty() { [key] } else { [rest, key] }
+}
+
+// A copy that has no time wasn't cut to leave room for one.
+fn keys_of_copy(name: Name) -> List<Text> {
+  key = key_of(name.text)
+  if after_time(name) == name.text { [key] } else { [key, key_of(after_time(name))] }
+}
 
 // The copies that one call has filed. Files of one camera whose copies' names would differ only in
 // case are one photo, even where the disk would take a copy of each.
@@ -110,22 +145,25 @@ pub type LookFolders { listings: Map<Look, Map<Text, List<Text>>> = Map() }
 
 pub fn LookFolders.new() -> LookFolders { LookFolders {} }
 
-// Returns the name to look for this photo's copy under, which is `name` unless the folder has it
-// spelled another way.
+// Returns the name to look for this photo's copy under, which is `timed` unless the folder has it
+// with another time, with none, or in another case.
 pub fn LookFolders.name_in(
   edit self,
   tree: grants.Readable,
   look: Look,
   photo: Str,
   name: Name,
+  timed: Name,
 ) -> Name {
   listing = @listings.get_or_insert_by(look, () => list_by_key(tree, look))
-  alike = listing.get(key_of(name.text)) else return name
+  alike = keys_of_copy(name).flat_map(key => listing.get(key) else [])
+  first = alike.first() else return timed
+  if alike.has(timed.text) { return timed }
   if alike.has(name.text) { return name }
+  if alike.first_where(found => is_from_camera_of(photo, found)) is some(own) { return Name(own) }
 
-  // If it's the camera that's spelled another way, only the disk knows whether that's the same
-  // name.
-  Name(alike.first_where(found => is_from_camera_of(photo, found)) else return name)
+  // Its camera is spelled another way, and only the disk knows whether that's the same name.
+  Name("{time_prefix.split(first).0}{name.text}".first_bytes(max_name_bytes))
 }
 
 fn list_by_key(tree: grants.Readable, look: Look) -> Map<Text, List<Text>> {
@@ -133,12 +171,18 @@ fn list_by_key(tree: grants.Readable, look: Look) -> Map<Text, List<Text>> {
     return Map()
   }
 
-  found.group_by(name => key_of(name))
+  var listing = Map<Text, List<Text>>()
+  for name in found {
+    for key in keys_of_file(name) { listing.get_or_insert(key, []).push(name) }
+  }
+
+  listing
 }
 
 fn is_from_camera_of(photo: Str, copy_name: Str) -> Bool {
   camera = clocks.camera_of(photo) else return false
-  copy_name.starts_with(Name("{camera}_".first_bytes(max_label_bytes)).text)
+  start = Name("{camera}_".first_bytes(max_label_bytes)).text
+  copy_name.starts_with(start) or time_prefix.split(copy_name).1.starts_with(start)
 }
 
 // This asks the disk, since only that knows whether 12/ANNA and 12/Anna are the same folder.
