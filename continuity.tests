@@ -4,6 +4,7 @@ import tasks
 import ./filer/names
 import ./filer/photo_file
 import ./filer/samples
+import ./filer/time_prefix
 
 with continuity
 
@@ -697,8 +698,9 @@ test "a copy that someone moved still counts, unless it's in a hidden folder suc
   expect file_cards(slates) == first
 }
 
-// A call's slate may be out by some hours, and its schedule may spell Anna's name either way.
-data Call { slate_error: Nudge, is_respelled: Bool }
+// A call's slate may be out by an hour or a minute, and its schedule may spell Anna's name either
+// way.
+data Call { hours_out: Nudge, minutes_out: Nudge, is_respelled: Bool }
 
 fn Call.make(self, right: Slate) -> Report {
   character = if @is_respelled { "ANNA" } else { "Anna" }
@@ -706,7 +708,7 @@ fn Call.make(self, right: Slate) -> Report {
     Window { look: Look { ..dry, character }, start: at("09:00"), end: at("10:00") },
     Window { look: Look { ..wet, character }, start: at("10:00"), end: at("12:00") },
   ])
-  slates = [Slate { ..right, timecode: right.timecode + 1h * @slate_error }]
+  slates = [Slate { ..right, timecode: right.timecode + 1h * @hours_out + 1m * @minutes_out }]
   file_photos(grants.readable("cards"), slates, schedule, grants.writable("tree"))
 }
 
@@ -714,7 +716,7 @@ fn copies_of(photo: Str) -> Int {
   tree_files().count(path => Fs.files["tree/{path}"] == Fs.files["cards/{photo}"])
 }
 
-type Step = photograph(Hour) | file(Call) | remove_first_copy
+type Step = photograph(Hour) | file(Call) | remove_first_copy | drop_first_time
 type Steps = List<Step> where it.size <= 12
 
 test "no series of calls gives a photo two copies, or changes a file" (steps: Steps, is_mac: Bool) {
@@ -727,6 +729,11 @@ test "no series of calls gives a photo two copies, or changes a file" (steps: St
       :photograph(hour) => photos.push(fast.photograph("{index}.JPG", at("08:30") + 1h * hour))
       :remove_first_copy => if tree_files().first() is some(path) {
         grants.writable("tree").remove(path)
+      }
+      // An older version saved its copies with no time.
+      :drop_first_time => if tree_files().first() is some(path) {
+        untimed = time_prefix.split(names.last_in(path)).1
+        grants.writable("tree").rename(path, "{path.cut_last('/').0}/{untimed}")
       }
       :file(call) => {
         earlier = Fs.files
@@ -829,10 +836,11 @@ test "any shoot is filed by its true times" (setups: [Setup], shots: [Shot], err
     end: midnight + 1h * (setup.start + setup.hours - 2),
   })
 
-  var expected = Map<Text, Text>()
+  var expected = Map<Text, Text>(), true_times = Map<Text, Moment>()
   for index, shot in shots {
     taken = midnight + 1h * (shot.hour - 2) + 1us * shot.nudge
     photo = cameras[if shot.on_first_camera { 0 } else { 1 }].photograph("{index}.JPG", taken)
+    true_times[photo] = taken
     on_set = setups.filter(setup => {
       after_start = (shot.hour, shot.nudge) >= (setup.start, 0)
       after_start and (shot.hour, shot.nudge) < (setup.start + setup.hours, 0)
@@ -848,4 +856,10 @@ test "any shoot is filed by its true times" (setups: [Setup], shots: [Shot], err
   expect Map.of(report.filed, item => (item.photo, "{item.filed_as.cut_last('/').0}")) == expected
   expect report.unmatched.size == shots.size + slates.size - expected.size
   expect report.matches_tree()
+
+  // Sorted by name, each look's folder is in shooting order.
+  by_name = report.filed.sorted_by(item => item.filed_as)
+  expect by_name
+    .map(item => ("{expected[item.photo]}/", true_times[item.photo].seconds()))
+    .is_sorted()
 }

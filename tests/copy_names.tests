@@ -2,6 +2,7 @@
 
 import codec
 import continuity { Choice, Look, Question, Report, Schedule, Slate, StandInCamera, Window }
+import file_details
 import grants
 import sha256
 import time
@@ -27,8 +28,19 @@ fn capture(photo: Str, captured: Moment) -> Text {
   codec.hex(sha256.sha256(contents)[..6])
 }
 
-fn file_cards(windows: [Window] = [morning(dry)], choices: [Choice] = []) -> Report {
-  slates = [camera_a, camera_b].map(camera => camera.photograph_slate("s.JPG", at("08:00:00")))
+fn file_cards(
+  windows: [Window] = [morning(dry)],
+  choices: [Choice] = [],
+  cameras: [StandInCamera] = [camera_a, camera_b],
+  slate_error: Duration = 0s,
+) -> Report {
+  slates = cameras.map(camera => {
+    Slate {
+      photo: camera.photograph("s.JPG", at("08:00:00")),
+      timecode: at("08:00:00") + slate_error,
+    }
+  })
+
   tree = grants.writable("tree")
   continuity.file_photos(grants.readable("cards"), slates, Schedule(windows), tree, choices)
 }
@@ -99,4 +111,113 @@ test "names that differ only in case share a copy, with or without a choice" {
   choices: List<Choice> = each([], [Choice { covers: :camera("A"), who: :character("Anna") }])
   expect filings(file_cards(choices: choices)) == [("A/9999.JPG", path), ("A/again/9999.jpg", path)]
   expect copies() == [path]
+}
+
+// Puts a photo's copy in the tree under the name that it had before names had times.
+fn file_as_before(photo: Str, folder: Str, name: Str) -> Text {
+  Fs.write_file("tree/{folder}/{name}", Fs.files["cards/{photo}"])
+  "{folder}/{name}"
+}
+
+test "a copy with no time in its name counts as filed, and only new copies get one" {
+  Fs.ignores_case = each(false, true)
+  names = shoot_across_wrap()
+  kept = file_as_before("A/9999.JPG", "12/Anna/Dry", names[0][20..])
+  Fs.write_file("cards/A/0/9999.jpg", Fs.files["cards/A/9999.JPG"])
+
+  added = ["12/Anna/Dry/{names[1]}", "12/Anna/Dry/{names[2]}"].list()
+  expect filings(file_cards()) == [
+    ("A/0/9999.jpg", kept),
+    ("A/0001.JPG", added[1]),
+    ("A/9999.JPG", kept),
+    ("B/1.JPG", added[0]),
+  ]
+  expect copies() == added + [kept]
+}
+
+test "a copy with no time that's misfiled or edited is reported, and gets no other" {
+  name = "A_1_{capture("A/1.JPG", at("08:20:00"))}.JPG"
+  is_edited = each(false, true)
+  path = file_as_before("A/1.JPG", if is_edited { "12/Anna/Dry" } else { "12/Ben/Suit" }, name)
+  if is_edited { Fs.write_file("tree/{path}", "marked up") }
+
+  reason: continuity.Reason = if is_edited { :path_taken(path) } else { :filed_elsewhere(path) }
+  expect file_cards().unmatched[0] == continuity.Unmatched { photo: "A/1.JPG", reason }
+  expect copies() == [path]
+}
+
+test "a long name's copy is found, whether or not it was cut to fit a time" {
+  extension = "y".repeat(each(3, 21, 22, 40))
+  photo = "A/{"x".repeat(200)}.{extension}"
+  name = "A_{"x".repeat(198)}_{capture(photo, at("08:20:00"))}.{extension}"
+  path = if each(true, false) {
+    file_as_before(photo, "12/Anna/Dry", name)
+  } else {
+    "12/Anna/Dry/{"2027-01-07_09-05-00_{name}".first_bytes(255)}"
+  }
+
+  expect filings(file_cards()) == [(photo, path)]
+  expect filings(file_cards(slate_error: 1m)) == [(photo, path)]
+  expect file_cards([morning(suit)]).unmatched.any(item => item.reason == :filed_elsewhere(path))
+  expect copies() == [path]
+}
+
+test "a camera's name isn't mistaken for a time" {
+  camera = StandInCamera { name: "2027-01-07_06-00-00", clock_error: 0s }
+  photo = "{camera.name}/1.JPG"
+  name = "{camera.name}_1_{capture(photo, at("09:05:00"))}.JPG"
+  path = if each(true, false) {
+    file_as_before(photo, "12/Anna/Dry", name)
+  } else {
+    "12/Anna/Dry/2027-01-07_09-05-00_{name}"
+  }
+
+  expect filings(file_cards(cameras: [camera])) == [(photo, path)]
+  expect filings(file_cards(cameras: [camera], slate_error: 1m)) == [(photo, path)]
+  expect file_cards([morning(suit)], cameras: [camera]).filed == []
+  expect copies() == [path]
+}
+
+test "a slate that's mended a little leaves a copy its name, until that's removed" {
+  fingerprint = capture("A/1.JPG", at("08:20:00"))
+  mistimed = "12/Anna/Dry/2027-01-07_09-15-00_A_1_{fingerprint}.JPG"
+  expect filings(file_cards(slate_error: 10m)) == [("A/1.JPG", mistimed)]
+
+  mended = file_cards()
+  expect filings(mended) == [("A/1.JPG", mistimed)] and copies() == [mistimed]
+  expect mended.filed[0].placement.corrected == at("09:05:00")
+
+  grants.writable("tree").remove(mistimed)
+  _ = file_cards()
+  expect copies() == ["12/Anna/Dry/2027-01-07_09-05-00_A_1_{fingerprint}.JPG"]
+}
+
+test "a copy is found in a look's folder that's a link, though the search doesn't go there" {
+  name = "A_1_{capture("A/1.JPG", at("08:20:00"))}.JPG"
+  prefix = each("", "2027-01-07_09-15-00_")
+  hidden = file_as_before("A/1.JPG", ".store/Anna/Dry", "{prefix}{name}")
+  file_details.make_symlink(".store", "tree/12")
+  expect filings(file_cards()) == [("A/1.JPG", "12/Anna/Dry/{prefix}{name}")]
+  expect copies() == [hidden]
+}
+
+test "of two copies that an older version gave one photo, the first file's is reported" {
+  fingerprint = capture("A/1.jpg", at("08:20:00"))
+  Fs.write_file("cards/A/again/1.JPG", Fs.files["cards/A/1.jpg"])
+  first = file_as_before("A/1.jpg", "12/Anna/Dry", "A_1_{fingerprint}.jpg")
+  second = file_as_before("A/1.jpg", "12/Anna/Dry", "A_1_{fingerprint}.JPG")
+  expect filings(file_cards()) == [("A/1.jpg", first), ("A/again/1.JPG", first)]
+  expect copies() == [second, first]
+}
+
+test "two cameras' identical files keep their own times, though the rest is spelled alike" {
+  other = StandInCamera { name: "A_B", clock_error: -50m }
+  fingerprint = capture("A/B_1.JPG", at("08:20:00"))
+  Fs.write_file("cards/A_B/1.JPG", Fs.files["cards/A/B_1.JPG"])
+  for _ in 0..2 {
+    expect filings(file_cards(cameras: [camera_a, other])) == [
+      ("A/B_1.JPG", "12/Anna/Dry/2027-01-07_09-05-00_A_B_1_{fingerprint}.JPG"),
+      ("A_B/1.JPG", "12/Anna/Dry/2027-01-07_09-10-00_A_B_1_{fingerprint}.JPG"),
+    ]
+  }
 }

@@ -1,5 +1,5 @@
 // Compares any series of calls, with any choices, with a slow model of the rules. The model knows
-// when each photo was really taken, and never sees a camera's clock or a copy's name.
+// when each photo was really taken, and never sees a camera's clock or a fingerprint.
 
 import continuity { Choice, Look, Question, Reason, Report, Schedule, Scope, StandInCamera, Window }
 import grants
@@ -40,9 +40,9 @@ data File { path: Text, original: Text, camera: Text, at: Moment }
 
 data Model { files: List<File>, windows: List<Window>, copies: Map<Text, Look> = Map() }
 
-// What a report says of a file, leaving out the order of its lists and the name of its copy.
+// What a report says of a file, leaving out the order of its lists and its copy's fingerprint.
 type Answer =
-  | filed(Look, Set<Choice>)
+  | filed(Look, Set<Choice>, Text)
   | outside(Moment)
   | several(Moment, Set<Look>)
   | against(Moment, Set<Look>, Set<Choice>)
@@ -53,6 +53,16 @@ fn at(hour: Int) -> Moment {
 }
 
 fn folder_of(look: Look) -> Text { "{look.scene}/{look.character}/{look.name}" }
+
+// An original sorts before the file that repeats it, so the copy is spelled as the original is.
+fn copy_of(file: File, look: Look) -> Text {
+  hour = 9 + (file.at - at(0)).seconds() / 3600
+  "{folder_of(look)}/2027-01-07_{hour.zero_pad(2)}-00-00_{file.original.replace("/", "_")}"
+}
+
+fn without_fingerprint(path: Str) -> Text {
+  "{path.cut_last('_').0}.{path.cut_last('.').1 else panic("it has an extension")}"
+}
 
 // Every shoot has one shared setup. Each camera's slate is its photo s.JPG.
 fn shoot(setups: [Setup], shots: [Shot]) -> Model {
@@ -125,13 +135,13 @@ fn Model.answer(self, file: File, choices: [Choice]) -> Answer {
   }))
 
   if @copies.get(file.original) is some(look) and left != [look] {
-    return :elsewhere(folder_of(look))
+    return :elsewhere(copy_of(file, look))
   }
 
   if looks.is_empty() { return :outside(file.at) }
   match left {
     [] => :against(file.at, looks, counted)
-    [look] => :filed(look, counted)
+    [look] => :filed(look, counted, copy_of(file, look))
     else => :several(file.at, Set.of(left))
   }
 }
@@ -158,7 +168,11 @@ fn Model.questions(self, answers: Map<Text, Answer>) -> List<(Text, List<Text>, 
 fn answers_in(report: Report) -> Map<Text, Answer> {
   var answers = Map<Text, Answer>()
   for item in report.filed {
-    answers[item.photo] = :filed(item.placement.look, Set.of(item.placement.choices))
+    answers[item.photo] = :filed(
+      item.placement.look,
+      Set.of(item.placement.choices),
+      without_fingerprint(item.filed_as),
+    )
   }
 
   for item in report.unmatched {
@@ -166,7 +180,7 @@ fn answers_in(report: Report) -> Map<Text, Answer> {
       :outside_windows(time) => :outside(time)
       :several_looks(time, looks) => :several(time, Set.of(looks))
       :against_choices(time, looks, counted) => :against(time, Set.of(looks), Set.of(counted))
-      :filed_elsewhere(path) => :elsewhere(path.cut_last('/').0)
+      :filed_elsewhere(path) => :elsewhere(without_fingerprint(path))
       else => panic("nothing else is wrong with these photos")
     }
   }
@@ -206,7 +220,7 @@ test "any calls with any choices agree with the model" (
     expect model.file_cards(choices.reversed() + choices) == report
 
     for file in copy model.files {
-      if answers[file.path] is :filed(look, _) { model.copies[file.original] = look }
+      if answers[file.path] is :filed(look, _, _) { model.copies[file.original] = look }
       expected: List<Text> = if model.copies.get(file.original) is some(look) {
         [folder_of(look)]
       } else {
