@@ -9,8 +9,12 @@ pub type Name { pub readonly text: Text }
 
 // Replaces with _ whatever isn't safe in a name, and drops the spaces around it.
 pub fn Name.new(raw: Str) -> Name {
+  claim result.text.size <= max(raw.size, 1)
+
   var text = ""
   for char in unicode.trim(raw).chars {
+    invariant text.size + _rest.size <= raw.size
+
     // A dot at the start would hide the folder, or make it "..".
     if is_reserved(char) or (char == '.' and text.is_empty()) {
       text.push('_')
@@ -20,6 +24,13 @@ pub fn Name.new(raw: Str) -> Name {
   }
 
   Name { text: if text.is_empty() { "_" } else { text } }
+}
+
+pub fn Name.with_prefix(self, prefix: Str) -> Name {
+  proved require every byte in prefix.bytes { byte is '0'..='9' | '-' | '_' }
+  claim result.text.bytes == prefix.bytes + @text.bytes
+
+  Name { text: "{prefix}{@text}" }
 }
 
 // The path is made of exactly `depth` names. None is empty, has a backslash or starts with a dot,

@@ -184,6 +184,8 @@ pub fn read(photos: grants.Readable, path: Str) -> Photo? {
     }
   }
 
+  claim if succeeds and result is some(photo) { photo.contents.size <= 4 * 1024 * 1024 * 1024 }
+
   // A file is only turned away for its signature, or for having no capture time.
   claim if succeeds and result is none {
     (any grants.Readable.read_bytes_at(_, name, at, size) returned start {

@@ -32,7 +32,10 @@ pub fn copy_name(photo: Str, contents: [u8]) -> Name {
 
 // The name that a new copy is saved under.
 pub fn timed_name(corrected: Moment, name: Name) -> Name {
-  Name(time_prefix.of(corrected) + after_time(name))
+  claim result.text.starts_with(time_prefix.of(corrected))
+  claim result.text.size <= 255
+
+  Name(after_time(name)).with_prefix(time_prefix.of(corrected))
 }
 
 // Leaves room for a time. The label is short enough that only a long extension is ever cut.
@@ -200,6 +203,8 @@ pub fn save_copy(tree: grants.Writable, look: Look, name: Name, contents: [u8]) 
 
 // Returns the path of the exact copy that has this name, or none if nothing has it.
 pub fn keep_copy(tree: grants.Writable, look: Look, name: Name, contents: [u8]) -> Text? {
+  claim before grants.Readable.read(_, _, max_bytes) { max_bytes == contents.size }
+
   path = copy_path(look, name)
   found = try tree.readable.stat(path)
   if found.kind != :file or not holds(tree.readable, path, contents) {
