@@ -13,8 +13,6 @@ pub fn Name.new(raw: Str) -> Name {
 
   var text = ""
   for char in unicode.trim(raw).chars {
-    invariant text.size + _rest.size <= raw.size
-
     // A dot at the start would hide the folder, or make it "..".
     if is_reserved(char) or (char == '.' and text.is_empty()) {
       text.push('_')

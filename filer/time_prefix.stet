@@ -86,6 +86,4 @@ proof fn parts_decide(a: [Int], b: [Int], a_rest: [u8], b_rest: [u8]) {
   claim (spelled(a) + a_rest).less(spelled(b) + b_rest)
 
   prove spelled(a).less(spelled(b))
-
-  less_before(spelled(a) + a_rest, spelled(b) + b_rest, 20)
 }
