@@ -22,7 +22,7 @@
 - A choice may be for a camera that has no slate or no photos. A link, a hidden folder or the tree isn't a camera.
 - A question is a longest unbroken stretch of one camera's photos, by corrected time and then path, that are listed as `:several_looks` with the same looks, in any order. Any other photo with a corrected time breaks it, even one that's `:filed_elsewhere` or `:path_taken`. It lists each of several identical files. Questions are sorted by camera, then by time.
 - Each folder at the top of the photo folder is one camera, with one fixed offset. Drift isn't corrected.
-- A photo is known by its camera's folder, its name and its bytes. If any of those changes, other than in case, it's a new photo, and gets a copy of its own.
+- A photo is known by its camera's folder, its name and its bytes. If any of those changes by more than case, it's a new photo, and gets a copy of its own.
 - A slate's own photo is treated like any other, so it's usually unmatched. A camera's offset also applies to photos that it took before its slate.
 - A slate that's missing, has no capture time, isn't in a camera's folder or is a camera's second fails the call before anything is written. So does one that's behind a link or a hidden folder, or that spells its camera's folder in another case.
 - Drop-frame timecode may have a semicolon before its frames, and is read like any other.
@@ -32,7 +32,7 @@
 - A very long name is shortened to 200 bytes of camera and name, and 40 of extension. If the whole is still over 255 bytes, the extension is cut further. The time and the fingerprint are never cut.
 - Copies are recognized by those names, in any case, and with any time at the start or none. One that's in its look's folder counts as filed, and keeps its name. One that's been moved to another folder is listed as `:filed_elsewhere`, but hidden folders such as the trash aren't searched, even if a look's folder is a link into one.
 - If anything but an exact copy has such a name in the look's folder, such as a folder, a link or a copy that's been cut short or edited, it's left alone, and the photo is listed as `:path_taken`. The other photos are still filed.
-- If an earlier call filed a photo under a look that it doesn't now match, it's listed as `:filed_elsewhere`, and that copy stays. So after mending a slate or the schedule, or changing or dropping a choice, remove those copies and call again. On a disk that tells case apart, that includes a look whose name only changed case.
+- If an earlier call filed a photo under a look that it doesn't now match, it's listed as `:filed_elsewhere`, and that copy stays. So after mending a slate or the schedule, or changing or dropping a choice, remove those copies and call again. On a disk that tells case apart, that includes a look or a camera whose name only changed case.
 - A hidden file is treated like any other. Links, devices and hidden folders among the photos aren't opened, and are listed as unmatched. So is a file that can't be read, is over 4 GiB, or is named by a damaged card that then can't find it, but a folder that can't be listed fails the call, there or in the tree.
 - The tree is created if it's missing. It may be inside the photo folder, and then nothing in it is taken for a photo. A file that's three folders down in it and named like a copy isn't listed, and any other is listed as `:in_tree`. The call fails if the tree is the photo folder itself, or has a slate's photo in it.
 - The photo folder may be inside the tree, but the call fails if a look's folder would be in it.

@@ -27,6 +27,7 @@ fn main() {
 - **Cameras.** The photo folder has one folder for each camera, with any folders inside that. A call takes one slate for each camera, so make a call for each day.
 - **Photos** can be JPEG, HEIC, or a raw format that's a plain TIFF file, such as DNG, CR2, NEF or ARW. CR3, RAF, ORF and RW2 aren't read, and are listed as `:no_capture_time`. The capture time is Exif's DateTimeOriginal, with its subsecond.
 - **Times.** A timecode is a time of day, and `ShootDay.at` gives it a date. For a time after midnight, use the next date, or add `24h`. Time zones play no part.
+- **Copies' names** start with the corrected date and time, to the second, so a look's folder sorts in shooting order. Then come the camera, the original name and a fingerprint of the contents. A very long name is shortened to fit 255 bytes, but its time and fingerprint are never cut.
 - **Unmatched.** Every file that isn't filed is listed with a reason, such as `:outside_windows`, `:several_looks`, `:against_choices`, `:no_slate`, `:no_capture_time` or `:path_taken`.
 - **Identical files** from one camera are one photo if their names are the same, or differ only in case. They share a copy, which is spelled as the first of them by path, and each is reported as filed there.
 - **Calling it again** adds only the photos that are new, so it also finishes a call that failed or crashed. A tree takes one call at a time, and another fails with `:busy`.
@@ -77,6 +78,7 @@ test "a person's answers file a shared setup" with continuity {
 ## Limits
 - **One folder is one camera.** Serial numbers aren't read, so two cameras' cards in one folder get the same offset.
 - **Drift isn't corrected.** At 23.976 or 29.97 non-drop, timecode falls behind a real clock by 3.6 seconds an hour, so late in the day a photo near a window's edge can land on the wrong side of it. A choice can't move it across.
+- **A copy is never renamed.** One that an older version saved with no time, or that has the time of a slate that's since been mended, still counts as filed if it's in the right look's folder, and may sort out of order. To give it the right name, remove it and call again.
 - **An edited copy doesn't count as filed,** since it can't be told from a damaged one. It's left alone, and its photo is `:path_taken` on each later call.
 - **A renamed or edited original is a new photo,** and gets a copy of its own. That includes one that's had a rating written into it, was only half unloaded, or is moved to another camera's folder.
 - **One look that can't be saved holds up the rest.** If its folder can't be made, the call fails at its first photo, and will until that's mended.
@@ -121,16 +123,17 @@ Each of these is about one call. They trust Stet's own libraries to list, read a
 - **Bad choices.** Nothing is written unless every choice's character or look is in the schedule, and every run goes forward on one camera. Refusing a camera or a photo, saying why, and accepting every good choice are only tested.
 - **Every file is accounted for.** The search of the photo folder goes into every folder, however deep, unless that's hidden. Each file that it finds, hidden or not, is in the report exactly once, as filed or as unmatched, apart from the package's own files in a tree that's inside the photo folder. Recognizing those is only tested, and so are listing a hidden folder in place of its files, and noticing a name that a damaged card can't look up.
 - **Filed means that it's there.** A photo is reported as filed only if its own bytes were saved at that path, or were read back from a file that was already there. A photo is saved at most once, with its own bytes, and never if it's listed as unmatched.
-- **Unmatched has a cause.** It isn't a file, it's in the tree, it couldn't be read, no capture time was found, matching turned it away, the tree already had a file with its copy's name or, if a choice counts for it, has just been given one, or something was at its copy's path. That the report names the right cause is only tested.
+- **Unmatched has a cause.** It isn't a file, it's in the tree, it couldn't be read, no capture time was found, matching turned it away, the tree already had a file that's taken for its copy or has just been given one, or something was at the path where its copy was looked for. Finding those, and that the report names the right cause, are only tested.
 - **Names.** Apart from the tree itself, each folder that's made is part of a matched look's path, which is three folders deep, and a copy goes directly inside that. None of those names is empty, has a slash or a backslash, or starts with a dot, so none is "..".
+- **Times in names.** Each copy that's saved has a name of at most 255 bytes, which starts with its photo's corrected date and time. For times in the years 0 to 9999, such names sort byte by byte in order of time, to the second, whatever follows it. The rest of the name, and that its fingerprint is never cut, are only tested.
 - **Schedules.** One is refused exactly when a window ends before it starts, or two different looks' folders are spelled alike but for case or how an accent was typed. Spelling and comparing them is only tested.
 - **Nothing is harmed.** The package only reads, makes folders, saves new files and locks a file of its own, so it never replaces or removes anything. It holds that lock whenever it looks for earlier copies or saves one.
 - **Memory.** No file over 4 GiB is read whole. A smaller one that starts like a photo is, so the importer needs room for its largest photo twice over.
 
 ## What's only tested
 - Reading timecodes, recognizing each format and reading its capture time. A photo in each format is filed from end to end, but the files are built by hand from the formats' layouts, and none came from a real camera.
-- How a look's folders and a copy are spelled, and that different photos get different names.
-- That a photo isn't copied a second time by a later call, by other choices, by calls at once, or after a crash or a failing disk, and that a reported copy survives a power cut.
+- How a look's folders and the rest of a copy's name are spelled, that different photos get different names, and that identical files share a copy.
+- That a photo isn't copied a second time by a later call, by a mended slate, in a tree that an older version filled, by other choices, by calls at once, or after a crash or a failing disk, and that a reported copy survives a power cut.
 - The questions, that the order of choices and their repeats don't show in a report, and that a photo's line in it is the same as with no choices if none covers it. Generated shoots and series of calls are compared with a slow model of the rules.
 - Refusing a slate whose photo isn't among its own camera's.
 - Refusing a tree that's the photo folder, holds a slate's photo, or would put a look's folder in the photo folder.

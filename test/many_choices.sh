@@ -17,5 +17,5 @@ test "$(grep -c '^question' "$work/report")" = 1
 test "$(grep '^question' "$work/report" | grep -o '\.JPG' | wc -l)" -eq 3000
 
 demo --choices "$work/shoot/choices.csv" > "$work/report"
-test "$(grep -c '^filed A/.* as 13_14/Ben/Suit/' "$work/report")" = 3000
+test "$(grep -c '^filed A/.* as 13_14/Ben/Suit/2027-01-07_11-45-00_A_' "$work/report")" = 3000
 test "$(grep -c '^question' "$work/report")" = 0
