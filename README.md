@@ -115,27 +115,27 @@ test "a slow camera's photo is filed by the slate's time" with continuity {
 ```
 
 ## What's proved
-Each of these is about one call. They trust Stet's own libraries to list, read and save files, and to compare names without case. That a call succeeds when it should, and that each step is handed the right folder, are only tested.
+Each of these is about one call. They trust Stet's own libraries to list, read and save files, and to compare names without case. They go by paths, so they don't say where a link in the tree leads. That a call succeeds when it should, and that each step is handed the right folder, are only tested.
 
-- **Offsets.** A camera's offset is its slate's timecode minus the slate photo's capture time, and a filed photo's corrected time is its capture time plus its own camera's offset. A camera with no slate has no offset. The capture time is read from the same bytes that are filed. That it's read correctly is only tested.
-- **Windows.** A photo is filed under a look only if its corrected time is in one of that look's windows, counting the start but not the end, and every other look being shot then is ruled out by a choice that counts. Matching never turns away a photo that's left with exactly one look, if its camera has a slate.
-- **Choices.** A filed photo's look fits every choice that counts for it, and the report gives just those. They're the ones of the narrowest kind that covers it, by its path, its copy's name, its time or its camera. In particular, a photo is never filed against a choice that names its path. One that no choice covers is matched with none. That identical files have the same copy's name, and that a run's ends keep the times that were read, are only tested.
+- **Offsets.** A camera's offset is its slate's timecode minus the slate photo's capture time, and a camera with no slate has none. A filed photo's corrected time is its capture time plus its own camera's offset. The capture time comes from the same bytes that are filed.
+- **Windows.** A photo is filed under a look only if its corrected time is in one of that look's windows, counting the start but not the end. If other looks were being shot then, a choice has ruled each of them out. A photo that's left with exactly one look is always matched to it, though it may still be held back by what's in the tree.
+- **Choices.** Of the choices that cover a photo, just those of the narrowest kind count, and if none covers it, none counts. A filed photo's look fits all that count, and the report gives just those. So a photo is never filed against a choice that names its path. That such a choice covers identical files and no others, and that a run starts and ends at its own photos' times, are only tested.
 - **Bad choices.** Nothing is written unless every choice's character or look is in the schedule, and every run goes forward on one camera. Refusing a camera or a photo, saying why, and accepting every good choice are only tested.
-- **Every file is accounted for.** The search of the photo folder goes into every folder, however deep, unless that's hidden. Each file that it finds, hidden or not, is in the report exactly once, as filed or as unmatched, apart from the package's own files in a tree that's inside the photo folder. Recognizing those is only tested, and so are listing a hidden folder in place of its files, and noticing a name that a damaged card can't look up.
-- **Filed means that it's there.** A photo is reported as filed only if its own bytes were saved at that path, or were read back from a file that was already there. A photo is saved at most once, with its own bytes, and never if it's listed as unmatched.
-- **Unmatched has a cause.** It isn't a file, it's in the tree, it couldn't be read, no capture time was found, matching turned it away, the tree already had a file that's taken for its copy or has just been given one, or something was at the path where its copy was looked for. Finding those, and that the report names the right cause, are only tested.
-- **Names.** Apart from the tree itself, each folder that's made is part of a matched look's path, which is three folders deep, and a copy goes directly inside that. None of those names is empty, has a slash or a backslash, or starts with a dot, so none is "..".
-- **Times in names.** Each copy that's saved has a name of at most 255 bytes, which starts with its photo's corrected date and time. For times in the years 0 to 9999, such names sort byte by byte in order of time, to the second, whatever follows it. The rest of the name, and that its fingerprint is never cut, are only tested.
-- **Schedules.** One is refused exactly when a window ends before it starts, or two different looks' folders are spelled alike but for case or how an accent was typed. Spelling and comparing them is only tested.
+- **Every file is accounted for.** The photo folder is searched to any depth, except for hidden folders. Each file that's found is in the report exactly once, as filed or as unmatched. If the tree is inside the photo folder, the package's own files there are left out. Telling which those are is only tested, and so is listing a hidden folder, or a name that a damaged card can't look up.
+- **Filed means that it's there.** A photo is reported as filed only if its own bytes were saved at that path, or were read back from a file that was already there. A call saves at most one copy of each file, with just that file's bytes, and none of a file that it lists as unmatched.
+- **Unmatched has a cause.** A file is only unmatched if it isn't an ordinary file, is in the tree, couldn't be read, has no capture time that was found, or wasn't matched to one look, or if the tree has something that's taken for its copy or is in its copy's way. That these are judged rightly, and that the report names the right one, are only tested. So is reporting a photo as filed when its copy is already in the right place.
+- **Names.** A copy is saved directly in its look's folder, which is three folders deep. No other folder is made, apart from the tree itself. None of those names is empty, has a slash or a backslash, or starts with a dot, so none is "..".
+- **Times in names.** Each new copy's name starts with its photo's corrected date and time, and is at most 255 bytes. For the years 0 to 9999, sorting such names byte by byte puts them in order of time, to the second. A copy that was already there keeps its name, which may have a wrong time or none.
+- **Schedules.** One is refused exactly when a window ends before it starts, or two different looks would share a folder. Folders count as the same if they differ only in case, or in how an accent was typed. Spelling and comparing their names is only tested.
 - **Nothing is harmed.** The package only reads, makes folders, saves new files and locks a file of its own, so it never replaces or removes anything. It holds that lock whenever it looks for earlier copies or saves one.
-- **Memory.** No file over 4 GiB is read whole. A smaller one that starts like a photo is, so the importer needs room for its largest photo twice over.
+- **Memory.** No file over 4 GiB is read whole. A smaller one that starts like a photo is. How much memory a call needs isn't proved, but allow for the largest photo twice over.
 
 ## What's only tested
 - Reading timecodes, recognizing each format and reading its capture time. A photo in each format is filed from end to end, but the files are built by hand from the formats' layouts, and none came from a real camera.
-- How a look's folders and the rest of a copy's name are spelled, that different photos get different names, and that identical files share a copy.
+- How a look's folders and the rest of a copy's name are spelled, and that a fingerprint is never cut. That different photos get different names, and that identical files share a copy.
 - That a photo isn't copied a second time by a later call, by a mended slate, in a tree that an older version filled, by other choices, by calls at once, or after a crash or a failing disk, and that a reported copy survives a power cut.
 - The questions, that the order of choices and their repeats don't show in a report, and that a photo's line in it is the same as with no choices if none covers it. Generated shoots and series of calls are compared with a slow model of the rules.
 - Refusing a slate whose photo isn't among its own camera's.
-- Refusing a tree that's the photo folder, holds a slate's photo, or would put a look's folder in the photo folder.
+- Refusing a tree that's the photo folder, holds a slate's photo, or would put a look's folder in the photo folder. One that does so through a link isn't refused (see REVIEWS.md).
 
 One check inside the `cursor` library, which reads HEIC files, isn't proved and is made at run time.
