@@ -1,5 +1,48 @@
 # Reviews
 
+## 2027-01-07, second review, at 627ff02
+This one looked where the first, below, didn't. The code hasn't changed since, so that one's three bugs are still open. Five more were found. None loses an original, but bugs 2 and 3 file a photo under the wrong look, each in a rare setup. `demo` and `shoot` are as below.
+
+### Bugs, worst first
+1. **One damaged file on a card stops every call, and isn't named.**
+   - Input: add a photo A/BAD.JPG whose name is listed, but whose lookup gives an I/O error, as on a damaged card. No such card was at hand, so the error was injected: `strace -f -o /dev/null -P BAD.JPG -e inject=newfstatat:error=EIO demo shoot tree --date 2027-01-07`. On the stand-in disk, `Fs.denied = ["cards/A/anna.JPG"]` after `stand_in_shoot` fails the call too.
+   - Right answer: A/BAD.JPG is `:unreadable`, and the rest are filed. NOTES.md lists "a file that can't be read" as unmatched, and this folder's names can be listed. It does so if the lookup says that the file is missing, or if the I/O error comes on reading it.
+   - What it did: it failed with `"A": the system reported an error`. There was no report, and nothing was filed from either camera.
+2. **A call that overlaps the one that creates the tree can take its copies for originals.**
+   - Input: the tree is inside a camera's folder, and doesn't exist yet. Start `demo shoot shoot/cards/A/filed`, and hold it up as it first lists the cards, with `strace -f -o /dev/null -e inject=getdents64:delay_enter=2s:when=1`. Meanwhile run the same command to its end. With no such delay, 1,500 rounds of eight calls at once didn't show it.
+   - Right answer: three copies, as when one call follows the other, or else `:busy`. NOTES.md says that nothing in the tree "is taken for a photo", and its rules 1 and 3 say that a photo gets its own camera's offset and is filed once.
+   - What it did: both calls succeeded, and left five copies. The slow one gave camera A's offset to the copy of B/DSC_0103.JPG, which is of Ben, and filed it again as `13_14/Anna/After the rain/2027-01-07_11-20-08_A_2027-01-07_12-24-45_B_DSC_0103_148dff42ff81_148dff42ff81.JPG`.
+3. **A slate that's a link is accepted if a file beside it has the same name in another case.**
+   - Input, on a disk that tells case apart: in shoot/cards/A, run `mv IMG_0001.JPG img_0001.jpg` and `ln -s ../B/DSC_0101.JPG IMG_0001.JPG`. Then run `demo shoot tree`.
+   - Right answer: `InvalidSlate`, with nothing written, as it is without img_0001.jpg. NOTES.md says that a slate "behind a link" fails the call.
+   - What it did: it took camera A's offset from camera B's photo, as 218.75s and not -3607s. It filed A/IMG_0002.JPG under 13_14/Anna/After the rain, and not 12/Anna/Dry. A choice that names such a link is accepted too.
+4. **An exact copy is called damaged if it's over the tree's size limit.**
+   - Input: file `stand_in_shoot` into `grants.writable("filed")`. Call again with `.with_max_file_size(100)` on that handle.
+   - Right answer: each photo is filed, or the call fails with `:too_large`, as it does into an empty tree. `:path_taken` is for "anything but an exact copy".
+   - What it did: none was reported as filed. They were `:path_taken`, with "what's there isn't an exact copy", which invites removing good copies.
+5. **A large stand-in photo panics.**
+   - Input, in an importer's test: `continuity.stand_in_jpeg(at, "x".repeat(65534))`. One byte fewer works.
+   - Right answer: a JPEG, or a limit that's stated. It only requires that the time be in range.
+   - What it did: it stopped with `Convert` at continuity.fakes:98.
+
+### For the owner to decide
+README.md or NOTES.md allows each of these, but they could hurt a user. They're besides the first review's nine.
+- **Should deleted photos be filed?** A phone's `.trashed-1799999999-IMG_5.jpg` is, and so are a photo in a card's `$RECYCLE.BIN` and a file server's thumbnail in `@eaDir`, if that has a capture time.
+- **Should a copy in a visible trash count?** Some file servers move a removed file to `#recycle`, at the top of the tree. Its photo then stays `:filed_elsewhere`, though the advice for that was followed.
+- **Should a misfiled copy be reported once there's a right one?** If it's copied and not moved to the right look, the photo is reported as filed, and nothing mentions the copy under the wrong actor.
+- **Should rating an original, or renaming a copy, give a second copy?** One more byte in the original does, and so does adding " best" to the copy's name. Nothing in the report says so.
+- **Should a copy whose name was put in lower case count as filed?** NOTES.md says that it does, "in any case", but also that a camera whose name changed case is `:filed_elsewhere`. On Linux it's the latter, at a path in the right folder.
+- **Should an original be left out of the report for its name?** If it's three folders down in a tree that's inside the photo folder, IMG_202701070914.JPG is in neither list, since its twelve digits pass for a fingerprint.
+- **Is the package meant to run on Node?** NOTES.md says how its lock works there, but `stet build --js` refuses the demo and README.md's example: "Only a native program has `unix`". It also refuses a program that only makes a folder and saves a file through `grants`.
+
+### What was tried, and was right
+- The package added to a new project with `stet add`. README.md's example builds once its two folders are allowed, and its tests pass there.
+- Stand-in disks like exFAT, NFS and a Mac's, a handle for just some of the photos, and stand-in shoots in oddly named folders.
+- Photos of 2 GiB and exactly 4 GiB, filed twice, and one a byte larger, which was listed as too large. A path of over 2,000 bytes.
+- A read error in a photo, a kill just before a copy gets its name, a pipe as a slate, a choice or the lock, a link as the lock or the tree, and CSV files with a byte order mark and CRLF.
+- 20,000 photos with 5,000 windows, 2,000 runs and 200,000 files already in the tree took 2 s, and each went to the look that it was built for. 500 cameras took 1.5 s. On a real disk, 5,000 photos took 2.8 s, and 0.6 s on a repeat.
+- Still untried: a photo from a real camera, and a real Mac, Windows or exFAT disk.
+
 ## 2027-01-07, at e70c2e9
 Three bugs were found, each in an unusual setup. None loses an original or files a photo under the wrong look. Below, `demo SHOOT TREE` is the built demo with `--date 2027-01-07`, and `shoot` is a fresh copy of demo/shoot.
 
