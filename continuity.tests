@@ -387,6 +387,52 @@ test "in any layout, losing a file changes just its own line of the report" (
   expect report.unmatched == unmatched.sorted_by(item => item.photo)
 }
 
+// `depth` picks one of the names in this file's path, which may be a folder's.
+data Damage { file: CardFile, depth: u8 }
+
+test "whichever names can't be looked up, each is listed, and all else is as on a sound card" (
+  damages: [Damage],
+  others: [CardFile],
+  has_choice: Bool,
+) {
+  slates = [slate(fast)]
+  for index, file in others { _ = file.write(index) }
+  var damaged = Set<Text>()
+  for index, damage in damages {
+    parts = damage.file.write(others.size + index).split('/').list()
+    damaged.add(parts[..=Int(damage.depth) % parts.size].join("/"))
+  }
+
+  _ = damaged.swap_remove("A")  // The slate is in it.
+  cards = grants.readable("cards")
+  choices: List<Choice> = if has_choice {
+    [Choice { covers: :camera("A"), who: :look(dry) }]
+  } else {
+    []
+  }
+
+  sound = file_photos(cards, slates, todays_schedule(), grants.writable(".sound"), choices)
+
+  Fs.denied = damaged.map(path => "cards/{path}")
+  tree = grants.writable(each("tree", ".", "cards/A/filed"))
+  report = file_photos(cards, slates, todays_schedule(), tree, choices)
+
+  expect report.filed == sound.filed.filter(item => not is_within(item.photo, damaged))
+  seen = damaged.filter(path => {
+    folder = path.cut_last('/').0
+    not path.contains("/")
+      or not (is_within(folder, damaged) or folder.contains(FolderName.hidden.text))
+  })
+
+  unmatched = sound.unmatched.filter(item => not is_within(item.photo, damaged))
+    + seen.keys().map(photo => Unmatched { photo, reason: :unreadable(:denied) })
+  expect report.unmatched == unmatched.sorted_by(item => item.photo)
+}
+
+fn is_within(path: Str, places: Set<Text>) -> Bool {
+  places.any(place => "{path}/".starts_with("{place}/"))
+}
+
 // Two cameras each take a photo of two looks.
 fn shoot_morning() -> List<Slate> {
   for camera in [fast, slow] {
