@@ -14,6 +14,7 @@
 8. No choices, in one call or over several, give a photo a second copy.
 9. Sorted by name, the copies that a call saves in a look's folder are in order of corrected time, to the second, whichever cameras took them.
 10. The time in a copy's name plays no part in which look its photo is filed under.
+11. One file that can't be looked up on a card holds back no other photo, unless a slate or a choice names it.
 
 ## Other rules
 - Identical files from one camera whose names are the same, or differ only in case, are one photo, with or without a choice, and on any disk. A choice for one covers them all. They share a copy, which takes its spelling from the first of them by path unless it's already there, and each is reported as filed there. Identical files from two cameras are two photos.
@@ -33,7 +34,9 @@
 - Copies are recognized by those names, in any case, and with any time at the start or none. One that's in its look's folder counts as filed, and keeps its name. One that's been moved to another folder is listed as `:filed_elsewhere`, but hidden folders such as the trash aren't searched, even if a look's folder is a link into one.
 - If anything but an exact copy has such a name in the look's folder, such as a folder, a link or a copy that's been cut short or edited, it's left alone, and the photo is listed as `:path_taken`. The other photos are still filed.
 - If an earlier call filed a photo under a look that it doesn't now match, it's listed as `:filed_elsewhere`, and that copy stays. So after mending a slate or the schedule, or changing or dropping a choice, remove those copies and call again. On a disk that tells case apart, that includes a look or a camera whose name only changed case.
-- A hidden file is treated like any other. Links, devices and hidden folders among the photos aren't opened, and are listed as unmatched. So is a file that can't be read, is over 4 GiB, or is named by a damaged card that then can't find it, but a folder that can't be listed fails the call, there or in the tree.
+- A hidden file is treated like any other. Links, devices and hidden folders among the photos aren't opened, and are listed as unmatched. So is a file that can't be read, is over 4 GiB, or has a name that the card lists but can't look up. But a folder whose names can't be listed fails the call, there or in the tree.
+- A name that can't be looked up may be a folder's, and then that one line stands for all that's in it. A slate that names one fails the call, and a choice that does, as its photo or its camera, is refused as `:unreadable`.
+- A name in the tree that can't be looked up fails the call, since it could be a folder of copies, unless it's hidden or is in a photo folder that's inside the tree.
 - The tree is created if it's missing. It may be inside the photo folder, and then nothing in it is taken for a photo. A file that's three folders down in it and named like a copy isn't listed, and any other is listed as `:in_tree`. The call fails if the tree is the photo folder itself, or has a slate's photo in it.
 - The photo folder may be inside the tree, but the call fails if a look's folder would be in it.
 - A call locks an empty file, `.continuity.lock`, which stays at the top of the tree. Another call into that tree doesn't wait, but fails with `:busy`. A disk that can't lock files fails the call. On Node and Bun, a lock only keeps out calls in the same process.

@@ -9,6 +9,7 @@ import grants
 import io
 import ./filer/choices as choosing
 import ./filer/clocks
+import ./filer/lookups
 import ./filer/names { Name }
 import ./filer/photo_folder
 import ./filer/placement
@@ -209,7 +210,7 @@ pub fn file_photos(
   ]
 
   // The tree is only searched and added to while no other call can do so.
-  claim before trees.EarlierCopies.find(_) { holds_lock() }
+  claim before trees.EarlierCopies.find(_, _) { holds_lock() }
   claim before trees.LookFolders.name_in(_, _, _, _, _, _) { holds_lock() }
   claim before grants.Writable.save_new(_, _, _) { holds_lock() }
   claim before grants.Writable.with_open(_, name, _, _) {
@@ -224,7 +225,7 @@ pub fn file_photos(
 
   tree.make_folders(".")
   trees.with_lock(tree, () => {
-    earlier = trees.EarlierCopies.find(tree.readable)
+    earlier = trees.EarlierCopies.find(tree.readable, photos.stat("."))
     var saved = trees.FiledCopies(), folders = trees.LookFolders()
     var capture_times = Map<Text, Moment>()
 
@@ -377,8 +378,8 @@ fn file_photo(
 
   if entry.ruled_out is some(reason) { fail reason }
   found = photo_folder.read(photos, entry.name) catch e {
-    // One damaged file shouldn't hold up the rest, but running out of time says nothing about it.
-    if e.reason is :canceled | :busy { fail e }
+    // One damaged file shouldn't hold up the rest.
+    if lookups.is_out_of_time(e) { fail e }
     fail Reason.unreadable(e.reason)
   }
 

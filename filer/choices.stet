@@ -31,7 +31,7 @@ Choice is Shown {
   }
 }
 
-// Each Text is the photo that's at fault.
+// Each Text is the photo or the camera that's at fault.
 pub type ChoiceProblem =
   | not_in_schedule
   | no_such_camera

@@ -53,6 +53,11 @@ pub fn path_key(path: Str) -> Text { unicode.name_key(path) }
 
 pub fn last_in(path: Str) -> Str { path.cut_last('/').1 else path }
 
+// Returns the rest of `path`, if it's below `folder`.
+pub fn path_in(folder: Text?, path: Str) -> Str? {
+  (try path.strip_prefix(try folder)).strip_prefix("/")
+}
+
 pub fn is_hidden(path: Str) -> Bool {
   // Only the last name in the path counts.
   claim result == any i in 0..path.size {

@@ -6,7 +6,8 @@ import ./choices {
   CheckedChoice, Choice, ChoiceProblem, InvalidChoice, Reach, Scope, Shot, in_order,
 }
 import ./clocks { Clocks, InvalidSlate, Slate, camera_of }
-import ./names { Name, is_hidden, path_key }
+import ./lookups { Walk, is_out_of_time, is_same }
+import ./names { Name, is_hidden, path_in, path_key }
 import ./photo_file
 import ./placement { Reason }
 import ./schedule { Look, Schedule }
@@ -47,10 +48,10 @@ pub fn Entry.is_photo_of(self, slate: Slate) -> Bool {
 pub fn list(photos: grants.Readable, slates: [Slate], tree: grants.Readable) -> List<Entry> {
   // It's what was found and what was lost, with nothing added, dropped or listed twice.
   claim if succeeds {
-    any grants.Readable.walk(_, _) returned found {
+    any lookups.walk(_, _) returned found {
       any entries_for(sifted, _) returned kept {
-        any lost_entries(_, searched) returned lost {
-          sifted == found and searched == found and every entry: Entry {
+        any lost_entries(_, searched, _) returned lost {
+          sifted == found.entries and searched == found and every entry: Entry {
             result.count(other => other == entry)
               == kept.count(other => other == entry) + lost.count(other => other == entry)
           }
@@ -63,19 +64,20 @@ pub fn list(photos: grants.Readable, slates: [Slate], tree: grants.Readable) -> 
   if is_same(photos.stat("."), tree_stat) { fail TreeIsPhotoFolder {} }
 
   // Each folder's names are read just ahead of the walk, so a file that arrives isn't thought lost.
-  var named = photos.list_names(".")
-  found = photos.walk(folder => {
+  var named = Set.of(photos.list_names("."))
+  found = lookups.walk(photos, folder => {
     // It goes into every folder, however deep, unless that's hidden.
     claim if succeeds and not result { is_hidden(folder) }
 
     if is_hidden(folder) and not is_same(photos.stat(folder), tree_stat) { return false }
-    named.append(photos.list_names(folder).map(name => "{folder}/{name}"))
+    named.extend(photos.list_names(folder).map(name => "{folder}/{name}"))
     true
   })
 
-  inner_tree = path_of_tree(found, tree_stat)
+  inner_tree = found.path_of(tree_stat)
   if slates.any(slate => path_in(inner_tree, slate.photo) is not none) { fail TreeIsPhotoFolder {} }
-  (entries_for(found, inner_tree) + lost_entries(named, found)).sorted_by(entry => entry.name[..])
+  entries = entries_for(found.entries, inner_tree) + lost_entries(named.keys(), found, inner_tree)
+  entries.sorted_by(entry => entry.name[..])
 }
 
 fn entries_for(found: [io.Entry], inner_tree: Text?) -> List<Entry> {
@@ -105,35 +107,25 @@ spec fn may_leave_out(entry: io.Entry, inner_tree: Text?) -> Bool {
   entry.stat.kind == :folder or is_own(entry.name, inner_tree)
 }
 
-// A damaged card can name a file and then say that it's missing, and a walk passes over that name.
-fn lost_entries(named: [Text], found: [io.Entry]) -> List<Entry> {
+// A damaged card can name a file, and then fail to look it up or say that it's missing.
+fn lost_entries(named: [Text], found: Walk, inner_tree: Text?) -> List<Entry> {
   claim every name: Text {
     result.count(entry => entry.name == name)
-      == if found.any(entry => entry.name == name) {
+      == if found.entries.any(entry => entry.name == name) or is_own(name, inner_tree) {
         0
       } else {
         named.count(other => other == name)
       }
   }
 
-  seen = Set.of(found.map(entry => entry.name))
-  lost = named.filter(name => not seen.has(name))
-  lost.map(name => Entry { name, ruled_out: :unreadable(:missing) })
+  seen = Set.of(found.entries.map(entry => entry.name))
+  lost = named.filter(name => not seen.has(name) and not is_own(name, inner_tree))
+  lost.map(name => Entry { name, ruled_out: :unreadable(found.failures.get(name) else :missing) })
 }
 
 fn reason_to_skip(entry: io.Entry, inner_tree: Text?) -> Reason? {
   if entry.stat.kind != :file { return :not_opened }
   if path_in(inner_tree, entry.name) is none { none } else { :in_tree }
-}
-
-// Returns none unless the tree is inside the photo folder.
-fn path_of_tree(found: [io.Entry], tree_stat: io.Stat?) -> Text? {
-  (try found.first_where(entry => is_same(entry.stat, tree_stat))).name
-}
-
-// Returns the rest of `path`, if it's below `folder`.
-fn path_in(folder: Text?, path: Str) -> Str? {
-  (try path.strip_prefix(try folder)).strip_prefix("/")
 }
 
 fn is_own(path: Str, inner_tree: Text?) -> Bool {
@@ -167,10 +159,6 @@ fn is_in_way_of(photos: grants.Readable, look: Look, tree: grants.Readable) -> B
   }
 
   false
-}
-
-fn is_same(first: io.Stat?, second: io.Stat?) -> Bool {
-  first is some(a) and second is some(b) and a.is_same_file(b)
 }
 
 // Returns none if the file has no capture time.
@@ -228,6 +216,7 @@ pub fn read_clocks(photos: grants.Readable, slates: [Slate]) -> Clocks {
 
   var cameras = Clocks()
   for slate in slates {
+    _ = photos.stat(slate.photo)  // A damaged card may still open a name that it can't look up.
     photo = read(photos, slate.photo) else fail InvalidSlate.no_capture_time(slate.photo)
     cameras.add_slate(slate, photo.captured)
   }
@@ -309,12 +298,8 @@ fn read_named(photos: grants.Readable, path: Str, listed: Set<(Text?, Text)>) ->
       and result.captured == photo.captured
   }
 
-  found = read(photos, path) catch e {
-    // Running out of time says nothing about the choice.
-    if e.reason is :canceled | :busy { fail e }
-    fail ChoiceProblem.unreadable(path, e.reason)
-  }
-
+  _ = photos.stat(path) catch e { fail unreadable(path, e) }
+  found = read(photos, path) catch e { fail unreadable(path, e) }
   photo = found else fail ChoiceProblem.no_capture_time(path)
   if camera_of(path) is none { fail ChoiceProblem.no_camera(path) }
   if not listed.has(listed_as(path)) { fail ChoiceProblem.not_listed(path) }
@@ -323,6 +308,13 @@ fn read_named(photos: grants.Readable, path: Str, listed: Set<(Text?, Text)>) ->
 
 // It goes by the listing, since a disk that ignores case would find the folder by any spelling.
 fn has_camera(photos: grants.Readable, camera: Str, tree: grants.Readable) -> Bool {
-  found = photos.list(".").first_where(entry => entry.name == camera) else return false
-  found.stat.kind == :folder and not is_hidden(camera) and not is_same(found.stat, tree.stat("."))
+  if not photos.list_names(".").has(camera) { return false }
+  stat = photos.stat(camera) catch e { fail unreadable(camera, e) }
+  stat?.kind == :folder and not is_hidden(camera) and not is_same(stat, tree.stat("."))
+}
+
+// Blames the choice that names this path, unless the call ran out of time.
+fn unreadable(path: Str, error: io.Error) -> ChoiceProblem {
+  if is_out_of_time(error) { fail error }
+  :unreadable(path, error.reason)
 }

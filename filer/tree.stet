@@ -5,6 +5,7 @@ import grants
 import io
 import sha256
 import ./clocks
+import ./lookups
 import ./names { Name }
 import ./placement { Reason }
 import ./schedule { Look }
@@ -77,21 +78,29 @@ fn ends_with_fingerprint(text: Str) -> Bool {
 // any time, or with none if an older version saved it.
 pub type EarlierCopies { path_by_name: Map<Text, Text> }
 
-// Returns all that were there before this run.
-pub fn EarlierCopies.find(tree: grants.Readable) -> EarlierCopies {
+// Returns all that were there before this run. The photo folder may be inside the tree.
+pub fn EarlierCopies.find(tree: grants.Readable, photo_folder: io.Stat? = none) -> EarlierCopies {
   // No file that the walk finds is forgotten.
   claim if succeeds {
-    any grants.Readable.walk(_, _) returned found {
-      every entry in found {
+    any lookups.walk(_, _) returned found {
+      every entry in found.entries {
         entry.stat.kind != :file or is_known(entry.name, result.path_by_name)
       }
     }
   }
 
-  entries = tree.walk(folder => not names.is_hidden(folder))
+  found = lookups.walk(tree, folder => not names.is_hidden(folder))
+  cards = found.path_of(photo_folder)
+  for path, reason in found.failures {
+    // Any other could be a folder of copies, whose photos would then be filed a second time.
+    if not names.is_hidden(path) and names.path_in(cards, path) is none {
+      fail io.Error { path, reason }
+    }
+  }
+
   var path_by_name = Map<Text, Text>()
-  for index, entry in entries {
-    invariant every done in entries[..index] {
+  for index, entry in found.entries {
+    invariant every done in found.entries[..index] {
       done.stat.kind != :file or is_known(done.name, path_by_name)
     }
 

@@ -1,0 +1,57 @@
+// Looks up names in the caller's folders. A damaged disk can list a name that it can't look up.
+
+import grants
+import io
+import system
+
+// Running out of time says nothing about the file, so it mustn't be reported as that file's fault.
+pub fn is_out_of_time(error: io.Error) -> Bool { error.reason is :canceled | :busy }
+
+pub fn is_same(first: io.Stat?, second: io.Stat?) -> Bool {
+  first is some(a) and second is some(b) and a.is_same_file(b)
+}
+
+// What a walk found, sorted by path, and why it couldn't look up each of the other paths.
+pub data Walk { entries: List<io.Entry>, failures: Map<Text, system.FsError> = Map() }
+
+// Returns none unless the walk came across this file or folder.
+pub fn Walk.path_of(self, stat: io.Stat?) -> Text? {
+  (try @entries.first_where(entry => is_same(entry.stat, stat))).name
+}
+
+// Like `Readable.walk`, but it goes on past a name that can't be looked up. That takes a second
+// walk, so `enter` may be asked about a folder twice.
+pub fn walk(top: grants.Readable, enter: fn(Str) -> Bool fails io.Error) -> Walk {
+  var has_enter_failed = false
+  entries = top.walk(folder => enter(folder) catch e {
+    has_enter_failed = true
+    fail e
+  }) catch e {
+    if has_enter_failed or is_out_of_time(e) { fail e }
+    return walk_past_damage(top, enter)
+  }
+
+  Walk { entries }
+}
+
+fn walk_past_damage(top: grants.Readable, enter: fn(Str) -> Bool fails io.Error) -> Walk {
+  var found = Walk { entries: [] }
+  var folders: List<Text> = ["."]
+  while folders.pop() is some(folder) {
+    for name in top.list_names(folder) {
+      path = if folder == "." { name } else { "{folder}/{name}" }
+      looked_up = top.stat(path) catch e {
+        if is_out_of_time(e) { fail e }
+        found.failures[path] = e.reason
+        continue
+      }
+
+      stat = looked_up else continue
+      if stat.kind == :folder and enter(path) { folders.push(path) }
+      found.entries.push(io.Entry { name: path, stat })
+    }
+  }
+
+  found.entries.sort_by(entry => entry.name[..])
+  found
+}
