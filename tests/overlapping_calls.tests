@@ -3,6 +3,7 @@
 import continuity { Report }
 import io
 import sim
+import system
 import tasks
 import ./demo_shoot { copies_in, file_into, unload_cards, usual_three }
 
@@ -25,4 +26,46 @@ test "a call that's held up doesn't take the copies of one that overtakes it for
     listed = report.filed.map(item => item.photo) + report.unmatched.map(item => item.photo)
     expect listed.size == 6 and not listed.any(photo => photo.starts_with("A/filed"))
   }
+}
+
+// Holds up any listing that caught a copy half saved, until the call that's saving it has ended.
+data SlowAtDrafts {}
+
+SlowAtDrafts is Fs {
+  fn list(self, at: system.At) -> Fs.list {
+    listed = Fs.list(at)
+    if listed is :ok(names) and names.any(name => is_draft(name)) { sim.sleep(10s) }
+    listed
+  }
+
+  forward begin,
+    read,
+    write,
+    list_with_stat,
+    stat_path,
+    prefetch,
+    mkdir,
+    mkdir_above,
+    rename,
+    remove
+}
+
+fn is_draft(name: Str) -> Bool { name.starts_with(".") and name != ".continuity.lock" }
+
+test "however calls overlap, each is busy or reports what it would alone" {
+  unload_cards()
+  alone = file_into("elsewhere")
+  tree: Path = each("shoot/cards/A/filed", "shoot/cards/A/.filed", "shoot/cards/filed/day 1")
+
+  // With a head start, the first call can be held up anywhere in its work as the second begins.
+  head_start = each(0s, 1s)
+  outcomes = with Fs = SlowAtDrafts {} {
+    simulate(only: [:slow], () => tasks.map_index(2, index => {
+      sim.sleep(head_start * index)
+      file_unless_busy(tree)
+    }))
+  }
+
+  expect outcomes.has(some(alone)) and outcomes.all(outcome => outcome is none or outcome == alone)
+  expect copies_in("{tree}") == usual_three
 }
