@@ -15,6 +15,7 @@
 9. Sorted by name, the copies that a call saves in a look's folder are in order of corrected time, to the second, whichever cameras took them.
 10. The time in a copy's name plays no part in which look its photo is filed under.
 11. One file that can't be looked up on a card holds back no other photo, unless a slate or a choice names it.
+12. A copy is never taken for an original, however calls overlap. Calls that overlap end as if one had followed the other, or one fails with `:busy`.
 
 ## Other rules
 - Identical files from one camera whose names are the same, or differ only in case, are one photo, with or without a choice, and on any disk. A choice for one covers them all. They share a copy, which takes its spelling from the first of them by path unless it's already there, and each is reported as filed there. Identical files from two cameras are two photos.

@@ -115,8 +115,8 @@ pub fn file_photos(
   }
 
   claim if succeeds {
-    any photo_folder.list(_, _, _) returned entries {
-      every slate in slates { entries.any(entry => entry.is_photo_of(slate)) }
+    any photo_folder.list(_, _, _) returned listing {
+      every slate in slates { listing.entries.any(entry => entry.is_photo_of(slate)) }
     }
   }
 
@@ -146,9 +146,9 @@ pub fn file_photos(
 
   // No photo is dropped, or both filed and unmatched, or reported twice.
   claim if succeeds {
-    any photo_folder.list(_, _, _) returned entries {
+    any photo_folder.list(_, _, _) returned listing {
       every photo: Text {
-        result.mentions(photo) == entries.count(entry => entry.name == photo)
+        result.mentions(photo) == listing.entries.count(entry => entry.name == photo)
       }
     }
   }
@@ -218,13 +218,20 @@ pub fn file_photos(
   }
 
   cameras = photo_folder.read_clocks(photos, slates)
-  entries = photo_folder.list(photos, slates, tree.readable)
-  photo_folder.check_slates(slates, entries)
+  listing = photo_folder.list(photos, slates, tree.readable)
+  photo_folder.check_slates(slates, listing.entries)
   photo_folder.check_looks(photos, schedule, tree.readable)
-  checked = photo_folder.check_choices(photos, choices, entries, schedule, tree.readable)
+  checked = photo_folder.check_choices(photos, choices, listing.entries, schedule, tree.readable)
 
   tree.make_folders(".")
   trees.with_lock(tree, () => {
+    // No other call can be saving now, so a second listing shows just what's there to stay.
+    entries = if listing.may_have_draft() {
+      photo_folder.list(photos, slates, tree.readable).entries
+    } else {
+      listing.entries
+    }
+
     earlier = trees.EarlierCopies.find(tree.readable, photos.stat("."))
     var saved = trees.FiledCopies(), folders = trees.LookFolders()
     var capture_times = Map<Text, Moment>()

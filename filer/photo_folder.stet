@@ -43,16 +43,24 @@ pub fn Entry.is_photo_of(self, slate: Slate) -> Bool {
     and path_key(@name) == path_key(slate.photo)
 }
 
+// `inner_tree` is the tree's path, if it's inside the photo folder.
+pub data Listing { entries: List<Entry>, inner_tree: Text? }
+
+// A copy has a hidden name until it's whole, so that may be one that another call was saving.
+pub fn Listing.may_have_draft(self) -> Bool {
+  @entries.any(entry => path_in(@inner_tree, entry.name) is not none and is_hidden(entry.name))
+}
+
 // Lists by path all but the folders that it went into. The tree may be inside the photo folder, and
 // then the copies in it are left out too.
-pub fn list(photos: grants.Readable, slates: [Slate], tree: grants.Readable) -> List<Entry> {
+pub fn list(photos: grants.Readable, slates: [Slate], tree: grants.Readable) -> Listing {
   // It's what was found and what was lost, with nothing added, dropped or listed twice.
   claim if succeeds {
     any lookups.walk(_, _) returned found {
       any entries_for(sifted, _) returned kept {
         any lost_entries(_, searched, _) returned lost {
           sifted == found.entries and searched == found and every entry: Entry {
-            result.count(other => other == entry)
+            result.entries.count(other => other == entry)
               == kept.count(other => other == entry) + lost.count(other => other == entry)
           }
         }
@@ -60,8 +68,7 @@ pub fn list(photos: grants.Readable, slates: [Slate], tree: grants.Readable) -> 
     }
   }
 
-  tree_stat = tree.stat(".")
-  if is_same(photos.stat("."), tree_stat) { fail TreeIsPhotoFolder {} }
+  if is_same(photos.stat("."), tree.stat(".")) { fail TreeIsPhotoFolder {} }
 
   // Each folder's names are read just ahead of the walk, so a file that arrives isn't thought lost.
   var named = Set.of(photos.list_names("."))
@@ -69,15 +76,16 @@ pub fn list(photos: grants.Readable, slates: [Slate], tree: grants.Readable) -> 
     // It goes into every folder, however deep, unless that's hidden.
     claim if succeeds and not result { is_hidden(folder) }
 
-    if is_hidden(folder) and not is_same(photos.stat(folder), tree_stat) { return false }
+    if is_hidden(folder) and not is_same(photos.stat(folder), tree.stat(".")) { return false }
     named.extend(photos.list_names(folder).map(name => "{folder}/{name}"))
     true
   })
 
-  inner_tree = found.path_of(tree_stat)
+  // The tree is only looked up after a folder that may be it, since another call may have made it.
+  inner_tree = found.path_of(tree.stat("."))
   if slates.any(slate => path_in(inner_tree, slate.photo) is not none) { fail TreeIsPhotoFolder {} }
   entries = entries_for(found.entries, inner_tree) + lost_entries(named.keys(), found, inner_tree)
-  entries.sorted_by(entry => entry.name[..])
+  Listing { entries: entries.sorted_by(entry => entry.name[..]), inner_tree }
 }
 
 fn entries_for(found: [io.Entry], inner_tree: Text?) -> List<Entry> {
