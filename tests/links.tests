@@ -2,8 +2,11 @@
 
 import continuity { Choice, InvalidChoice, InvalidSlate, Scope }
 import file_details
+import grants
 import io
-import ./demo_shoot { copies_in, file_into, filed_paths, reasons_for, unload_cards, usual_three }
+import ./demo_shoot {
+  at, copies_in, file_into, filed_paths, reasons_for, unload_cards, usual_three,
+}
 
 with continuity
 
@@ -32,4 +35,58 @@ test "so is a choice that names such a link" {
 
   expect file_into("tree", [choice]) fails InvalidChoice { choice, problem: :not_listed(link) }
   expect not Fs.is_folder("tree")
+}
+
+// These have the same key, so only the disk knows which file a path leads to.
+const spellings: List<Text> = ["one", "ONE", "one "]
+
+type Spelling = Int where 0 <= it <= 2
+type Kind = photo | folder | link_to_photo | link_to_folder | tree
+type Card = List<(Spelling, Kind)> where it.size <= 3
+
+// Adds these names to camera A's folder, and returns the tree's path. Each folder has a file named
+// 1.JPG, and each link leads to camera B's. Only camera A's originals have the bytes `original`.
+fn add_to_card(card: Card, original: [u8]) -> Path {
+  stranger = continuity.stand_in_jpeg(at("15:00:00:00"))
+  Fs.write_file("shoot/cards/B/1.JPG", stranger)
+  var tree: Path = "tree"
+  for (spelling, kind) in card {
+    name = spellings[spelling]
+    if grants.readable("shoot/cards/A").stat(name) is not none { continue }
+    path: Path = "shoot/cards/A/{name}"
+    match kind {
+      :photo => io.save(path, original)
+      :folder => Fs.write_file("shoot/cards/A/{name}/1.JPG", original)
+      :link_to_photo => file_details.make_symlink("../B/1.JPG", path)
+      :link_to_folder => file_details.make_symlink("../B", path)
+      :tree => if tree.display() == "tree" {
+        Fs.write_file("shoot/cards/A/{name}/1.JPG", stranger)
+        tree = "shoot/cards/A/{name}"
+      }
+    }
+  }
+
+  tree
+}
+
+test "a slate or a choice is accepted just if its path leads to its own camera's original" (
+  card: Card,
+  spelling: Spelling,
+  is_mac: Bool,
+) {
+  Fs.ignores_case = is_mac
+  unload_cards()
+  original = continuity.stand_in_jpeg(at("09:00:00:00"))
+  tree = add_to_card(card, original)
+  path = "A/{spellings[spelling]}{each("", "/1.JPG")}"
+  is_original = (grants.readable("shoot/cards").read(path) == original) catch _ { false }
+
+  choice = Choice { covers: :photo(path), who: :character("Ben") }
+  outcome = some(
+    if each(true, false) { file_into(tree, slate_a: path) } else { file_into(tree, [choice]) }
+  ) catch _ {
+    none
+  }
+
+  expect (outcome is not none) == is_original
 }
