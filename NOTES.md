@@ -16,6 +16,7 @@
 10. The time in a copy's name plays no part in which look its photo is filed under.
 11. One file that can't be looked up on a card holds back no other photo, unless a slate or a choice names it.
 12. A copy is never taken for an original, however calls overlap. Calls that overlap end as if one had followed the other, or one fails with `:busy`.
+13. A slate or a choice is never read through a link.
 
 ## Other rules
 - Identical files from one camera whose names are the same, or differ only in case, are one photo, with or without a choice, and on any disk. A choice for one covers them all. They share a copy, which takes its spelling from the first of them by path unless it's already there, and each is reported as filed there. Identical files from two cameras are two photos.
@@ -26,7 +27,7 @@
 - Each folder at the top of the photo folder is one camera, with one fixed offset. Drift isn't corrected.
 - A photo is known by its camera's folder, its name and its bytes. If any of those changes by more than case, it's a new photo, and gets a copy of its own.
 - A slate's own photo is treated like any other, so it's usually unmatched. A camera's offset also applies to photos that it took before its slate.
-- A slate that's missing, has no capture time, isn't in a camera's folder or is a camera's second fails the call before anything is written. So does one that's behind a link or a hidden folder, or that spells its camera's folder in another case.
+- A slate that's missing, has no capture time, isn't in a camera's folder or is a camera's second fails the call before anything is written. So does one that's a link, whatever is beside it or at its other end, one that's behind a link or a hidden folder, or one that spells its camera's folder in another case.
 - Drop-frame timecode may have a semicolon before its frames, and is read like any other.
 - A schedule is refused if a window ends before it starts, or if two different looks would share a folder, even just on a disk that ignores case.
 - In a name, `_` replaces each of `/ \ : * ? " < > |`, a control character below the space, or a leading dot. Spaces around a name are dropped, and an empty one becomes `_`. A dot at the end, or a name such as CON, is kept. If a look's folder can't be made, as when a name is too long for the disk or a file has it, the call fails at that look's first photo.

@@ -81,6 +81,13 @@ spec fn holds_lock() -> Bool {
     and grants.Writable.with_open never failed _
 }
 
+// The names in this path were looked up, and none was a link.
+spec fn has_no_link(top: grants.Readable, path: Str) -> Bool {
+  any lookups.route_to(handle, looked_up) returned route {
+    identical(handle, top) and looked_up == path and route.link() is none
+  }
+}
+
 // Copies each photo into `tree`, under the look that was being shot when it was taken. `photos` has
 // a folder for each camera, and `slates` has a slate for each. `choices` say who is in the photos
 // of a shared setup. Like slates, they have to be given on each call. A new copy's name starts with
@@ -195,6 +202,10 @@ pub fn file_photos(
       and photo_folder.check_looks returned _
       and photo_folder.check_choices returned _
   }
+
+  // A slate's or a choice's photo, which is read before the lock is taken, isn't read through a
+  // link.
+  claim before photo_folder.read(top, path) { holds_lock() or has_no_link(top, path) }
 
   // No file is read whole if it's larger than a photo can be, on a card or in the tree.
   claim before grants.Readable.read(_, _, max_bytes) { max_bytes <= 4 * 1024 * 1024 * 1024 }

@@ -38,7 +38,7 @@ pub type ChoiceProblem =
   | unreadable(Text, system.FsError)
   | no_capture_time(Text)
   | no_camera(Text)
-  // Its path leads to a photo, but not to one that's among its camera's.
+  // Its path has a link in it, or leads to a photo that isn't among its camera's.
   | not_listed(Text)
   | different_cameras
   | ends_before_start

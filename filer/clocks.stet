@@ -11,7 +11,7 @@ pub type InvalidSlate =
   | no_camera(Text)
   | no_capture_time(Text)
   | second_for_camera(Text)
-  // Its path leads to a photo, but not to one that's among its camera's.
+  // Its path has a link in it, or leads to a photo that isn't among its camera's.
   | not_listed(Text)
 
 InvalidSlate is Shown {

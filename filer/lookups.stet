@@ -55,3 +55,34 @@ fn walk_past_damage(top: grants.Readable, enter: fn(Str) -> Bool fails io.Error)
   found.entries.sort_by(entry => entry.name[..])
   found
 }
+
+// What the names in a path are, from the top down to the first that's missing or isn't a folder.
+pub data Route { steps: List<io.Entry> }
+
+// This asks the disk, since only that knows which file a name in another case leads to.
+pub fn route_to(top: grants.Readable, path: Str) -> Route {
+  var steps = List<io.Entry>()
+  parts = path.split('/').list()
+  for depth in 1..=parts.size {
+    name = parts[..depth].join("/")
+
+    // Nothing has a name that the disk refuses, such as one that's too long.
+    looked_up = top.stat(name) catch io.Error { reason: :invalid, .. } { none }
+    stat = looked_up else break
+    steps.push(io.Entry { name, stat })
+    if stat.kind != :folder { break }
+  }
+
+  Route { steps }
+}
+
+// Returns the path of the link that it goes through or ends at, if there is one.
+pub fn Route.link(self) -> Text? {
+  claim (result is none) == every step in @steps { step.stat.kind != :link }
+
+  (try @steps.first_where(step => step.stat.kind == :link)).name
+}
+
+pub fn Route.goes_through(self, folder: io.Stat?) -> Bool {
+  @steps.any(step => is_same(step.stat, folder))
+}

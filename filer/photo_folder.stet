@@ -6,11 +6,11 @@ import ./choices {
   CheckedChoice, Choice, ChoiceProblem, InvalidChoice, Reach, Scope, Shot, in_order,
 }
 import ./clocks { Clocks, InvalidSlate, Slate, camera_of }
-import ./lookups { Walk, is_out_of_time, is_same }
+import ./lookups { Walk, is_out_of_time, is_same, route_to }
 import ./names { Name, is_hidden, path_in, path_key }
 import ./photo_file
 import ./placement { Reason }
-import ./schedule { Look, Schedule }
+import ./schedule { Schedule }
 import ./tree as trees
 
 // A photo is read into memory whole. A TIFF's offsets can't reach past this, and JPEGs and HEICs
@@ -37,6 +37,7 @@ TreeIsPhotoFolder is Shown {
 pub data Entry { name: Text, ruled_out: Reason? }
 
 // A disk that ignores case finds a photo by any spelling, but a camera is known by its exact name.
+// On another disk this may be a different file, so it doesn't show that the slate's isn't a link.
 pub fn Entry.is_photo_of(self, slate: Slate) -> Bool {
   @ruled_out is none
     and camera_of(@name) == camera_of(slate.photo)
@@ -151,22 +152,9 @@ pub fn check_slates(slates: [Slate], entries: [Entry]) fails InvalidSlate {
 // A copy that was saved among the originals would be taken for one by the next call.
 pub fn check_looks(photos: grants.Readable, schedule: Schedule, tree: grants.Readable) {
   for window in schedule.windows {
-    if is_in_way_of(photos, window.look, tree) { fail TreeIsPhotoFolder {} }
+    route = route_to(tree, window.look.folder())
+    if route.goes_through(photos.stat(".")) { fail TreeIsPhotoFolder {} }
   }
-}
-
-// Whether the photo folder is in the tree, as this look's folder or one above it.
-fn is_in_way_of(photos: grants.Readable, look: Look, tree: grants.Readable) -> Bool {
-  photos_stat = photos.stat(".")
-  parts = look.folder().split('/').list()
-  for depth in 1..=parts.size {
-    // No folder has a name that's too long for the disk.
-    stat = tree.stat(parts[..depth].join("/")) catch io.Error { reason: :invalid, .. } { none }
-    if stat?.kind != :folder { return false }
-    if is_same(stat, photos_stat) { return true }
-  }
-
-  false
 }
 
 // Returns none if the file has no capture time.
@@ -224,7 +212,10 @@ pub fn read_clocks(photos: grants.Readable, slates: [Slate]) -> Clocks {
 
   var cameras = Clocks()
   for slate in slates {
-    _ = photos.stat(slate.photo)  // A damaged card may still open a name that it can't look up.
+    if route_to(photos, slate.photo).link() is not none {
+      fail InvalidSlate.not_listed(slate.photo)
+    }
+
     photo = read(photos, slate.photo) else fail InvalidSlate.no_capture_time(slate.photo)
     cameras.add_slate(slate, photo.captured)
   }
@@ -270,7 +261,7 @@ pub fn check_choices(
   checked
 }
 
-// Two paths with the same key name the same photo, by the rule of `Entry.is_photo_of`.
+// The key that a path is looked for by in the listing, by the rule of `Entry.is_photo_of`.
 fn listed_as(path: Str) -> (Text?, Text) { (camera_of(path), path_key(path)) }
 
 fn reach_of(
@@ -282,10 +273,10 @@ fn reach_of(
   claim if succeeds { result.is_for(scope) and result.goes_forward() }
 
   match scope {
-    :photo(path) => :photo(read_named(photos, path, listed))
+    :photo(path) => :photo(read_named(photos, path, listed, tree))
     :run(first_path, last_path) => {
-      first = read_named(photos, first_path, listed)
-      last = read_named(photos, last_path, listed)
+      first = read_named(photos, first_path, listed, tree)
+      last = read_named(photos, last_path, listed, tree)
       if camera_of(first_path) != camera_of(last_path) { fail ChoiceProblem.different_cameras }
       if last.captured < first.captured { fail ChoiceProblem.ends_before_start }
       :run(first, last)
@@ -298,7 +289,12 @@ fn reach_of(
 }
 
 // Reads a photo that a choice names, and refuses what would be refused as a slate's.
-fn read_named(photos: grants.Readable, path: Str, listed: Set<(Text?, Text)>) -> Shot {
+fn read_named(
+  photos: grants.Readable,
+  path: Str,
+  listed: Set<(Text?, Text)>,
+  tree: grants.Readable,
+) -> Shot {
   claim if succeeds {
     last read(_, name) returned some(photo)
       and name == path
@@ -306,11 +302,15 @@ fn read_named(photos: grants.Readable, path: Str, listed: Set<(Text?, Text)>) ->
       and result.captured == photo.captured
   }
 
-  _ = photos.stat(path) catch e { fail unreadable(path, e) }
+  route = route_to(photos, path) catch e { fail unreadable(path, e) }
+  if route.link() is not none { fail ChoiceProblem.not_listed(path) }
   found = read(photos, path) catch e { fail unreadable(path, e) }
   photo = found else fail ChoiceProblem.no_capture_time(path)
   if camera_of(path) is none { fail ChoiceProblem.no_camera(path) }
-  if not listed.has(listed_as(path)) { fail ChoiceProblem.not_listed(path) }
+  if not listed.has(listed_as(path)) or route.goes_through(tree.stat(".")) {
+    fail ChoiceProblem.not_listed(path)
+  }
+
   photo.shot(path, trees.copy_name(path, photo.contents))
 }
 
