@@ -90,3 +90,45 @@ test "a slate or a choice is accepted just if its path leads to its own camera's
 
   expect (outcome is not none) == is_original
 }
+
+// Every name on the disk, with each file's bytes.
+fn everything() -> (List<Text>, Map<Text, List<u8>>) {
+  (grants.readable(".").walk(_ => true).map(entry => entry.name), Fs.files)
+}
+
+fn expect_refused_for(link: Str, tree: Path) {
+  before = everything()
+  expect file_into(tree) fails io.Error { path: link, reason: :link, .. }
+  expect everything() == before
+}
+
+test "a scene's folder that's a link into the photo folder is refused" {
+  unload_cards()
+  file_details.make_symlink("cards/A", "shoot/12")
+  expect_refused_for("12", "shoot")
+}
+
+test "a look's folder that's a link to a hidden folder is refused" {
+  unload_cards()
+  io.make_folders("tree/.store")
+  io.make_folders("tree/12/Anna")
+  file_details.make_symlink("../../.store", "tree/12/Anna/Dry")
+  expect_refused_for("12/Anna/Dry", "tree")
+}
+
+test "a character's folder that's a link to an ordinary folder is refused" {
+  unload_cards()
+  io.make_folders("tree/old")
+  io.make_folders("tree/13_14")
+  file_details.make_symlink("../old", "tree/13_14/Ben")
+  expect_refused_for("13_14/Ben", "tree")
+}
+
+test "the tree itself may be a link, and so may a folder that's no look's" {
+  unload_cards()
+  io.make_folders("drive/old")
+  file_details.make_symlink("old", "drive/99")
+  file_details.make_symlink("drive", "tree")
+  expect filed_paths(file_into(each("drive", "tree"))) == usual_three
+  expect copies_in("drive") == usual_three
+}
