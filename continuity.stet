@@ -194,6 +194,15 @@ pub fn file_photos(
     folder == "." or names.is_safe_path(folder, 3)
   }
 
+  // No copy is saved through a link, and nothing is written if any look's would be.
+  claim before grants.Writable.make_folders(_, _, _) {
+    every window in schedule.windows { has_no_link(tree.readable, window.look.folder()) }
+  }
+
+  claim before grants.Writable.save_new(_, _, _) {
+    last placement.place(_, _, _, _, _) returned placed and has_no_link(tree.readable, placed.look.folder())
+  }
+
   // Nothing is written until the slates, the choices and the photo folder have been accepted.
   claim before grants.Writable.make_folders(_, _, _) {
     photo_folder.read_clocks returned _

@@ -132,3 +132,43 @@ test "the tree itself may be a link, and so may a folder that's no look's" {
   expect filed_paths(file_into(each("drive", "tree"))) == usual_three
   expect copies_in("drive") == usual_three
 }
+
+test "wherever a link in the tree is and leads, it's refused or nothing is saved through it" {
+  Fs.ignores_case = each(false, true)
+  unload_cards()
+  io.make_folders("shoot/old")
+  io.make_folders("shoot/.store")
+  io.make_folders("outside")
+  link = each(
+    "12",
+    "12/Anna",
+    "12/ANNA",
+    "12/Anna/Dry",
+    "12/Anna/Dry/best",
+    "12/Ben",
+    "13_14/Ben/Suit",
+    "99",
+  )
+  targets: List<Path> = [
+    "/here/shoot/cards/A",
+    "/here/shoot/cards/A/IMG_0002.JPG",
+    "/here/shoot/old",
+    "/here/shoot/.store",
+    "/here/shoot/12",
+    "/here/outside",
+    "/here/nowhere",
+  ]
+  if link.cut_last('/') is (folder, some(_)) { grants.writable("shoot").make_folders(folder) }
+  shoot: Path = "shoot"
+  place = shoot.inside(link) else panic("those are plain names")
+  file_details.make_symlink(targets[each(0..targets.size)], place)
+
+  named = if Fs.ignores_case { link.replace("ANNA", "Anna") } else { "{link}" }
+  if usual_three.any(path => path.starts_with("{named}/")) {
+    expect_refused_for(named, "shoot")
+  } else {
+    files = Fs.files.size
+    expect filed_paths(file_into("shoot")) == usual_three and copies_in("shoot") == usual_three
+    expect Fs.files.size == files + 4  // One is the lock.
+  }
+}
