@@ -16,7 +16,7 @@
 10. The time in a copy's name plays no part in which look its photo is filed under.
 11. One file that can't be looked up on a card holds back no other photo, unless a slate or a choice names it.
 12. A copy is never taken for an original, however calls overlap. Calls that overlap end as if one had followed the other, or one fails with `:busy`.
-13. A slate or a choice is never read through a link.
+13. A slate or a choice is never read through a link, and no copy is saved through a link in the tree.
 
 ## Other rules
 - Identical files from one camera whose names are the same, or differ only in case, are one photo, with or without a choice, and on any disk. A choice for one covers them all. They share a copy, which takes its spelling from the first of them by path unless it's already there, and each is reported as filed there. Identical files from two cameras are two photos.
@@ -33,7 +33,7 @@
 - In a name, `_` replaces each of `/ \ : * ? " < > |`, a control character below the space, or a leading dot. Spaces around a name are dropped, and an empty one becomes `_`. A dot at the end, or a name such as CON, is kept. If a look's folder can't be made, as when a name is too long for the disk or a file has it, the call fails at that look's first photo.
 - A copy is named for its corrected date and time, its camera, its original name and a fingerprint of its contents. A fraction of a second is dropped. The year has four digits, so a time outside the years 0 to 9999 is named as the nearest second inside them, and rule 9 can't hold among such photos.
 - A very long name is shortened to 200 bytes of camera and name, and 40 of extension. If the whole is still over 255 bytes, the extension is cut further. The time and the fingerprint are never cut.
-- Copies are recognized by those names, in any case, and with any time at the start or none. One that's in its look's folder counts as filed, and keeps its name. One that's been moved to another folder is listed as `:filed_elsewhere`, but hidden folders such as the trash aren't searched, even if a look's folder is a link into one.
+- Copies are recognized by those names, in any case, and with any time at the start or none. One that's in its look's folder counts as filed, and keeps its name. One that's been moved to another folder is listed as `:filed_elsewhere`, but hidden folders such as the trash aren't searched.
 - If anything but an exact copy has such a name in the look's folder, such as a folder, a link or a copy that's been cut short or edited, it's left alone, and the photo is listed as `:path_taken`. The other photos are still filed.
 - If an earlier call filed a photo under a look that it doesn't now match, it's listed as `:filed_elsewhere`, and that copy stays. So after mending a slate or the schedule, or changing or dropping a choice, remove those copies and call again. On a disk that tells case apart, that includes a look or a camera whose name only changed case.
 - A hidden file is treated like any other. Links, devices and hidden folders among the photos aren't opened, and are listed as unmatched. So is a file that can't be read, is over 4 GiB, or has a name that the card lists but can't look up. But a folder whose names can't be listed fails the call, there or in the tree.

@@ -82,6 +82,7 @@ test "a person's answers file a shared setup" with continuity {
 - **An edited copy doesn't count as filed,** since it can't be told from a damaged one. It's left alone, and its photo is `:path_taken` on each later call.
 - **A renamed or edited original is a new photo,** and gets a copy of its own. That includes one that's had a rating written into it, was only half unloaded, or is moved to another camera's folder.
 - **One look that can't be saved holds up the rest.** If its folder can't be made, the call fails at its first photo, and will until that's mended.
+- **A look's folders can't be links.** If the scene's, character's or look's folder of any look in the schedule is a link, wherever it leads, the call fails before anything is written. The `io.Error` has the link's `path`, and the reason `:link`. Put a real folder in its place. The tree itself may be a link, and other links in it are left alone. This is checked as a call starts, so don't make such a link while one is running.
 - **Names aren't respelled for Windows or exFAT.** Those drop a dot at the end of a name, so the looks "Dry" and "Dry." would share a folder, and Windows refuses names such as CON.
 
 ## Testing your importer
@@ -136,6 +137,6 @@ Each of these is about one call. They trust Stet's own libraries to list, read a
 - That a photo isn't copied a second time by a later call, by a mended slate, in a tree that an older version filled, by other choices, by calls at once, or after a crash or a failing disk, and that a reported copy survives a power cut.
 - The questions, that the order of choices and their repeats don't show in a report, and that a photo's line in it is the same as with no choices if none covers it. Generated shoots and series of calls are compared with a slow model of the rules.
 - Refusing a slate whose photo isn't among its own camera's.
-- Refusing a tree that's the photo folder, holds a slate's photo, or would put a look's folder in the photo folder. One that does so through a link isn't refused (see REVIEWS.md).
+- Refusing a tree that's the photo folder, holds a slate's photo, or would put a look's folder in the photo folder.
 
 One check inside the `cursor` library, which reads HEIC files, isn't proved and is made at run time.

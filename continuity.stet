@@ -93,9 +93,12 @@ spec fn has_no_link(top: grants.Readable, path: Str) -> Bool {
 // of a shared setup. Like slates, they have to be given on each call. A new copy's name starts with
 // its corrected time.
 //
-// A bad slate or choice is refused before anything is written. If a copy can't be saved, the call
-// fails, and keeps the copies that it has made. Calling it again finishes the job. But if something
-// else has a copy's path, only that photo is held back, and it's listed as unmatched.
+// A bad slate or choice is refused before anything is written. So is a tree in which a look's
+// folder, or one above it, is a link, with an `io.Error` whose reason is `:link`.
+//
+// If a copy can't be saved, the call fails, and keeps the copies that it has made. Calling it again
+// finishes the job. But if something else has a copy's path, only that photo is held back, and it's
+// listed as unmatched.
 //
 // While one call is filing into a tree, another fails with an `io.Error` whose reason is `:busy`.
 pub fn file_photos(
@@ -200,7 +203,8 @@ pub fn file_photos(
   }
 
   claim before grants.Writable.save_new(_, _, _) {
-    last placement.place(_, _, _, _, _) returned placed and has_no_link(tree.readable, placed.look.folder())
+    last placement.place(_, _, _, _, _) returned placed
+      and has_no_link(tree.readable, placed.look.folder())
   }
 
   // Nothing is written until the slates, the choices and the photo folder have been accepted.

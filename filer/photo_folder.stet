@@ -149,10 +149,12 @@ pub fn check_slates(slates: [Slate], entries: [Entry]) fails InvalidSlate {
   }
 }
 
-// A copy that was saved among the originals would be taken for one by the next call.
+// A copy that was saved among the originals would be taken for one by the next call. One that was
+// saved through a link could be there too, or where the next call wouldn't find it.
 pub fn check_looks(photos: grants.Readable, schedule: Schedule, tree: grants.Readable) {
   for window in schedule.windows {
     route = route_to(tree, window.look.folder())
+    if route.link() is some(path) { fail io.Error { path, reason: :link } }
     if route.goes_through(photos.stat(".")) { fail TreeIsPhotoFolder {} }
   }
 }

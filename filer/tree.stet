@@ -152,7 +152,7 @@ pub fn FiledCopies.path_of(self, photo: Str, name: Name) -> Text? {
 }
 
 // The names in each look's folder, by their keys. A folder is listed at its first photo, and by
-// the look's own path, since the search of the tree doesn't follow a link.
+// the look's own path, since the search of the tree may have it in another case.
 pub type LookFolders { listings: Map<Look, Map<Text, List<Text>>> = Map() }
 
 pub fn LookFolders.new() -> LookFolders { LookFolders {} }

@@ -2,7 +2,6 @@
 
 import codec
 import continuity { Choice, Look, Question, Report, Schedule, Slate, StandInCamera, Window }
-import file_details
 import grants
 import sha256
 import time
@@ -190,15 +189,6 @@ test "a slate that's mended a little leaves a copy its name, until that's remove
   grants.writable("tree").remove(mistimed)
   _ = file_cards()
   expect copies() == ["12/Anna/Dry/2027-01-07_09-05-00_A_1_{fingerprint}.JPG"]
-}
-
-test "a copy is found in a look's folder that's a link, though the search doesn't go there" {
-  name = "A_1_{capture("A/1.JPG", at("08:20:00"))}.JPG"
-  prefix = each("", "2027-01-07_09-15-00_")
-  hidden = file_as_before("A/1.JPG", ".store/Anna/Dry", "{prefix}{name}")
-  file_details.make_symlink(".store", "tree/12")
-  expect filings(file_cards()) == [("A/1.JPG", "12/Anna/Dry/{prefix}{name}")]
-  expect copies() == [hidden]
 }
 
 test "of two copies that an older version gave one photo, the first file's is reported" {
