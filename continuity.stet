@@ -407,6 +407,11 @@ fn file_photo(
   // Nor is it called unreadable because the call ran out of time.
   claim if entry.ruled_out is none { never (fails Reason.unreadable(:canceled | :busy)) }
 
+  // A file that can't be read, on a card or in the tree, turns away its photo and not the call.
+  claim every grants.Readable.read(_, _, _) failed error {
+    (fails Reason(_)) == (error.reason is not :canceled | :busy)
+  }
+
   if entry.ruled_out is some(reason) { fail reason }
   found = photo_folder.read(photos, entry.name) catch e {
     // One damaged file shouldn't hold up the rest.

@@ -1,7 +1,9 @@
 // Files in the tree that are at a copy's path, but can't be read.
 
-import continuity
+import continuity { Filed, Unmatched }
 import file_details
+import grants
+import system
 import ./demo_shoot {
   at, camera_a, copies_in, file_into, filed_paths, reasons_for, unload_cards, usual_three,
 }
@@ -29,4 +31,69 @@ test "a file that can't be read at a copy's path holds back just that photo" {
 
   file_details.chmod(path, 0o600)
   expect filed_paths(file_into("tree")).has(usual_three[0]) == not is_written_over
+}
+
+// A disk that gives an I/O error for the files whose paths end in these.
+data FailingReads { paths: List<Text> }
+
+FailingReads is Fs {
+  fn read(self, place: system.At, max_bytes: Int) -> Fs.read {
+    if place is :path(path) and @paths.any(end => path.display().ends_with(end)) {
+      return :failed(:other)
+    }
+
+    Fs.read(place, max_bytes)
+  }
+
+  forward begin,
+    write,
+    list,
+    list_with_stat,
+    stat_path,
+    prefetch,
+    mkdir,
+    mkdir_above,
+    rename,
+    remove
+}
+
+type Fate = kept | removed | forbidden | read_fails | lookup_fails
+data Change { fate: Fate, has_no_time: Bool }
+
+test "whichever copies can't be read, and why, just their own photos are held back" (
+  changes: [Change; 3],
+) {
+  unload_cards()
+  top: Path = each("tree", "shoot", "shoot/cards/A/filed")
+  tree = grants.writable(top)
+  var expected = file_into(top)
+  var failing = List<Text>()
+  for index, item in replace(edit expected.filed, []) {
+    (folder, name) = item.filed_as.cut_last('/')
+    is_renamed = changes[index].has_no_time and changes[index].fate != :removed
+    path = if is_renamed {
+      "{folder}/{(name else panic("it's in a folder"))[20..]}"
+    } else {
+      item.filed_as
+    }
+
+    if is_renamed { tree.rename(item.filed_as, path) }
+    match changes[index].fate {
+      :kept => {}
+      :removed => tree.remove(path)
+      :forbidden => file_details.chmod(top.inside(path) else panic("those are plain names"), 0)
+      :read_fails => failing.push(path)
+      :lookup_fails => Fs.denied.push("{top}/{path}")
+    }
+
+    if changes[index].fate is :kept | :removed {
+      expected.filed.push(Filed { ..item, filed_as: path })
+    } else {
+      expected.unmatched.push(Unmatched { photo: item.photo, reason: :path_taken(path) })
+    }
+  }
+
+  expected.unmatched.sort_by(item => item.photo)
+  report = with Fs = FailingReads { paths: failing } { file_into(top) }
+  expect report == expected and copies_in("{top}").size == 3
 }
