@@ -97,8 +97,8 @@ spec fn has_no_link(top: grants.Readable, path: Str) -> Bool {
 // folder, or one above it, is a link, with an `io.Error` whose reason is `:link`.
 //
 // If a copy can't be saved, the call fails, and keeps the copies that it has made. Calling it again
-// finishes the job. But if something else has a copy's path, only that photo is held back, and it's
-// listed as unmatched.
+// finishes the job. But if something else has a copy's path, or what's there can't be read, only
+// that photo is held back, and it's listed as unmatched.
 //
 // While one call is filing into a tree, another fails with an `io.Error` whose reason is `:busy`.
 pub fn file_photos(
@@ -290,6 +290,11 @@ pub fn file_photos(
   })
 }
 
+// Something was found at this path, or it couldn't be looked up.
+spec fn is_taken(path: Str) -> Bool {
+  grants.Readable.stat(name: path) returned some(_) or grants.Readable.stat(name: path) failed _
+}
+
 fn file_photo(
   photos: grants.Readable,
   entry: photo_folder.Entry,
@@ -398,10 +403,10 @@ fn file_photo(
         and (old saved).path_of(entry.name, name) is not none)
       or (last placement.place(_, _, _, _, _) returned placed
         and last trees.LookFolders.name_in returned found
-        and grants.Readable.stat(name: trees.copy_path(placed.look, found)) returned some(_))
+        and is_taken(trees.copy_path(placed.look, found)))
       or (last placement.place(_, _, _, _, _) returned placed
         and last trees.timed_name(_, _) returned timed
-        and grants.Readable.stat(name: trees.copy_path(placed.look, timed)) returned some(_))
+        and is_taken(trees.copy_path(placed.look, timed)))
   }
 
   // Nor is it called unreadable because the call ran out of time.

@@ -674,11 +674,17 @@ test "a report that's returned despite faults is true, even after a power cut" {
     some(file_cards(slates)) catch io.Error(_) { none }
   }))
 
+  before_cut = Fs.files
   Disk.restart(Sim.below(9))
   report = outcome else return
   expect report.filed.size + report.unmatched.size == 6
   expect report.filed.all(is_in_tree)
-  expect report.unmatched.all(item => item.reason is :outside_windows(_) | :unreadable(_))
+  expect report.unmatched.all(item => match item.reason {
+    :outside_windows(_) | :unreadable(_) => true
+    // A fault can keep a call from reading the copy that an earlier one saved before it crashed.
+    :path_taken(path) => before_cut.get("tree/{path}") == Fs.files["cards/{item.photo}"]
+    else => false
+  })
 }
 
 test "a copy that's found in place is made durable before it's reported" {

@@ -24,7 +24,8 @@ pub type Reason =
   | against_choices(Moment, List<Look>, List<Choice>)
   // An earlier call, with another slate, schedule or choice, left a copy at this path in the tree.
   | filed_elsewhere(Text)
-  // Something else is at its copy's path: a folder, a link, or a copy that's damaged or edited.
+  // Something else is at its copy's path: a folder, a link, or a copy that's damaged or edited. Or
+  // what's there can't be read, and then it may be a good copy.
   | path_taken(Text)
   // The tree is inside the photo folder, and this file is in it, but isn't a copy in a look's
   // folder. It isn't filed, since it could be a renamed copy of any camera's photo.
@@ -44,7 +45,8 @@ Reason is Shown {
         "at {at} it could only be {shot}, but {counted.map(choice => "{choice}").join(" and ")}"
       }
       :filed_elsewhere(path) => "it's already filed as {path}, by another slate, schedule or choice"
-      :path_taken(path) => "its copy belongs at {path}, but what's there isn't an exact copy"
+      :path_taken(path) => "its copy belongs at {path}, "
+        + "but that path is taken by something that couldn't be confirmed as its copy"
       :in_tree => "it's in the tree, where nothing is taken for a camera's photo"
     }
   }

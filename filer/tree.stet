@@ -91,26 +91,30 @@ pub fn EarlierCopies.find(tree: grants.Readable, photo_folder: io.Stat? = none) 
 
   found = lookups.walk(tree, folder => not names.is_hidden(folder))
   cards = found.path_of(photo_folder)
+  var earlier = EarlierCopies { path_by_name: Map() }
+  for entry in found.entries {
+    if entry.stat.kind == :file { earlier.add(entry.name) }
+  }
+
   for path, reason in found.failures {
-    // Any other could be a folder of copies, whose photos would then be filed a second time.
-    if not names.is_hidden(path) and names.path_in(cards, path) is none {
+    if is_own_file(path) {
+      earlier.add(path)
+    } else if not names.is_hidden(path) and names.path_in(cards, path) is none {
+      // It could be a folder of copies, whose photos would then be filed a second time.
       fail io.Error { path, reason }
     }
   }
 
-  var path_by_name = Map<Text, Text>()
-  for index, entry in found.entries {
-    invariant every done in found.entries[..index] {
-      done.stat.kind != :file or is_known(done.name, path_by_name)
-    }
+  earlier
+}
 
-    if entry.stat.kind != :file { continue }
-    for key in keys_of_file(entry.name) {
-      if not path_by_name.has(key) { path_by_name[key] = entry.name }
-    }
+fn EarlierCopies.add(edit self, path: Str) {
+  claim is_known(path, @path_by_name)
+  claim every key, _ in old @path_by_name { @path_by_name.has(key) }
+
+  for key in keys_of_file(path) {
+    if not @path_by_name.has(key) { @path_by_name[key] = path }
   }
-
-  EarlierCopies { path_by_name }
 }
 
 spec fn is_known(path: Str, path_by_name: Map<Text, Text>) -> Bool {
@@ -199,7 +203,19 @@ fn is_from_camera_of(photo: Str, copy_name: Str) -> Bool {
 
 // This asks the disk, since only that knows whether 12/ANNA and 12/Anna are the same folder.
 pub fn has_copy(tree: grants.Readable, look: Look, name: Name) -> Bool {
-  tree.stat(copy_path(look, name))?.kind == :file
+  look_up(tree, look, name)?.kind == :file
+}
+
+// Returns what has this name in the look's folder. If that can't be looked up, the path is taken.
+fn look_up(tree: grants.Readable, look: Look, name: Name) -> io.Stat? {
+  path = copy_path(look, name)
+  tree.stat(path) catch e {
+    if lookups.is_out_of_time(e) { fail e }
+
+    // Unless the folder has such a name, it's the folder or the disk that's at fault.
+    if not list_by_key(tree, look).has(key_of(path)) { fail e }
+    fail Reason.path_taken(path)
+  }
 }
 
 // Saves a whole copy or none, and returns its path in the tree. It never replaces anything.
@@ -215,7 +231,7 @@ pub fn keep_copy(tree: grants.Writable, look: Look, name: Name, contents: [u8]) 
   claim before grants.Readable.read(_, _, max_bytes) { max_bytes == contents.size }
 
   path = copy_path(look, name)
-  found = try tree.readable.stat(path)
+  found = try look_up(tree.readable, look, name)
   if found.kind != :file or not holds(tree.readable, path, contents) {
     fail Reason.path_taken(path)
   }
@@ -226,9 +242,11 @@ pub fn keep_copy(tree: grants.Writable, look: Look, name: Name, contents: [u8]) 
   path
 }
 
-// A copy's name isn't enough to go by, since it may have been cut short or written over.
+// A copy's name isn't enough to go by, since it may have been cut short or written over. So a file
+// that can't be read doesn't count either.
 fn holds(tree: grants.Readable, path: Str, contents: [u8]) -> Bool {
-  found = tree.read(path, max_bytes: contents.size) catch io.Error { reason: :too_large, .. } {
+  found = tree.read(path, max_bytes: contents.size) catch e {
+    if lookups.is_out_of_time(e) { fail e }
     return false
   }
 
