@@ -367,6 +367,25 @@ test "a photo that a damaged card can't look up is still reported" {
   expect report.reason_for(lost) == :unreadable(:missing)
 }
 
+// A card may answer one lookup and fail the next.
+test "a slate or a choice whose photo is lost only from the listing is refused for that" {
+  slates = shoot_morning()
+  choice = Choice { covers: :photo("A/1.JPG"), who: :look(dry) }
+  if each(true, false) {
+    damage_card("A/1.JPG")
+    expect file_photos(
+      grants.readable("cards"),
+      slates,
+      todays_schedule(),
+      grants.writable("tree"),
+      [choice],
+    ) fails InvalidChoice { choice, problem: :unreadable("A/1.JPG", :missing) }
+  } else {
+    damage_card("A/slate.JPG")
+    expect file_cards(slates) fails io.Error { path: "A/slate.JPG", reason: :missing, .. }
+  }
+}
+
 test "in any layout, losing a file changes just its own line of the report" (
   lost: CardFile,
   others: [CardFile],
