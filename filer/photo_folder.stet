@@ -141,12 +141,21 @@ fn is_own(path: Str, inner_tree: Text?) -> Bool {
   path_in(inner_tree, path) is some(rest) and trees.is_own_file(rest)
 }
 
-pub fn check_slates(slates: [Slate], entries: [Entry]) fails InvalidSlate {
+pub fn check_slates(slates: [Slate], entries: [Entry]) fails InvalidSlate | io.Error {
   claim succeeds == every slate in slates { entries.any(entry => entry.is_photo_of(slate)) }
 
   for slate in slates {
-    if not entries.any(entry => entry.is_photo_of(slate)) { fail :not_listed(slate.photo) }
+    if entries.any(entry => entry.is_photo_of(slate)) { continue }
+    if failed_lookup(entries, slate.photo) is some(error) { fail error }
+    fail InvalidSlate.not_listed(slate.photo)
   }
+}
+
+// Returns why the listing couldn't look up this path or a folder above it, if it couldn't.
+fn failed_lookup(entries: [Entry], path: Str) -> io.Error? {
+  entry = try entries.first_where(entry => "{path}/".starts_with("{entry.name}/"))
+  some(:unreadable(reason)) = entry.ruled_out else return none
+  io.Error { path: entry.name, reason }
 }
 
 // A copy that was saved among the originals would be taken for one by the next call. One that was
@@ -254,6 +263,10 @@ pub fn check_choices(
   for choice in in_order(choices) {
     if not choice.is_in(schedule) { fail InvalidChoice { choice, problem: :not_in_schedule } }
     reach = reach_of(photos, choice.covers, listed, tree) catch ChoiceProblem(problem) {
+      if problem is :not_listed(path) and failed_lookup(entries, path) is some(error) {
+        fail InvalidChoice { choice, problem: :unreadable(path, error.reason) }
+      }
+
       fail InvalidChoice { choice, problem }
     }
 
