@@ -81,13 +81,6 @@ spec fn holds_lock() -> Bool {
     and grants.Writable.with_open never failed _
 }
 
-// The names in this path were looked up, and none was a link.
-spec fn has_no_link(top: grants.Readable, path: Str) -> Bool {
-  any lookups.route_to(handle, looked_up) returned route {
-    identical(handle, top) and looked_up == path and route.link() is none
-  }
-}
-
 // Copies each photo into `tree`, under the look that was being shot when it was taken. `photos` has
 // a folder for each camera, and `slates` has a slate for each. `choices` say who is in the photos
 // of a shared setup. Like slates, they have to be given on each call. A new copy's name starts with
@@ -199,12 +192,12 @@ pub fn file_photos(
 
   // No copy is saved through a link, and nothing is written if any look's would be.
   claim before grants.Writable.make_folders(_, _, _) {
-    every window in schedule.windows { has_no_link(tree.readable, window.look.folder()) }
+    every window in schedule.windows { lookups.has_no_link(tree.readable, window.look.folder()) }
   }
 
   claim before grants.Writable.save_new(_, _, _) {
     last placement.place(_, _, _, _, _) returned placed
-      and has_no_link(tree.readable, placed.look.folder())
+      and lookups.has_no_link(tree.readable, placed.look.folder())
   }
 
   // Nothing is written until the slates, the choices and the photo folder have been accepted.
@@ -218,7 +211,7 @@ pub fn file_photos(
 
   // A slate's or a choice's photo, which is read before the lock is taken, isn't read through a
   // link.
-  claim before photo_folder.read(top, path) { holds_lock() or has_no_link(top, path) }
+  claim before photo_folder.read(top, path) { holds_lock() or lookups.has_no_link(top, path) }
 
   // No file is read whole if it's larger than a photo can be, on a card or in the tree.
   claim before grants.Readable.read(_, _, max_bytes) { max_bytes <= 4 * 1024 * 1024 * 1024 }

@@ -22,6 +22,12 @@ pub fn Walk.path_of(self, stat: io.Stat?) -> Text? {
 // Like `Readable.walk`, but it goes on past a name that can't be looked up. That takes a second
 // walk, so `enter` may be asked about a folder twice.
 pub fn walk(top: grants.Readable, enter: fn(Str) -> Bool fails io.Error) -> Walk {
+  // Unless something fails, it's just what the library's walk finds.
+  claim if succeeds {
+    grants.Readable.walk returned result.entries or grants.Readable.walk failed _
+  }
+
+  // The second walk mustn't hide a failure of `enter`, since it may not come to the same folder.
   var has_enter_failed = false
   entries = top.walk(folder => enter(folder) catch e {
     has_enter_failed = true
@@ -85,4 +91,11 @@ pub fn Route.link(self) -> Text? {
 
 pub fn Route.goes_through(self, folder: io.Stat?) -> Bool {
   @steps.any(step => is_same(step.stat, folder))
+}
+
+// The names in this path were looked up, and none was a link.
+pub spec fn has_no_link(top: grants.Readable, path: Str) -> Bool {
+  any route_to(handle, looked_up) returned route {
+    identical(handle, top) and looked_up == path and route.link() is none
+  }
 }

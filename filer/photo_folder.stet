@@ -161,6 +161,10 @@ fn failed_lookup(entries: [Entry], path: Str) -> io.Error? {
 // A copy that was saved among the originals would be taken for one by the next call. One that was
 // saved through a link could be there too, or where the next call wouldn't find it.
 pub fn check_looks(photos: grants.Readable, schedule: Schedule, tree: grants.Readable) {
+  claim if succeeds {
+    every window in schedule.windows { lookups.has_no_link(tree, window.look.folder()) }
+  }
+
   for window in schedule.windows {
     route = route_to(tree, window.look.folder())
     if route.link() is some(path) { fail io.Error { path, reason: :link } }

@@ -82,21 +82,21 @@ pub type EarlierCopies { path_by_name: Map<Text, Text> }
 pub fn EarlierCopies.find(tree: grants.Readable, photo_folder: io.Stat? = none) -> EarlierCopies {
   // No file that the walk finds is forgotten.
   claim if succeeds {
-    any lookups.walk(_, _) returned found {
-      every entry in found.entries {
-        entry.stat.kind != :file or is_known(entry.name, result.path_by_name)
-      }
-    }
+    any lookups.walk(_, _) returned found { result.knows_all(found.entries) }
   }
 
   found = lookups.walk(tree, folder => not names.is_hidden(folder))
   cards = found.path_of(photo_folder)
   var earlier = EarlierCopies { path_by_name: Map() }
-  for entry in found.entries {
+  for index, entry in found.entries {
+    invariant earlier.knows_all(found.entries[..index])
+
     if entry.stat.kind == :file { earlier.add(entry.name) }
   }
 
   for path, reason in found.failures {
+    invariant earlier.knows_all(found.entries)
+
     if is_own_file(path) {
       earlier.add(path)
     } else if not names.is_hidden(path) and names.path_in(cards, path) is none {
@@ -114,6 +114,12 @@ fn EarlierCopies.add(edit self, path: Str) {
 
   for key in keys_of_file(path) {
     if not @path_by_name.has(key) { @path_by_name[key] = path }
+  }
+}
+
+spec fn EarlierCopies.knows_all(self, entries: [io.Entry]) -> Bool {
+  every entry in entries {
+    entry.stat.kind != :file or is_known(entry.name, @path_by_name)
   }
 }
 
