@@ -47,9 +47,9 @@ pub fn Entry.is_photo_of(self, slate: Slate) -> Bool {
 // `inner_tree` is the tree's path, if it's inside the photo folder.
 pub data Listing { entries: List<Entry>, inner_tree: Text? }
 
-// A copy has a hidden name until it's whole, so that may be one that another call was saving.
+// Whether it may have caught a copy that another call was still saving.
 pub fn Listing.may_have_draft(self) -> Bool {
-  @entries.any(entry => path_in(@inner_tree, entry.name) is not none and is_hidden(entry.name))
+  @entries.any(entry => path_in(@inner_tree, entry.name) is some(rest) and trees.may_be_draft(rest))
 }
 
 // Lists by path all but the folders that it went into. The tree may be inside the photo folder, and

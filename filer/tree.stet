@@ -70,6 +70,9 @@ pub fn is_own_file(path: Str) -> Bool {
   path.count("/") == 3 and (ends_with_fingerprint(name) or ends_with_fingerprint(stem))
 }
 
+// A copy has a hidden name in its look's folder until it's whole.
+pub fn may_be_draft(path: Str) -> Bool { path.count("/") == 3 and names.is_hidden(path) }
+
 fn ends_with_fingerprint(text: Str) -> Bool {
   text.cut_last('_').1 is some(digits) and codec.from_hex(digits)?.size == fingerprint_bytes
 }
