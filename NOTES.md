@@ -1,7 +1,7 @@
 # Notes
 
 ## Open questions about the spec
-- **Should a copy that's already in the tree get the new name?** It doesn't, since rule 5 forbids renaming it and rule 3 forbids a second copy. So one that was saved with no time in its name, or by a slate that's since been mended, is reported as filed under the name that it has, and may sort out of order. To rename it, remove it and call again.
+- **Should a name in the tree that can't be looked up fail the call, if it isn't at a copy's path?** It does, since it could be a folder of copies, and rule 3 forbids filing their photos again. That's so even if the tree is on a card, where rule 11 would have the rest filed. The error gives its path. A hidden name is passed over, and so is one in a photo folder that's inside the tree.
 
 ## Rules that must always hold
 1. A photo's corrected time is its capture time plus its own camera's offset, and the offset is the slate's timecode minus the slate photo's capture time.
@@ -33,12 +33,12 @@
 - In a name, `_` replaces each of `/ \ : * ? " < > |`, a control character below the space, or a leading dot. Spaces around a name are dropped, and an empty one becomes `_`. A dot at the end, or a name such as CON, is kept. If a look's folder can't be made, as when a name is too long for the disk or a file has it, the call fails at that look's first photo.
 - A copy is named for its corrected date and time, its camera, its original name and a fingerprint of its contents. A fraction of a second is dropped. The year has four digits, so a time outside the years 0 to 9999 is named as the nearest second inside them, and rule 9 can't hold among such photos.
 - A very long name is shortened to 200 bytes of camera and name, and 40 of extension. If the whole is still over 255 bytes, the extension is cut further. The time and the fingerprint are never cut.
-- Copies are recognized by those names, in any case, and with any time at the start or none. One that's in its look's folder counts as filed, and keeps its name. One that's been moved to another folder is listed as `:filed_elsewhere`, but hidden folders such as the trash aren't searched.
+- Copies are recognized by those names, with any time at the start or none. One that's in its look's folder counts as filed, and keeps its name. One that's been moved to another folder is listed as `:filed_elsewhere`, but hidden folders such as the trash aren't searched.
+- A copy whose name changed case still counts as filed, unless that respelled its camera, since "A" and "a" can be two cameras. So on a disk that tells case apart, if the whole name of camera A's copy is put in lower case, its photo is listed as `:filed_elsewhere`.
 - If anything but an exact copy has such a name in the look's folder, such as a folder, a link or a copy that's been cut short or edited, it's left alone, and the photo is listed as `:path_taken`. So is the photo of a file there that can't be read or looked up, and the report doesn't say that it differs. The other photos are still filed.
 - If an earlier call filed a photo under a look that it doesn't now match, it's listed as `:filed_elsewhere`, and that copy stays. So after mending a slate or the schedule, or changing or dropping a choice, remove those copies and call again. On a disk that tells case apart, that includes a look or a camera whose name only changed case.
 - A hidden file is treated like any other. Links, devices and hidden folders among the photos aren't opened, and are listed as unmatched. So is a file that can't be read, is over 4 GiB, or has a name that the card lists but can't look up. But a folder whose names can't be listed fails the call, there or in the tree.
 - A name that can't be looked up may be a folder's, and then that one line stands for all that's in it. A slate that names one fails the call, and a choice that does, as its photo or its camera, is refused as `:unreadable`.
-- A name in the tree that can't be looked up fails the call, since it could be a folder of copies, unless it's hidden, is three folders down and named like a copy, or is in a photo folder that's inside the tree.
 - The tree is created if it's missing. It may be inside the photo folder, and then nothing in it is taken for a photo. A file that's three folders down in it and named like a copy isn't listed, and any other is listed as `:in_tree`. The call fails if the tree is the photo folder itself, or has a slate's photo in it.
 - The photo folder may be inside the tree, but the call fails if a look's folder would be in it.
 - A call locks an empty file, `.continuity.lock`, which stays at the top of the tree. Another call into that tree doesn't wait, but fails with `:busy`. A disk that can't lock files fails the call. On Node and Bun, a lock only keeps out calls in the same process.

@@ -191,6 +191,21 @@ test "a slate that's mended a little leaves a copy its name, until that's remove
   expect copies() == ["12/Anna/Dry/2027-01-07_09-05-00_A_1_{fingerprint}.JPG"]
 }
 
+test "a copy whose whole name is put in lower case is another camera's, if the disk can tell" {
+  Fs.ignores_case = each(false, true)
+  name = "2027-01-07_09-05-00_A_IMG_{capture("A/IMG.JPG", at("08:20:00"))}.JPG"
+  path = file_as_before("A/IMG.JPG", "12/Anna/Dry", name.lower_ascii())
+
+  report = file_cards()
+  if Fs.ignores_case {
+    expect report.filed.map(item => item.photo) == ["A/IMG.JPG"]
+  } else {
+    expect report.filed == [] and report.unmatched[0].reason == :filed_elsewhere(path)
+  }
+
+  expect copies() == [path]
+}
+
 test "of two copies that an older version gave one photo, the first file's is reported" {
   fingerprint = capture("A/1.jpg", at("08:20:00"))
   Fs.write_file("cards/A/again/1.JPG", Fs.files["cards/A/1.jpg"])
