@@ -28,7 +28,7 @@ fn main() {
 - **Photos** can be JPEG, HEIC, or a raw format that's a plain TIFF file, such as DNG, CR2, NEF or ARW. CR3, RAF, ORF and RW2 aren't read, and are listed as `:no_capture_time`. The capture time is Exif's DateTimeOriginal, with its subsecond.
 - **Times.** A timecode is a time of day, and `ShootDay.at` gives it a date. For a time after midnight, use the next date, or add `24h`. Time zones play no part.
 - **Copies' names** start with the corrected date and time, to the second, so a look's folder sorts in shooting order. Then come the camera, the original name and a fingerprint of the contents. A very long name is shortened to fit 255 bytes, but its time and fingerprint are never cut.
-- **Unmatched.** Every file that isn't filed is listed with a reason, such as `:outside_windows`, `:several_looks`, `:against_choices`, `:no_slate`, `:no_capture_time` or `:path_taken`.
+- **Unmatched.** Every file that isn't filed is listed with a reason, such as `:outside_windows`, `:several_looks`, `:against_choices`, `:no_slate`, `:no_capture_time`, `:unreadable` or `:path_taken`. A damaged file on a card holds back no other photo, unless a slate or a choice names it. A folder whose names can't be listed fails the call.
 - **Identical files** from one camera are one photo if their names are the same, or differ only in case. They share a copy, which is spelled as the first of them by path, and each is reported as filed there.
 - **Calling it again** adds only the photos that are new, so it also finishes a call that failed or crashed. A tree takes one call at a time, and another fails with `:busy`.
 
@@ -79,7 +79,7 @@ test "a person's answers file a shared setup" with continuity {
 - **One folder is one camera.** Serial numbers aren't read, so two cameras' cards in one folder get the same offset.
 - **Drift isn't corrected.** At 23.976 or 29.97 non-drop, timecode falls behind a real clock by 3.6 seconds an hour, so late in the day a photo near a window's edge can land on the wrong side of it. A choice can't move it across.
 - **A copy is never renamed.** One that an older version saved with no time, or that has the time of a slate that's since been mended, still counts as filed if it's in the right look's folder, and may sort out of order. To give it the right name, remove it and call again.
-- **An edited copy doesn't count as filed,** since it can't be told from a damaged one. It's left alone, and its photo is `:path_taken` on each later call.
+- **An edited copy doesn't count as filed,** since it can't be told from a damaged one. It's left alone, and its photo is `:path_taken` on each later call. So is the photo of a copy that can't be read, until it can be, so check such a file before you remove it.
 - **A renamed or edited original is a new photo,** and gets a copy of its own. That includes one that's had a rating written into it, was only half unloaded, or is moved to another camera's folder.
 - **One look that can't be saved holds up the rest.** If its folder can't be made, the call fails at its first photo, and will until that's mended.
 - **A look's folders can't be links.** If the scene's, character's or look's folder of any look in the schedule is a link, wherever it leads, the call fails before anything is written. The `io.Error` has the link's `path`, and the reason `:link`. Put a real folder in its place. The tree itself may be a link, and other links in it are left alone. This is checked as a call starts, so don't make such a link while one is running.
@@ -116,16 +116,18 @@ test "a slow camera's photo is filed by the slate's time" with continuity {
 ```
 
 ## What's proved
-Each of these is about one call. They trust Stet's own libraries to list, read and save files, and to compare names without case. They go by paths, so they don't say where a link in the tree leads. That a call succeeds when it should, and that each step is handed the right folder, are only tested.
+Each of these is about one call. They trust Stet's own libraries to list, read and save files, and to compare names without case. They go by paths, and suppose that nobody makes a link while the call runs. That a call succeeds when it should, and that each step is handed the right folder, are only tested.
 
 - **Offsets.** A camera's offset is its slate's timecode minus the slate photo's capture time, and a camera with no slate has none. A filed photo's corrected time is its capture time plus its own camera's offset. The capture time comes from the same bytes that are filed.
 - **Windows.** A photo is filed under a look only if its corrected time is in one of that look's windows, counting the start but not the end. If other looks were being shot then, a choice has ruled each of them out. A photo that's left with exactly one look is always matched to it, though it may still be held back by what's in the tree.
 - **Choices.** Of the choices that cover a photo, just those of the narrowest kind count, and if none covers it, none counts. A filed photo's look fits all that count, and the report gives just those. So a photo is never filed against a choice that names its path. That such a choice covers identical files and no others, and that a run starts and ends at its own photos' times, are only tested.
 - **Bad choices.** Nothing is written unless every choice's character or look is in the schedule, and every run goes forward on one camera. Refusing a camera or a photo, saying why, and accepting every good choice are only tested.
-- **Every file is accounted for.** The photo folder is searched to any depth, except for hidden folders. Each file that's found is in the report exactly once, as filed or as unmatched. If the tree is inside the photo folder, the package's own files there are left out. Telling which those are is only tested, and so is listing a hidden folder, or a name that a damaged card can't look up.
+- **Every file is accounted for.** The photo folder is searched to any depth, except for hidden folders. Each file that's found is in the report exactly once, as filed or as unmatched. If the tree is inside the photo folder, the package's own files there are left out. Telling which those are is only tested, and so are listing a hidden folder, and searching a card on which a name can't be looked up.
 - **Filed means that it's there.** A photo is reported as filed only if its own bytes were saved at that path, or were read back from a file that was already there. A call saves at most one copy of each file, with just that file's bytes, and none of a file that it lists as unmatched.
-- **Unmatched has a cause.** A file is only unmatched if it isn't an ordinary file, is in the tree, couldn't be read, has no capture time that was found, or wasn't matched to one look, or if the tree has something that's taken for its copy or is in its copy's way. That these are judged rightly, and that the report names the right one, are only tested. So is reporting a photo as filed when its copy is already in the right place.
+- **Unmatched has a cause.** A file is only unmatched if it isn't an ordinary file, is in the tree, couldn't be read, has no capture time that was found, or wasn't matched to one look, or if the tree has something that's taken for its copy, or its copy's path is in use or can't be looked up. That these are judged rightly, and that the report names the right one, are only tested. So is reporting a photo as filed when its copy is already in the right place.
 - **Names.** A copy is saved directly in its look's folder, which is three folders deep. No other folder is made, apart from the tree itself. None of those names is empty, has a slash or a backslash, or starts with a dot, so none is "..".
+- **Links.** A slate's or a choice's photo is only read after its path has been searched for a link, and none was found. Nothing is written until that's so of every look's folder in the schedule, and a copy is only saved in such a folder. That the search finds every link on a path is only tested.
+- **Failed reads.** If reading a photo whole fails as it's being filed, or reading the file at its copy's path does, that photo is unmatched and the call goes on, unless the read ran out of time or found the file busy. Going on past a failed lookup is only tested.
 - **Times in names.** Each new copy's name starts with its photo's corrected date and time, and is at most 255 bytes. For the years 0 to 9999, sorting such names byte by byte puts them in order of time, to the second. A copy that was already there keeps its name, which may have a wrong time or none.
 - **Schedules.** One is refused exactly when a window ends before it starts, or two different looks would share a folder. Folders count as the same if they differ only in case, or in how an accent was typed. Spelling and comparing their names is only tested.
 - **Nothing is harmed.** The package only reads, makes folders, saves new files and locks a file of its own, so it never replaces or removes anything. It holds that lock whenever it looks for earlier copies or saves one.
@@ -136,6 +138,7 @@ Each of these is about one call. They trust Stet's own libraries to list, read a
 - How a look's folders and the rest of a copy's name are spelled, and that a fingerprint is never cut. That different photos get different names, and that identical files share a copy.
 - That a photo isn't copied a second time by a later call, by a mended slate, in a tree that an older version filled, by other choices, by calls at once, or after a crash or a failing disk, and that a reported copy survives a power cut.
 - The questions, that the order of choices and their repeats don't show in a report, and that a photo's line in it is the same as with no choices if none covers it. Generated shoots and series of calls are compared with a slow model of the rules.
+- That calls which overlap give the reports that they would alone, or fail as busy, when the tree is inside the photo folder, so that no copy is taken for an original.
 - Refusing a slate whose photo isn't among its own camera's.
 - Refusing a tree that's the photo folder, holds a slate's photo, or would put a look's folder in the photo folder.
 

@@ -1,4 +1,5 @@
 # Reviews
+Bugs 1 to 3 of the second review, and 1 and 2 of the first, have since been fixed. The second's 4 and 5, and the first's 3, are open.
 
 ## 2027-01-07, second review, at 627ff02
 This one looked where the first, below, didn't. The code hasn't changed since, so that one's three bugs are still open. Five more were found. None loses an original, but bugs 2 and 3 file a photo under the wrong look, each in a rare setup. `demo` and `shoot` are as below.
