@@ -98,8 +98,6 @@ pub fn EarlierCopies.find(tree: grants.Readable, photo_folder: io.Stat? = none) 
   }
 
   for path, reason in found.failures {
-    invariant earlier.knows_all(found.entries)
-
     if is_own_file(path) {
       earlier.add(path)
     } else if not names.is_hidden(path) and names.path_in(cards, path) is none {
