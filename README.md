@@ -84,6 +84,13 @@ test "a person's answers file a shared setup" with continuity {
 - **One look that can't be saved holds up the rest.** If its folder can't be made, the call fails at its first photo, and will until that's mended.
 - **A look's folders can't be links.** If the scene's, character's or look's folder of any look in the schedule is a link, wherever it leads, the call fails before anything is written. The `io.Error` has the link's `path`, and the reason `:link`. Put a real folder in its place. The tree itself may be a link, and other links in it are left alone. This is checked as a call starts, so don't make such a link while one is running.
 - **Names aren't respelled for Windows or exFAT.** Those drop a dot at the end of a name, so the looks "Dry" and "Dry." would share a folder, and Windows refuses names such as CON.
+- A folder that can't be listed, such as lost+found, fails the call, on a card or in the tree. So does a name in the tree that can't be looked up and could be a folder of copies.
+- Yesterday's photos that are still on a card are `:filed_elsewhere`. Keep those copies.
+- A trash folder with no leading dot, such as `$RECYCLE.BIN` or `#recycle`, is searched like any other.
+- Identical files A/B_1.JPG and A_B/1.JPG are taken for one photo, if the second comes in a later call.
+- A good copy that's over the size limit of the tree's handle is `:path_taken`.
+- `stand_in_jpeg` takes a comment of 65,533 bytes at most.
+- An importer has to be a native program. It can't be built for JavaScript.
 
 ## Testing your importer
 A test that says `with continuity` gets a disk in memory. `stand_in_shoot` fills a folder on it from two cameras whose clocks are off, `stand_in_shared_shoot` does so with a shared setup, and a `StandInCamera` takes whichever photos you like.
