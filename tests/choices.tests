@@ -1,17 +1,15 @@
 // Choices and questions, as an importer sees them. Anna and Ben share a setup from 09:00 to 10:00.
 
-import continuity { Choice, ChoiceProblem, InvalidChoice, Look, Reason, Report, Schedule, Scope }
-import continuity { Question, ShootDay, Slate, StandInCamera, Window }
+import continuity { Choice, ChoiceProblem, InvalidChoice, Look, Question, Report, Scope }
+import continuity { Slate, StandInCamera, Window }
 import file_details
-import grants
 import io
 import sim
 import tasks
-import time
+import ./helpers { Shoot, at, folders_with_copy, reason_for }
 
 with continuity
 
-const day = ShootDay { date: time.Date { year: 2027, month: 1, day: 7 }, frame_rate: 24 }
 const dry = Look { scene: "12", character: "Anna", name: "Dry" }
 const suit = Look { scene: "12", character: "Ben", name: "Suit" }
 const wet = Look { scene: "12", character: "Anna", name: "Wet" }
@@ -20,20 +18,14 @@ const gown = Look { scene: "14", character: "Anna", name: "Gown" }
 const camera_a = StandInCamera { name: "A", clock_error: -45m }
 const camera_b = StandInCamera { name: "B", clock_error: 2h }
 
-fn at(clock: Str) -> Moment {
-  day.at("{clock}:00:00") catch _ { panic("that's a time") }
-}
+const windows: List<Window> = [
+  Window { look: dry, start: at("09:00"), end: at("10:00") },
+  Window { look: suit, start: at("09:00"), end: at("10:00") },
+  Window { look: wet, start: at("09:45"), end: at("10:00") },
+  Window { look: gown, start: at("11:00"), end: at("12:00") },
+]
 
-fn todays_schedule() -> Schedule {
-  Schedule([
-    Window { look: dry, start: at("09:00"), end: at("10:00") },
-    Window { look: suit, start: at("09:00"), end: at("10:00") },
-    Window { look: wet, start: at("09:45"), end: at("10:00") },
-    Window { look: gown, start: at("11:00"), end: at("12:00") },
-  ])
-}
-
-fn shoot() -> List<Slate> {
+fn shoot_together() -> Shoot {
   _ = camera_a.photograph("9998.JPG", at("09:05"))
   _ = camera_a.photograph("9999.JPG", at("09:06"))
   _ = camera_a.photograph("0001.JPG", at("09:07"))
@@ -42,12 +34,8 @@ fn shoot() -> List<Slate> {
   _ = camera_a.photograph("0004.JPG", at("11:30"))
   _ = camera_b.photograph("1.JPG", at("09:06"))
   _ = camera_b.photograph("2.JPG", at("11:10"))
-  [camera_a, camera_b].map(camera => camera.photograph_slate("s.JPG", at("08:00")))
-}
-
-fn file_cards(slates: [Slate], choices: [Choice]) -> Report {
-  tree = grants.writable("tree")
-  continuity.file_photos(grants.readable("cards"), slates, todays_schedule(), tree, choices)
+  slates = [camera_a, camera_b].map(camera => camera.photograph_slate("s.JPG", at("08:00")))
+  Shoot { slates, windows }
 }
 
 fn anna(covers: Scope) -> Choice { Choice { covers, who: :character("Anna") } }
@@ -58,28 +46,18 @@ fn filings(report: Report) -> List<(Text, Look, List<Choice>)> {
   report.filed.map(item => (item.photo, item.placement.look, item.placement.choices))
 }
 
-fn reason_for(report: Report, photo: Str) -> Reason? {
-  (try report.unmatched.first_where(item => item.photo == photo)).reason
-}
-
 fn question(camera: Str, numbers: [Str], looks: [Look]) -> Question {
   Question { camera, photos: numbers.map(number => "{camera}/{number}.JPG"), looks: copy looks }
 }
 
-// The folder of each file in the tree that has this photo's bytes.
-fn copies_of(photo: Str) -> List<Text> {
-  paths = Fs.files.keys().filter(path => Fs.files[path] == Fs.files["cards/{photo}"])
-  paths.filter_map(path => path.strip_prefix("tree/").map(rest => "{rest.cut_last('/').0}"))
-}
-
-fn expect_refused(slates: [Slate], choice: Choice, problem: ChoiceProblem) {
+fn expect_refused(shoot: Shoot, choice: Choice, problem: ChoiceProblem) {
   good = anna(:camera("A"))
-  expect file_cards(slates, [good, choice]) fails InvalidChoice { choice, problem }
+  expect shoot.file([good, choice]) fails InvalidChoice { choice, problem }
   expect not Fs.is_folder("tree")
 }
 
 test "with no choices, the photos of a shared setup are unmatched" {
-  report = file_cards(shoot(), [])
+  report = shoot_together().file()
   expect filings(report) == [("A/0004.JPG", gown, []), ("B/2.JPG", gown, [])]
   expect report.unmatched.map(item => (item.photo, item.reason)) == [
     ("A/0001.JPG", :several_looks(at("09:07"), [dry, suit])),
@@ -100,7 +78,7 @@ test "with no choices, the photos of a shared setup are unmatched" {
 
 test "a run goes by capture time, across the counter's wrap" {
   run = anna(:run("A/9998.JPG", "A/0003.JPG"))
-  report = file_cards(shoot(), [run])
+  report = shoot_together().file([run])
   expect filings(report) == [
     ("A/0001.JPG", dry, [run]),
     ("A/0004.JPG", gown, []),
@@ -116,22 +94,22 @@ test "a run goes by capture time, across the counter's wrap" {
 }
 
 test "a run covers its camera's photos of the same instant as an end, in any folder" {
-  slates = shoot()
+  shoot = shoot_together()
   burst = camera_a.photograph("other/burst.JPG", at("09:06"))
   for nudge in [-1us, 1us] { _ = camera_a.photograph("{nudge}.JPG", at("09:06") + nudge) }
-  report = file_cards(slates, [ben(:run("A/9999.JPG", "A/9999.JPG"))])
+  report = shoot.file([ben(:run("A/9999.JPG", "A/9999.JPG"))])
   expect report.filed.map(item => item.photo) == ["A/0004.JPG", "A/9999.JPG", burst, "B/2.JPG"]
 }
 
 test "only the narrowest kind of choice counts, in any order and however often it's given" {
-  slates = shoot()
+  shoot = shoot_together()
   camera = ben(:camera("A"))
   run = anna(:run("A/9999.JPG", "A/0002.JPG"))
   photo = ben(:photo("A/0001.JPG"))
   look = Choice { covers: :photo("A/0002.JPG"), who: :look(wet) }
   choices = [camera, run, photo, look].list()
 
-  report = file_cards(slates, each(choices, choices.reversed(), choices + choices))
+  report = shoot.file(each(choices, choices.reversed(), choices + choices))
   expect filings(report) == [
     ("A/0001.JPG", suit, [photo]),
     ("A/0002.JPG", wet, [look]),
@@ -141,13 +119,13 @@ test "only the narrowest kind of choice counts, in any order and however often i
   ]
   expect reason_for(report, "A/0004.JPG") == :against_choices(at("11:30"), [gown], [camera])
   expect report.questions == [question("B", ["1"], [dry, suit])]
-  expect file_cards(slates, choices) == report
+  expect shoot.file(choices) == report
 }
 
 test "a photo in two runs that disagree isn't filed" {
   first = anna(:run("A/9998.JPG", "A/9999.JPG"))
   second = ben(:run("A/9999.JPG", "A/0001.JPG"))
-  report = file_cards(shoot(), each([first, second], [second, first]))
+  report = shoot_together().file(each([first, second], [second, first]))
   expect filings(report) == [
     ("A/0001.JPG", suit, [second]),
     ("A/0004.JPG", gown, []),
@@ -161,9 +139,9 @@ test "a photo in two runs that disagree isn't filed" {
 }
 
 test "a question is split by any other photo that has a corrected time" {
-  slates = shoot()
+  shoot = shoot_together()
   is_ben = ben(:photo("A/9999.JPG"))
-  report = file_cards(slates, [is_ben])
+  report = shoot.file([is_ben])
   expect filings(report)[1] == ("A/9999.JPG", suit, [is_ben])
   split = [
     question("A", ["9998"], [dry, suit]),
@@ -173,33 +151,32 @@ test "a question is split by any other photo that has a corrected time" {
   ]
   expect report.questions == split
 
-  dropped = file_cards(slates, [])
+  dropped = shoot.file()
   expect reason_for(dropped, "A/9999.JPG") is some(:filed_elsewhere(_))
     and dropped.questions == split
 
   Fs.write_file("tree/{report.filed[1].filed_as}", "marked up")
-  edited = file_cards(slates, [is_ben])
+  edited = shoot.file([is_ben])
   expect reason_for(edited, "A/9999.JPG") is some(:path_taken(_)) and edited.questions == split
 }
 
 test "a question isn't split by a file with no time, and photos of one instant go by path" {
-  slates = shoot()
+  shoot = shoot_together()
   Fs.write_file("cards/A/9998.MOV", "a video")
   Fs.write_file("cards/A/again/9998.JPG", Fs.files["cards/A/9998.JPG"])
   _ = camera_a.photograph("5.JPG", at("09:06"))
-  expect file_cards(slates, []).questions[0]
+  expect shoot.file().questions[0]
     == question("A", ["9998", "again/9998", "5", "9999", "0001"], [dry, suit])
 }
 
 test "a question spans windows that give the same looks in another order" {
-  slates = shoot()
-  schedule = Schedule([
+  shoot = shoot_together()
+  split: List<Window> = [
     Window { look: dry, start: at("09:00"), end: at("09:06") },
     Window { look: suit, start: at("09:00"), end: at("09:30") },
     Window { look: dry, start: at("09:06"), end: at("09:30") },
-  ])
-  report =
-    continuity.file_photos(grants.readable("cards"), slates, schedule, grants.writable("tree"))
+  ]
+  report = Shoot { ..shoot, windows: split }.file()
   expect report.questions
     == [question("A", ["9998", "9999", "0001"], [dry, suit]), question("B", ["1"], [suit, dry])]
 }
@@ -208,140 +185,144 @@ test "a question ends with its camera's photos, even if the next camera's slate 
   for camera in [camera_a, camera_b] { _ = camera.photograph("1.JPG", at("09:05")) }
   first = camera_a.photograph_slate("s.JPG", at("08:00"))
   last = camera_b.photograph_slate("s.JPG", at("13:00"))
-  expect file_cards([first, last], []).questions
+  expect Shoot { slates: [first, last], windows }.file().questions
     == [question("A", ["1"], [dry, suit]), question("B", ["1"], [dry, suit])]
 }
 
 test "questions go by the camera's name, though its paths sort later" {
   second = StandInCamera { name: "A-2", clock_error: 0s }
   _ = second.photograph("1.JPG", at("09:01"))
-  slates = shoot() + [second.photograph_slate("s.JPG", at("08:00"))]
-  expect file_cards(slates, []).questions.map(item => item.camera) == ["A", "A", "A-2", "B"]
+  var shoot = shoot_together()
+  shoot.slates.push(second.photograph_slate("s.JPG", at("08:00")))
+  expect shoot.file().questions.map(item => item.camera) == ["A", "A", "A-2", "B"]
 }
 
 test "a change of mind leaves the first copy, and makes no other" {
-  slates = shoot()
+  shoot = shoot_together()
   is_ben = ben(:camera("B"))
-  first = file_cards(slates, [is_ben])
+  first = shoot.file([is_ben])
   expect filings(first) == [("A/0004.JPG", gown, []), ("B/1.JPG", suit, [is_ben])]
   expect reason_for(first, "B/2.JPG") == :against_choices(at("11:10"), [gown], [is_ben])
 
   files = Fs.files
-  expect file_cards(slates, [is_ben]) == first and Fs.files == files
+  expect shoot.file([is_ben]) == first and Fs.files == files
 
   is_anna = anna(:camera("B"))
-  third = file_cards(slates, [is_anna])
+  third = shoot.file([is_anna])
   expect reason_for(third, "B/1.JPG") == :filed_elsewhere(first.filed[1].filed_as)
   expect filings(third) == [("A/0004.JPG", gown, []), ("B/2.JPG", gown, [is_anna])]
 
-  fourth = file_cards(slates, [])
+  fourth = shoot.file()
   expect reason_for(fourth, "B/1.JPG") == :filed_elsewhere(first.filed[1].filed_as)
   expect fourth.questions.map(item => item.camera) == ["A", "A"]
-  expect copies_of("B/1.JPG") == ["12/Ben/Suit"]
+  expect folders_with_copy("B/1.JPG") == ["12/Ben/Suit"]
 }
 
 test "a choice for a photo covers it on a card that was unloaded twice" {
-  slates = shoot()
+  shoot = shoot_together()
   Fs.write_file("cards/A/again/9998.JPG", Fs.files["cards/A/9998.JPG"])
   choice = anna(:photo(each("A/9998.JPG", "A/again/9998.JPG")))
-  report = file_cards(slates, [choice])
+  report = shoot.file([choice])
   expect filings(report)[1..3]
     == [("A/9998.JPG", dry, [choice]), ("A/again/9998.JPG", dry, [choice])]
   expect report.filed[1].filed_as == report.filed[2].filed_as
-  expect copies_of("A/9998.JPG") == ["12/Anna/Dry"]
+  expect folders_with_copy("A/9998.JPG") == ["12/Anna/Dry"]
 }
 
 test "choices that disagree about identical files file neither" {
   Fs.ignores_case = each(false, true)
-  slates = shoot()
+  shoot = shoot_together()
   again = each("A/again/9998.JPG", "A/again/9998.jpg")
   Fs.write_file("cards/{again}", Fs.files["cards/A/9998.JPG"])
   choices = [anna(:photo("A/9998.JPG")), ben(:photo(again))]
-  report = file_cards(slates, choices)
+  report = shoot.file(choices)
   for photo in ["A/9998.JPG", again] {
     expect reason_for(report, photo) == :against_choices(at("09:05"), [dry, suit], copy choices)
   }
 
-  expect copies_of("A/9998.JPG") == []
+  expect folders_with_copy("A/9998.JPG") == []
 }
 
 test "a choice gives one copy to identical files whose names differ in case" {
   Fs.ignores_case = each(false, true)
-  slates = shoot()
+  shoot = shoot_together()
   Fs.write_file("cards/A/again/9998.jpg", Fs.files["cards/A/9998.JPG"])
   choice = anna(each(Scope.photo("A/again/9998.jpg"), :camera("A")))
-  report = file_cards(slates, [choice])
-  expect copies_of("A/9998.JPG") == ["12/Anna/Dry"]
+  report = shoot.file([choice])
+  expect folders_with_copy("A/9998.JPG") == ["12/Anna/Dry"]
 
   first = report.filed.first_where(item => item.photo == "A/9998.JPG") else panic("it's filed")
   expect report.filed.has(continuity.Filed { ..first, photo: "A/again/9998.jpg" })
-  expect file_cards(slates, [choice]) == report
+  expect shoot.file([choice]) == report
 }
 
 test "identical files from cameras whose names differ only in case are two photos" {
-  slates = shoot()
+  shoot = shoot_together()
   for file in ["s.JPG", "0004.JPG"] { Fs.write_file("cards/a/{file}", Fs.files["cards/A/{file}"]) }
-  both = slates + [Slate { photo: "a/s.JPG", timecode: at(each("08:00", "08:10")) }]
+  lower = Slate { photo: "a/s.JPG", timecode: at(each("08:00", "08:10")) }
+  both = Shoot { ..shoot, slates: shoot.slates + [lower] }
   choices: List<Choice> = each([], [anna(:camera("a"))])
 
-  report = file_cards(both, choices)
+  report = both.file(choices)
   expect report.filed.map(item => item.photo) == ["A/0004.JPG", "B/2.JPG", "a/0004.JPG"]
   expect report.filed[0].filed_as.contains("A_0004") and report.filed[2].filed_as.contains("a_0004")
-  expect file_cards(both, choices) == report
-  expect copies_of("A/0004.JPG") == ["14/Anna/Gown", "14/Anna/Gown"]
+  expect both.file(choices) == report
+  expect folders_with_copy("A/0004.JPG") == ["14/Anna/Gown", "14/Anna/Gown"]
 }
 
 test "a choice for a photo doesn't cover one that has other bytes, or another name or camera" {
-  slates = shoot()
+  shoot = shoot_together()
   _ = camera_a.photograph("again/9998.JPG", at("09:05"))
   for path in ["A/renamed.JPG", "a/9998.JPG"] {
     Fs.write_file("cards/{path}", Fs.files["cards/A/9998.JPG"])
   }
 
   lower = StandInCamera { ..camera_a, name: "a" }.photograph_slate("s.JPG", at("08:00"))
-  unchosen = file_cards(slates + [lower], [])
-  report = file_cards(slates + [lower], [anna(:photo("A/9998.JPG"))])
+  both = Shoot { ..shoot, slates: shoot.slates + [lower] }
+  unchosen = both.file()
+  report = both.file([anna(:photo("A/9998.JPG"))])
   expect report.unmatched == unchosen.unmatched.filter(item => item.photo != "A/9998.JPG")
 }
 
 test "the rest of a choice's path may be in any case that the disk finds" {
   Fs.ignores_case = true
   choice = ben(:photo("A/9998.jpg"))
-  expect filings(file_cards(shoot(), [choice]))[1] == ("A/9998.JPG", suit, [choice])
+  expect filings(shoot_together().file([choice]))[1] == ("A/9998.JPG", suit, [choice])
 }
 
 test "two calls at once that disagree about a photo don't both file it" {
-  slates = shoot()
+  shoot = shoot_together()
   choices = [anna(:photo("B/1.JPG")), ben(:camera("B"))]
   _ = simulate(only: [], () => tasks.map_index(2, index => {
-    some(file_cards(slates, [choices[index]])) catch io.Error { reason: :busy, .. } { none }
+    some(shoot.file([choices[index]])) catch io.Error { reason: :busy, .. } { none }
   }))
 
-  expect copies_of("B/1.JPG").size == 1
+  expect folders_with_copy("B/1.JPG").size == 1
 }
 
 // Its camera's choice would put it under Ben, if its own were lost to a failed read.
 test "no failure or crash files a photo against its choice" {
   photo = camera_a.photograph("1.JPG", at("09:05"))
   Fs.write_file("cards/A/again/1.JPG", Fs.files["cards/{photo}"])
-  slates = [camera_a.photograph_slate("s.JPG", at("08:00"))]
+  shoot = Shoot { slates: [camera_a.photograph_slate("s.JPG", at("08:00"))], windows }
   choices = [ben(:camera("A")), anna(:photo(photo))]
   simulate(() => sim.with_crashes(() => {
-    _ = file_cards(slates, choices) catch _ { return }
+    _ = shoot.file(choices) catch _ { return }
   }))
 
-  expect file_cards(slates, choices).filed.size == 2
-  expect copies_of(photo) == ["12/Anna/Dry"]
+  expect shoot.file(choices).filed.size == 2
+  expect folders_with_copy(photo) == ["12/Anna/Dry"]
 }
 
 test "a choice may be for a camera with no slate or no photos, and changes nothing" {
-  slates = shoot()
+  shoot = shoot_together()
   io.make_folders("cards/C")
   Fs.write_file("cards/B/clip.MOV", "a video")
   scopes: List<Scope> = [:camera("B"), :photo("B/1.JPG"), :run("B/1.JPG", "B/2.JPG"), :camera("C")]
-  report = file_cards(slates[..1], [ben(each(scopes))])
+  only_a = Shoot { ..shoot, slates: [shoot.slates[0]] }
+  report = only_a.file([ben(each(scopes))])
   expect reason_for(report, "B/1.JPG") == :no_slate
-  expect report == file_cards(slates[..1], [])
+  expect report == only_a.file()
 }
 
 test "a choice is refused unless the schedule has its character or look, spelled just so" {
@@ -350,33 +331,33 @@ test "a choice is refused unless the schedule has its character or look, spelled
     who: each(:character("anna"), :look(Look { ..suit, scene: "14" })),
   }
 
-  expect_refused(shoot(), choice, :not_in_schedule)
+  expect_refused(shoot_together(), choice, :not_in_schedule)
 }
 
 test "a choice is refused unless its camera is a folder at the top, spelled just so" {
   Fs.ignores_case = each(false, true)
-  slates = shoot()
+  shoot = shoot_together()
   io.make_folders("cards/A/DCIM")
   io.make_folders("cards/.Trashes")
   Fs.write_file("cards/notes", "")
   file_details.make_symlink("A", "cards/link")
   camera = each("C", "a", "A/", "A/DCIM", ".Trashes", "notes", "link", "", ".", "..")
-  expect_refused(slates, ben(:camera(camera)), :no_such_camera)
+  expect_refused(shoot, ben(:camera(camera)), :no_such_camera)
 }
 
 test "a tree inside the photo folder isn't a camera" {
-  slates = shoot()
+  shoot = shoot_together()
   io.make_folders("cards/filed")
   choice = ben(:camera("filed"))
-  tree = grants.writable("cards/filed")
-  expect continuity.file_photos(grants.readable("cards"), slates, todays_schedule(), tree, [
+  expect shoot.file([choice], "cards/filed") fails InvalidChoice {
     choice,
-  ]) fails InvalidChoice { choice, problem: :no_such_camera }
+    problem: :no_such_camera,
+  }
 }
 
 test "a choice is refused if its photo would be refused as a slate's" {
   Fs.ignores_case = true
-  slates = shoot()
+  shoot = shoot_together()
   Fs.write_file("cards/A/clip.MOV", "a video")
   Fs.write_file("cards/loose.JPG", Fs.files["cards/A/9998.JPG"])
   _ = camera_a.photograph(".Trashes/1.JPG", at("09:06"))
@@ -393,23 +374,23 @@ test "a choice is refused if its photo would be refused as a slate's" {
   ]
   (path, problem) = each(problems)
   scopes: List<Scope> = [:photo(path), :run(path, "A/0004.JPG"), :run("A/s.JPG", path)]
-  expect_refused(slates, ben(each(scopes)), problem)
+  expect_refused(shoot, ben(each(scopes)), problem)
 }
 
 test "a choice is refused if its photo is in the tree" {
-  slates = shoot()
+  shoot = shoot_together()
   photo = camera_a.photograph("filed/1.JPG", at("09:06"))
   choice = ben(:photo(photo))
-  tree = grants.writable("cards/A/filed")
-  expect continuity.file_photos(grants.readable("cards"), slates, todays_schedule(), tree, [
+  expect shoot.file([choice], "cards/A/filed") fails InvalidChoice {
     choice,
-  ]) fails InvalidChoice { choice, problem: :not_listed(photo) }
+    problem: :not_listed(photo),
+  }
 }
 
 test "a run is refused if it goes between cameras, or backward" {
-  slates = shoot()
-  expect_refused(slates, ben(:run("A/9998.JPG", "B/1.JPG")), :different_cameras)
-  expect_refused(slates, ben(:run("A/0001.JPG", "A/9998.JPG")), :ends_before_start)
+  shoot = shoot_together()
+  expect_refused(shoot, ben(:run("A/9998.JPG", "B/1.JPG")), :different_cameras)
+  expect_refused(shoot, ben(:run("A/0001.JPG", "A/9998.JPG")), :ends_before_start)
 }
 
 test "a refusal says which choice it is, and why" {

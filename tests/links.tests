@@ -4,27 +4,26 @@ import continuity { Choice, InvalidChoice, InvalidSlate, Scope }
 import file_details
 import grants
 import io
-import ./demo_shoot {
-  at, copies_in, file_into, filed_paths, reasons_for, unload_cards, usual_three,
-}
+import ./demo_shoot { unload_cards, usual_three }
+import ./helpers { Shoot, at, copies_in, filed_paths, reason_for }
 
 with continuity
 
 test "a slate that's a link is refused, though a file beside it has its name in another case" {
-  unload_cards()
+  shoot = unload_cards()
   io.rename("shoot/cards/A/IMG_0001.JPG", "shoot/cards/A/img_0001.jpg")
   file_details.make_symlink("../B/DSC_0101.JPG", "shoot/cards/A/IMG_0001.JPG")
-  expect file_into("tree") fails InvalidSlate.not_listed("A/IMG_0001.JPG")
+  expect shoot.file() fails InvalidSlate.not_listed("A/IMG_0001.JPG")
   expect not Fs.is_folder("tree")
 
-  report = file_into("tree", slate_a: "A/img_0001.jpg")
+  report = shoot.with_slate("A/img_0001.jpg").file()
   expect report.clocks.offsets["A"] == -3607s
   expect filed_paths(report) == usual_three and copies_in("tree") == usual_three
-  expect reasons_for(report, "A/IMG_0001.JPG") == [:not_opened]
+  expect reason_for(report, "A/IMG_0001.JPG") == :not_opened
 }
 
 test "so is a choice that names such a link" {
-  unload_cards()
+  shoot = unload_cards()
   io.rename("shoot/cards/A/IMG_0003.JPG", "shoot/cards/A/img_0003.jpg")
   file_details.make_symlink("../B/DSC_0102.JPG", "shoot/cards/A/IMG_0003.JPG")
   link = "A/IMG_0003.JPG"
@@ -33,7 +32,7 @@ test "so is a choice that names such a link" {
     who: :character("Ben"),
   }
 
-  expect file_into("tree", [choice]) fails InvalidChoice { choice, problem: :not_listed(link) }
+  expect shoot.file([choice]) fails InvalidChoice { choice, problem: :not_listed(link) }
   expect not Fs.is_folder("tree")
 }
 
@@ -47,7 +46,7 @@ type Card = List<(Spelling, Kind)> where it.size <= 3
 // Adds these names to camera A's folder, and returns the tree's path. Each folder has a file named
 // 1.JPG, and each link leads to camera B's. Only camera A's originals have the bytes `original`.
 fn add_to_card(card: Card, original: [u8]) -> Path {
-  stranger = continuity.stand_in_jpeg(at("15:00:00:00"))
+  stranger = continuity.stand_in_jpeg(at("15:00"))
   Fs.write_file("shoot/cards/B/1.JPG", stranger)
   var tree: Path = "tree"
   for (spelling, kind) in card {
@@ -75,15 +74,19 @@ test "a slate or a choice is accepted just if its path leads to its own camera's
   is_mac: Bool,
 ) {
   Fs.ignores_case = is_mac
-  unload_cards()
-  original = continuity.stand_in_jpeg(at("09:00:00:00"))
+  shoot = unload_cards()
+  original = continuity.stand_in_jpeg(at("09:00"))
   tree = add_to_card(card, original)
   path = "A/{spellings[spelling]}{each("", "/1.JPG")}"
   is_original = (grants.readable("shoot/cards").read(path) == original) catch _ { false }
 
   choice = Choice { covers: :photo(path), who: :character("Ben") }
   outcome = some(
-    if each(true, false) { file_into(tree, slate_a: path) } else { file_into(tree, [choice]) }
+    if each(true, false) {
+      shoot.with_slate(path).file(tree: tree)
+    } else {
+      shoot.file([choice], tree)
+    }
   ) catch _ {
     none
   }
@@ -96,46 +99,46 @@ fn everything() -> (List<Text>, Map<Text, List<u8>>) {
   (grants.readable(".").walk(_ => true).map(entry => entry.name), Fs.files)
 }
 
-fn expect_refused_for(link: Str, tree: Path) {
+fn expect_refused_for(shoot: Shoot, link: Str, tree: Path) {
   before = everything()
-  expect file_into(tree) fails io.Error { path: link, reason: :link, .. }
+  expect shoot.file(tree: tree) fails io.Error { path: link, reason: :link, .. }
   expect everything() == before
 }
 
 test "a scene's folder that's a link into the photo folder is refused" {
-  unload_cards()
+  shoot = unload_cards()
   file_details.make_symlink("cards/A", "shoot/12")
-  expect_refused_for("12", "shoot")
+  expect_refused_for(shoot, "12", "shoot")
 }
 
 test "a look's folder that's a link to a hidden folder is refused" {
-  unload_cards()
+  shoot = unload_cards()
   io.make_folders("tree/.store")
   io.make_folders("tree/12/Anna")
   file_details.make_symlink("../../.store", "tree/12/Anna/Dry")
-  expect_refused_for("12/Anna/Dry", "tree")
+  expect_refused_for(shoot, "12/Anna/Dry", "tree")
 }
 
 test "a character's folder that's a link to an ordinary folder is refused" {
-  unload_cards()
+  shoot = unload_cards()
   io.make_folders("tree/old")
   io.make_folders("tree/13_14")
   file_details.make_symlink("../old", "tree/13_14/Ben")
-  expect_refused_for("13_14/Ben", "tree")
+  expect_refused_for(shoot, "13_14/Ben", "tree")
 }
 
 test "the tree itself may be a link, and so may a folder that's no look's" {
-  unload_cards()
+  shoot = unload_cards()
   io.make_folders("drive/old")
   file_details.make_symlink("old", "drive/99")
   file_details.make_symlink("drive", "tree")
-  expect filed_paths(file_into(each("drive", "tree"))) == usual_three
+  expect filed_paths(shoot.file(tree: each("drive", "tree"))) == usual_three
   expect copies_in("drive") == usual_three
 }
 
 test "wherever a link in the tree is and leads, it's refused or nothing is saved through it" {
   Fs.ignores_case = each(false, true)
-  unload_cards()
+  shoot = unload_cards()
   io.make_folders("shoot/old")
   io.make_folders("shoot/.store")
   io.make_folders("outside")
@@ -159,16 +162,17 @@ test "wherever a link in the tree is and leads, it's refused or nothing is saved
     "/here/nowhere",
   ]
   if link.cut_last('/') is (folder, some(_)) { grants.writable("shoot").make_folders(folder) }
-  shoot: Path = "shoot"
-  place = shoot.inside(link) else panic("those are plain names")
+  top: Path = "shoot"
+  place = top.inside(link) else panic("those are plain names")
   file_details.make_symlink(targets[each(0..targets.size)], place)
 
   named = if Fs.ignores_case { link.replace("ANNA", "Anna") } else { "{link}" }
   if usual_three.any(path => path.starts_with("{named}/")) {
-    expect_refused_for(named, "shoot")
+    expect_refused_for(shoot, named, "shoot")
   } else {
     files = Fs.files.size
-    expect filed_paths(file_into("shoot")) == usual_three and copies_in("shoot") == usual_three
+    expect filed_paths(shoot.file(tree: "shoot")) == usual_three
+      and copies_in("shoot") == usual_three
     expect Fs.files.size == files + 4  // One is the lock.
   }
 }

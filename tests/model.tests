@@ -1,9 +1,8 @@
 // Compares any series of calls, with any choices, with a slow model of the rules. The model knows
 // when each photo was really taken, and never sees a camera's clock or a fingerprint.
 
-import continuity { Choice, Look, Question, Reason, Report, Schedule, Scope, StandInCamera, Window }
-import grants
-import time
+import continuity { Choice, Look, Report, Scope, Slate, StandInCamera, Window }
+import ./helpers { Shoot, at, folders_with_copy }
 
 with continuity
 
@@ -18,6 +17,9 @@ const all_looks = [
   Look { scene: "12", character: "Anna", name: "Wet" },
   Look { scene: "14", character: "Anna", name: "Dry" },
 ]
+
+// Hours are counted from here.
+const nine = at("09:00")
 
 // There are few of each, so that windows overlap, photos tie and choices meet.
 type Hour = Int where 0 <= it <= 4
@@ -48,15 +50,11 @@ type Answer =
   | against(Moment, Set<Look>, Set<Choice>)
   | elsewhere(Text)
 
-fn at(hour: Int) -> Moment {
-  time.Date { year: 2027, month: 1, day: 7 }.start_of_day() + 9h + 1h * hour
-}
-
 fn folder_of(look: Look) -> Text { "{look.scene}/{look.character}/{look.name}" }
 
 // An original sorts before the file that repeats it, so the copy is spelled as the original is.
 fn copy_of(file: File, look: Look) -> Text {
-  hour = 9 + (file.at - at(0)).seconds() / 3600
+  hour = 9 + (file.at - nine).seconds() / 3600
   "{folder_of(look)}/2027-01-07_{hour.zero_pad(2)}-00-00_{file.original.replace("/", "_")}"
 }
 
@@ -65,19 +63,20 @@ fn without_fingerprint(path: Str) -> Text {
 }
 
 // Every shoot has one shared setup. Each camera's slate is its photo s.JPG.
-fn shoot(setups: [Setup], shots: [Shot]) -> Model {
+fn take_photos(setups: [Setup], shots: [Shot]) -> Model {
   shared = [Setup { look: 0, start: 1, hours: 3 }, Setup { look: 1, start: 1, hours: 3 }]
   windows = (setups + shared).map(setup => Window {
     look: all_looks[setup.look],
-    start: at(setup.start),
-    end: at(setup.start + setup.hours),
+    start: nine + 1h * setup.start,
+    end: nine + 1h * (setup.start + setup.hours),
   })
 
   var files = List<File>()
   for index, shot in shots {
     camera = cameras[shot.camera]
-    path = camera.photograph("{index}.JPG", at(shot.hour))
-    file = File { path, original: path, camera: camera.name, at: at(shot.hour) }
+    taken = nine + 1h * shot.hour
+    path = camera.photograph("{index}.JPG", taken)
+    file = File { path, original: path, camera: camera.name, at: taken }
     files.push(file)
     if shot.is_unloaded_twice {
       again = "{camera.name}/again/{index}.{if shot.is_then_lower_case { "jpg" } else { "JPG" }}"
@@ -87,8 +86,8 @@ fn shoot(setups: [Setup], shots: [Shot]) -> Model {
   }
 
   for camera in cameras {
-    path = camera.photograph("s.JPG", at(-1))
-    files.push(File { path, original: path, camera: camera.name, at: at(-1) })
+    path = camera.photograph("s.JPG", at("08:00"))
+    files.push(File { path, original: path, camera: camera.name, at: at("08:00") })
   }
 
   Model { files, windows }
@@ -188,18 +187,6 @@ fn answers_in(report: Report) -> Map<Text, Answer> {
   answers
 }
 
-fn Model.file_cards(self, choices: [Choice]) -> Report {
-  slates =
-    cameras.map(camera => continuity.Slate { photo: "{camera.name}/s.JPG", timecode: at(-1) })
-  tree = grants.writable("tree")
-  continuity.file_photos(grants.readable("cards"), slates, Schedule(@windows), tree, choices)
-}
-
-fn folders_with_copy(file: File) -> List<Text> {
-  paths = Fs.files.keys().filter(path => Fs.files[path] == Fs.files["cards/{file.path}"])
-  paths.filter_map(path => path.strip_prefix("tree/").map(rest => "{rest.cut_last('/').0}"))
-}
-
 test "any calls with any choices agree with the model" (
   setups: Setups,
   shots: Shots,
@@ -208,16 +195,18 @@ test "any calls with any choices agree with the model" (
 ) {
   set_time_limit(120s)
   Fs.ignores_case = is_mac
-  var model = shoot(setups, shots)
+  var model = take_photos(setups, shots)
+  slates = cameras.map(camera => Slate { photo: "{camera.name}/s.JPG", timecode: at("08:00") })
+  shoot = Shoot { slates, windows: model.windows }
   for picks in calls {
     choices = picks.map(pick => model.choice_for(pick))
     answers = Map.of(model.files, file => (file.path, model.answer(file, choices)))
 
-    report = model.file_cards(choices)
+    report = shoot.file(choices)
     expect answers_in(report) == answers
     expect report.questions.map(item => (item.camera, item.photos, Set.of(item.looks)))
       == model.questions(answers)
-    expect model.file_cards(choices.reversed() + choices) == report
+    expect shoot.file(choices.reversed() + choices) == report
 
     for file in copy model.files {
       if answers[file.path] is :filed(look, _, _) { model.copies[file.original] = look }
@@ -227,7 +216,7 @@ test "any calls with any choices agree with the model" (
         []
       }
 
-      expect folders_with_copy(file) == expected
+      expect folders_with_copy(file.path) == expected
     }
   }
 }

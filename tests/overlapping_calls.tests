@@ -5,19 +5,20 @@ import io
 import sim
 import system
 import tasks
-import ./demo_shoot { copies_in, file_into, unload_cards, usual_three }
+import ./demo_shoot { unload_cards, usual_three }
+import ./helpers { Shoot, copies_in }
 
 with continuity
 
-fn file_unless_busy(tree: Path) -> Report? {
-  some(file_into(tree)) catch io.Error { reason: :busy, .. } { none }
+fn file_unless_busy(shoot: Shoot, tree: Path) -> Report? {
+  some(shoot.file(tree: tree)) catch io.Error { reason: :busy, .. } { none }
 }
 
 test "a call that's held up doesn't take the copies of one that overtakes it for originals" {
-  unload_cards()
+  shoot = unload_cards()
   outcomes = simulate(replay: "slow(Fs.list, 1, 10s)", () => tasks.map_index(2, index => {
     sim.sleep(1s * index)
-    file_unless_busy("shoot/cards/A/filed")
+    file_unless_busy(shoot, "shoot/cards/A/filed")
   }))
 
   reports = outcomes.filter_map(outcome => outcome)
@@ -53,8 +54,8 @@ SlowAtDrafts is Fs {
 fn is_draft(name: Str) -> Bool { name.starts_with(".") and name != ".continuity.lock" }
 
 test "however calls overlap, each is busy or reports what it would alone" {
-  unload_cards()
-  alone = file_into("elsewhere")
+  shoot = unload_cards()
+  alone = shoot.file(tree: "elsewhere")
   tree: Path = each("shoot/cards/A/filed", "shoot/cards/A/.filed", "shoot/cards/filed/day 1")
 
   // With a head start, the first call can be held up anywhere in its work as the second begins.
@@ -62,7 +63,7 @@ test "however calls overlap, each is busy or reports what it would alone" {
   outcomes = with Fs = SlowAtDrafts {} {
     simulate(only: [:slow], () => tasks.map_index(2, index => {
       sim.sleep(head_start * index)
-      file_unless_busy(tree)
+      file_unless_busy(shoot, tree)
     }))
   }
 

@@ -4,33 +4,32 @@ import continuity { Filed, Unmatched }
 import file_details
 import grants
 import system
-import ./demo_shoot {
-  at, camera_a, copies_in, file_into, filed_paths, reasons_for, unload_cards, usual_three,
-}
+import ./demo_shoot { camera_a, unload_cards, usual_three }
+import ./helpers { at, copies_in, filed_paths, reason_for }
 
 with continuity
 
 test "a file that can't be read at a copy's path holds back just that photo" {
-  unload_cards()
-  _ = file_into("tree")
+  shoot = unload_cards()
+  _ = shoot.file()
   path: Path = "tree/12/Anna/Dry/2027-01-07_09-14-33_A_IMG_0002_66e5f92cb2b9.JPG"
   is_written_over = each(false, true)
   if is_written_over { Fs.write_file("tree/{usual_three[0]}", "marked up") }
   contents = Fs.files["tree/{usual_three[0]}"]
   file_details.chmod(path, 0)
-  added = camera_a.photograph("IMG_0009.JPG", at("09:30:00:00"))
+  added = camera_a.photograph("IMG_0009.JPG", at("09:30"))
 
-  report = file_into("tree")
-  reasons = reasons_for(report, "A/IMG_0002.JPG")
-  expect reasons == [:path_taken(usual_three[0])] and Fs.files["tree/{usual_three[0]}"] == contents
-  expect "{reasons[0]}"
+  report = shoot.file()
+  reason = reason_for(report, "A/IMG_0002.JPG") else panic("it's held back")
+  expect reason == :path_taken(usual_three[0]) and Fs.files["tree/{usual_three[0]}"] == contents
+  expect "{reason}"
     == "its copy belongs at {usual_three[0]}, "
       + "but that path is taken by something that couldn't be confirmed as its copy"
   expect report.filed[0].photo == added and report.filed[0].filed_as.starts_with("12/Anna/Dry/")
   expect filed_paths(report)[1..] == usual_three[1..] and copies_in("tree").size == 4
 
   file_details.chmod(path, 0o600)
-  expect filed_paths(file_into("tree")).has(usual_three[0]) == not is_written_over
+  expect filed_paths(shoot.file()).has(usual_three[0]) == not is_written_over
 }
 
 // A disk that gives an I/O error for the files whose paths end in these.
@@ -63,10 +62,10 @@ data Change { fate: Fate, has_no_time: Bool }
 test "whichever copies can't be read, and why, just their own photos are held back" (
   changes: [Change; 3],
 ) {
-  unload_cards()
+  shoot = unload_cards()
   top: Path = each("tree", "shoot", "shoot/cards/A/filed")
   tree = grants.writable(top)
-  var expected = file_into(top)
+  var expected = shoot.file(tree: top)
   var failing = List<Text>()
   for index, item in replace(edit expected.filed, []) {
     (folder, name) = item.filed_as.cut_last('/')
@@ -94,6 +93,6 @@ test "whichever copies can't be read, and why, just their own photos are held ba
   }
 
   expected.unmatched.sort_by(item => item.photo)
-  report = with Fs = FailingReads { paths: failing } { file_into(top) }
+  report = with Fs = FailingReads { paths: failing } { shoot.file(tree: top) }
   expect report == expected and copies_in("{top}").size == 3
 }
