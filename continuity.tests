@@ -5,49 +5,17 @@ import ./filer/names
 import ./filer/photo_file
 import ./filer/samples
 import ./filer/time_prefix
+import ./tests/helpers { Shoot, at, copies_in, folders_with_copy, reason_for }
+import ./tests/morning_shoot { dry, fast, is_in_tree, matches_tree, shoot_morning, slow }
+import ./tests/morning_shoot { morning_windows, start_morning, suit, wet }
 
 with continuity
 
-const day = ShootDay { date: time.Date { year: 2027, month: 1, day: 7 }, frame_rate: 24 }
-const dry = Look { scene: "12", character: "Anna", name: "Dry" }
-const wet = Look { scene: "12/13", character: "Anna", name: "Wet" }
-const suit = Look { scene: "12/13", character: "Ben", name: "Suit" }
-
-const fast = StandInCamera { name: "A", clock_error: 1h + 7s }
-const slow = StandInCamera { name: "B", clock_error: -24h * 9000 }
-
-fn at(clock: Str) -> Moment {
-  day.at("{clock}:00:00") catch _ { panic("that's a time") }
-}
-
-fn todays_schedule() -> Schedule {
-  Schedule([
-    Window { look: dry, start: at("09:00"), end: at("10:00") },
-    Window { look: wet, start: at("10:00"), end: at("12:00") },
-    Window { look: suit, start: at("11:00"), end: at("13:00") },
-  ])
-}
-
-fn slate(camera: StandInCamera) -> Slate { camera.photograph_slate("slate.JPG", at("08:00")) }
-
-fn file_cards(slates: [Slate]) -> Report {
-  file_photos(grants.readable("cards"), slates, todays_schedule(), grants.writable("tree"))
-}
-
-fn tree_files() -> List<Text> {
-  paths = Fs.files.keys().filter_map(path => path.strip_prefix("tree/").map(rest => "{rest}"))
-  paths.filter(path => path != trees.lock_file).sorted()
-}
-
-fn Report.reason_for(self, photo: Str) -> Reason? {
-  (try @unmatched.first_where(item => item.photo == photo)).reason
-}
-
 test "a stand-in camera stamps its photos by its wrong clock" {
   camera = StandInCamera { name: "A", clock_error: -90s }
-  slate = camera.photograph_slate("1.JPG", day.at("08:00:00:06"))
-  expect slate == Slate { photo: "A/1.JPG", timecode: day.at("08:00:00:06") }
-  expect photo_file.capture_time(Fs.files["cards/A/1.JPG"]) == day.at("07:58:30:06")
+  slate = camera.photograph_slate("1.JPG", at("08:00:00.25"))
+  expect slate == Slate { photo: "A/1.JPG", timecode: at("08:00:00.25") }
+  expect photo_file.capture_time(Fs.files["cards/A/1.JPG"]) == at("07:58:30.25")
 }
 
 test "a stand-in photo keeps any capture time" (
@@ -60,14 +28,14 @@ test "a stand-in photo keeps any capture time" (
 }
 
 test "photos from cameras with different clocks are filed by the slate's time" {
-  slates = [slate(fast), slate(slow)]
+  shoot = start_morning([fast, slow])
   _ = fast.photograph("DCIM/1.JPG", at("09:00"))
   _ = fast.photograph("DCIM/2.JPG", at("10:00"))
   _ = slow.photograph("DCIM/1.JPG", at("10:00") - 1ms)
   _ = slow.photograph("DCIM/2.JPG", at("12:00"))
   originals = Fs.files
 
-  report = file_cards(slates)
+  report = shoot.file()
   expect report.clocks.offsets == Map.of_pairs([("A", -1h - 7s), ("B", 24h * 9000)])
   expect report.filed.map(item => "{item.photo} {item.filed_as.cut_last('_').0}") == [
     "A/DCIM/1.JPG 12/Anna/Dry/2027-01-07_09-00-00_A_1",
@@ -76,7 +44,7 @@ test "photos from cameras with different clocks are filed by the slate's time" {
     "B/DCIM/2.JPG 12_13/Ben/Suit/2027-01-07_12-00-00_B_2",
   ]
   expect report.unmatched.map(item => item.photo) == ["A/slate.JPG", "B/slate.JPG"]
-  expect tree_files() == report.filed.map(item => item.filed_as).sorted()
+  expect copies_in("tree") == report.filed.map(item => item.filed_as).sorted()
   for item in report.filed {
     expect Fs.files["tree/{item.filed_as}"] == originals["cards/{item.photo}"]
   }
@@ -105,15 +73,16 @@ test "a photo in each format is filed, and can be the slate's photo" {
   photo = "A/DCIM/100CANON/IMG_0001.{extension}"
   Fs.write_file("cards/{photo}", contents)
 
-  report = file_cards([Slate { photo, timecode: at("10:30") }])
+  report =
+    Shoot { slates: [Slate { photo, timecode: at("10:30") }], windows: morning_windows }.file()
   expect report.filed.map(item => (item.photo, item.placement))
-    == [(photo, Placement { look: wet, captured: day.at("09:15:02:06"), corrected: at("10:30") })]
+    == [(photo, Placement { look: wet, captured: at("09:15:02.25"), corrected: at("10:30") })]
   expect report.filed[0].filed_as.ends_with(".{extension}")
-  expect report.unmatched == [] and report.matches_tree()
+  expect report.unmatched == [] and matches_tree(report)
 }
 
 test "whatever isn't filed is listed with its reason" {
-  slates = [slate(fast)]
+  shoot = start_morning()
   _ = fast.photograph("both.JPG", at("11:00"))
   _ = fast.photograph("wrap.JPG", at("13:00"))
   _ = fast.photograph("locked.JPG", at("09:30"))
@@ -125,8 +94,8 @@ test "whatever isn't filed is listed with its reason" {
   file_details.chmod("cards/A/locked.JPG", 0)
   file_details.make_symlink("both.JPG", "cards/A/link.JPG")
 
-  report = file_cards(slates)
-  expect report.filed == [] and tree_files() == []
+  report = shoot.file()
+  expect report.filed == [] and copies_in("tree") == []
   expect report.unmatched.map(item => (item.photo, item.reason)) == [
     ("A/.Trashes", :not_opened),
     ("A/both.JPG", :several_looks(at("11:00"), [wet, suit])),
@@ -142,7 +111,11 @@ test "whatever isn't filed is listed with its reason" {
 }
 
 test "a card is read as cameras lay it out, with its hidden files" {
-  slates = [fast.photograph_slate("DCIM/100CANON/IMG_0001.JPG", at("08:00"))]
+  shoot = Shoot {
+    slates: [fast.photograph_slate("DCIM/100CANON/IMG_0001.JPG", at("08:00"))],
+    windows: morning_windows,
+  }
+
   deep = fast.photograph("{"backup/".repeat(40)}IMG_0003.JPG", at("09:30"))
   _ = fast.photograph("DCIM/100CANON/IMG_0002.JPG", at("09:30"))
   _ = fast.photograph("DCIM/100CANON/.IMG_0004.JPG", at("09:30"))
@@ -150,7 +123,7 @@ test "a card is read as cameras lay it out, with its hidden files" {
   Fs.write_file("cards/.DS_Store", "")
   io.make_folders("cards/A/MISC")
 
-  report = file_cards(slates)
+  report = shoot.file()
   expect report.filed.map(item => item.photo)
     == ["A/DCIM/100CANON/.IMG_0004.JPG", "A/DCIM/100CANON/IMG_0002.JPG", deep]
   expect report.unmatched.map(item => (item.photo, item.reason)) == [
@@ -158,7 +131,7 @@ test "a card is read as cameras lay it out, with its hidden files" {
     ("A/DCIM/100CANON/._IMG_0002.JPG", :no_capture_time),
     ("A/DCIM/100CANON/IMG_0001.JPG", :outside_windows(at("08:00"))),
   ]
-  expect report.matches_tree()
+  expect matches_tree(report)
 }
 
 table FolderName | text: Str {
@@ -183,8 +156,8 @@ fn CardFile.write(self, index: Int, top: Str = "") -> Text {
 }
 
 test "every file in any layout is filed or listed, or its hidden folder is" (files: [CardFile]) {
-  slates = [slate(fast)]
-  var filed = Set<Text>(), unmatched = Set.of([slates[0].photo])
+  shoot = start_morning()
+  var filed = Set<Text>(), unmatched = Set.of([shoot.slates[0].photo])
   for index, file in files {
     folders = file.folders.map(folder => folder.text)
     path = file.write(index)
@@ -197,23 +170,22 @@ test "every file in any layout is filed or listed, or its hidden folder is" (fil
     }
   }
 
-  report = file_cards(slates)
+  report = shoot.file()
   expect report.filed.map(item => item.photo) == filed.keys().sorted()
   expect report.unmatched.map(item => item.photo) == unmatched.keys().sorted()
-  expect report.matches_tree()
+  expect matches_tree(report)
 }
 
 test "wherever the tree is on a card, each original is reported, and no copy is" (
   files: [CardFile],
   place: FolderName,
 ) {
-  slates = [slate(fast)]
-  var originals = [slates[0].photo].list()
+  shoot = start_morning()
+  var originals = [shoot.slates[0].photo].list()
   for index, file in files { originals.push(file.write(index, top: "A/")) }
 
-  tree = grants.writable("cards/A/{place.text}")
   for _ in 0..2 {
-    report = file_photos(grants.readable("cards"), slates, todays_schedule(), tree)
+    report = shoot.file(tree: "cards/A/{place.text}")
     reported = report.filed.map(item => item.photo) + report.unmatched.map(item => item.photo)
     expect originals.all(path => reported.count(item => stands_for(item, path)) == 1)
     expect reported.all(item => originals.any(path => stands_for(item, path)))
@@ -225,124 +197,128 @@ fn stands_for(item: Str, path: Str) -> Bool {
 }
 
 test "a missing photo folder is a failure, and not an empty shoot" {
-  expect file_cards([]) fails io.Error { reason: :missing, .. }
+  expect Shoot { slates: [], windows: morning_windows }.file() fails io.Error {
+    reason: :missing,
+    ..,
+  }
+
   expect not Fs.is_folder("tree")
 }
 
 test "photos that a camera gave the same name are both filed" {
-  slates = [slate(fast)]
+  shoot = start_morning()
   for folder in ["100", "101"] { _ = fast.photograph("{folder}/1.JPG", at("09:30")) }
-  expect file_cards(slates).filed.size == 2 and tree_files().size == 2
+  expect shoot.file().filed.size == 2 and copies_in("tree").size == 2
 }
 
 test "photos with the same name that differ only in their last byte are both filed" {
-  slates = [slate(fast)]
+  shoot = start_morning()
   start = stand_in_jpeg(at("09:30") + fast.clock_error) + List.filled(200_000, u8(0))
   for folder in ["100", "101"] {
     Fs.write_file("cards/A/{folder}/1.JPG", concat([start, folder]))
   }
 
-  report = file_cards(slates)
-  expect report.filed.size == 2 and report.matches_tree()
+  report = shoot.file()
+  expect report.filed.size == 2 and matches_tree(report)
 }
 
 test "a card that was unloaded twice gets one copy of each photo" {
-  slates = [slate(fast)]
+  shoot = start_morning()
   photo = fast.photograph("DCIM/1.JPG", at("09:30"))
   Fs.write_file("cards/A/again/DCIM/1.JPG", Fs.files["cards/{photo}"])
-  report = file_cards(slates)
-  expect report.filed.size == 2 and report.filed.all(is_in_tree) and tree_files().size == 1
+  report = shoot.file()
+  expect report.filed.size == 2 and report.filed.all(is_in_tree) and copies_in("tree").size == 1
 }
 
 test "identical files whose names differ only in case share the first one's copy" {
   Fs.ignores_case = each(false, true)
-  slates = [slate(fast)]
+  shoot = start_morning()
   photo = fast.photograph("DCIM/img.JPG", at("09:30"))
   Fs.write_file("cards/A/again/IMG.jpg", Fs.files["cards/{photo}"])
 
-  report = file_cards(slates)
-  [only] = tree_files() else panic("they get one copy")
+  report = shoot.file()
+  [only] = copies_in("tree") else panic("they get one copy")
   expect only.contains("A_img_") and only.ends_with(".JPG")
   expect report.filed.map(item => item.filed_as) == [only, only]
-  expect file_cards(slates) == report
+  expect shoot.file() == report
 
   // A file that comes later finds that copy, though it's now the first by path.
   Fs.write_file("cards/A/Backup/Img.Jpg", Fs.files["cards/{photo}"])
-  expect file_cards(slates).filed.map(item => item.filed_as) == [only, only, only]
-  expect tree_files() == [only]
+  expect shoot.file().filed.map(item => item.filed_as) == [only, only, only]
+  expect copies_in("tree") == [only]
 }
 
 test "a taken path holds back each of the identical files that share it" {
-  slates = [slate(fast)]
+  shoot = start_morning()
   photo = fast.photograph("1.JPG", at("09:30"))
   Fs.write_file("cards/A/again/1.jpg", Fs.files["cards/{photo}"])
-  taken = file_cards(slates).filed[0].filed_as
+  taken = shoot.file().filed[0].filed_as
   tree = grants.writable("tree")
   tree.remove(taken)
   if each(true, false) { tree.make_folders(taken) } else { Fs.write_file("tree/{taken}", "edited") }
 
   files = Fs.files
-  report = file_cards(slates)
-  expect report.reason_for(each(photo, "A/again/1.jpg")) == :path_taken(taken)
+  report = shoot.file()
+  expect reason_for(report, each(photo, "A/again/1.jpg")) == :path_taken(taken)
   expect Fs.files == files
 }
 
 test "only a disk that ignores case takes a copy for that of a camera spelled another way" {
   Fs.ignores_case = each(false, true)
-  right = slate(fast)
+  shoot = start_morning()
   _ = fast.photograph("1.JPG", at("09:30"))
-  first = file_cards([right]).filed[0].filed_as
+  first = shoot.file().filed[0].filed_as
   io.rename("cards/A", "cards/moving")
   io.rename("cards/moving", "cards/a")
 
-  report = file_cards([Slate { ..right, photo: "a/slate.JPG" }])
-  expect report.reason_for("a/1.JPG")
+  report = shoot.with_slate("a/slate.JPG").file()
+  expect reason_for(report, "a/1.JPG")
     == if Fs.ignores_case { none } else { :filed_elsewhere(first) }
-  expect tree_files() == [first]
+  expect copies_in("tree") == [first]
+}
+
+fn with_second_slate(shoot: Shoot, photo: Str) -> Shoot {
+  Shoot { ..shoot, slates: shoot.slates + [Slate { photo, timecode: at("08:00") }] }
 }
 
 test "a bad slate is refused before anything is filed" {
-  good = slate(fast)
+  shoot = start_morning()
   _ = fast.photograph("1.JPG", at("09:30"))
   Fs.write_file("cards/B/notes.txt", "no photo")
-  expect file_cards([
-    good,
-    Slate { ..good, photo: "B/notes.txt" },
-  ]) fails InvalidSlate.no_capture_time("B/notes.txt")
-  expect file_cards([good, good]) fails InvalidSlate.second_for_camera("A/slate.JPG")
-  expect file_cards([good, Slate { ..good, photo: "B/1.JPG" }]) fails io.Error {
-    reason: :missing,
-    ..,
-  }
-
-  expect file_cards([Slate { ..good, photo: "../A/1.JPG" }]) fails io.Error { reason: :invalid, .. }
-  expect tree_files() == []
+  notes = with_second_slate(shoot, "B/notes.txt")
+  expect notes.file() fails InvalidSlate.no_capture_time("B/notes.txt")
+  twice = with_second_slate(shoot, "A/slate.JPG")
+  expect twice.file() fails InvalidSlate.second_for_camera("A/slate.JPG")
+  expect with_second_slate(shoot, "B/1.JPG").file() fails io.Error { reason: :missing, .. }
+  expect shoot.with_slate("../A/1.JPG").file() fails io.Error { reason: :invalid, .. }
+  expect copies_in("tree") == []
 }
 
 test "a slate that's a link to another camera's photo is refused" {
-  slates = shoot_morning()
+  shoot = shoot_morning()
   file_details.make_symlink("../B/slate.JPG", "cards/A/link.JPG")
-  expect file_cards([Slate { ..slates[0], photo: "A/link.JPG" }]) fails InvalidSlate.not_listed(_)
+  expect shoot.with_slate("A/link.JPG").file() fails InvalidSlate.not_listed(_)
 }
 
 test "a slate that spells its camera in another case is refused, though the disk finds it" {
   Fs.ignores_case = true
-  slates = shoot_morning()
-  expect file_cards([Slate { ..slates[0], photo: "a/slate.JPG" }]) fails InvalidSlate.not_listed(_)
+  shoot = shoot_morning()
+  expect shoot.with_slate("a/slate.JPG").file() fails InvalidSlate.not_listed(_)
   expect not Fs.is_folder("tree")
 }
 
 test "the rest of a slate's path may be in any case that the disk finds" {
   Fs.ignores_case = true
-  slates = shoot_morning()
-  expect file_cards([Slate { ..slates[0], photo: "A/SLATE.jpg" }]).filed.size == 2
+  shoot = shoot_morning()
+  only_a = Shoot { ..shoot, slates: [shoot.slates[0]] }
+  expect only_a.with_slate("A/SLATE.jpg").file().filed.size == 2
 }
 
 test "a camera folder that can't be listed is a failure, and not an empty card" {
-  slates = [slate(fast)]
+  shoot = start_morning()
   _ = slow.photograph("1.JPG", at("09:30"))
   file_details.chmod("cards/B", 0)
-  expect file_cards(slates) fails io.Error { reason: :denied, .. }
+  expect shoot.file() fails io.Error { reason: :denied, .. }
 }
 
 // A damaged card can name a file in a folder, and then say that it's missing when it's looked up.
@@ -357,32 +333,29 @@ fn damage_card(lost: Str) {
 }
 
 test "a photo that a damaged card can't look up is still reported" {
-  slates = [slate(fast)]
+  shoot = start_morning()
   lost = fast.photograph("DCIM/1.JPG", at("09:30"))
   kept = fast.photograph("DCIM/2.JPG", at("09:30"))
   damage_card(lost)
 
-  report = file_cards(slates)
+  report = shoot.file()
   expect report.filed.map(item => item.photo) == [kept]
-  expect report.reason_for(lost) == :unreadable(:missing)
+  expect reason_for(report, lost) == :unreadable(:missing)
 }
 
 // A card may answer one lookup and fail the next.
 test "a slate or a choice whose photo is lost only from the listing is refused for that" {
-  slates = shoot_morning()
+  shoot = shoot_morning()
   choice = Choice { covers: :photo("A/1.JPG"), who: :look(dry) }
   if each(true, false) {
     damage_card("A/1.JPG")
-    expect file_photos(
-      grants.readable("cards"),
-      slates,
-      todays_schedule(),
-      grants.writable("tree"),
-      [choice],
-    ) fails InvalidChoice { choice, problem: :unreadable("A/1.JPG", :missing) }
+    expect shoot.file([choice]) fails InvalidChoice {
+      choice,
+      problem: :unreadable("A/1.JPG", :missing),
+    }
   } else {
     damage_card("A/slate.JPG")
-    expect file_cards(slates) fails io.Error { path: "A/slate.JPG", reason: :missing, .. }
+    expect shoot.file() fails io.Error { path: "A/slate.JPG", reason: :missing, .. }
   }
 }
 
@@ -390,13 +363,13 @@ test "in any layout, losing a file changes just its own line of the report" (
   lost: CardFile,
   others: [CardFile],
 ) {
-  slates = [slate(fast)]
+  shoot = start_morning()
   for index, file in others { _ = file.write(index) }
   path = lost.write(others.size)
-  healthy = file_cards(slates)
+  healthy = shoot.file()
   damage_card(path)
 
-  report = file_cards(slates)
+  report = shoot.file()
   expect report.filed == healthy.filed.filter(item => item.photo != path)
   var unmatched = healthy.unmatched.filter(item => item.photo != path)
   if not lost.folders.has(:hidden) {
@@ -414,7 +387,7 @@ test "whichever names can't be looked up, each is listed, and all else is as on 
   others: [CardFile],
   has_choice: Bool,
 ) {
-  slates = [slate(fast)]
+  shoot = start_morning()
   for index, file in others { _ = file.write(index) }
   var damaged = Set<Text>()
   for index, damage in damages {
@@ -423,18 +396,16 @@ test "whichever names can't be looked up, each is listed, and all else is as on 
   }
 
   _ = damaged.swap_remove("A")  // The slate is in it.
-  cards = grants.readable("cards")
   choices: List<Choice> = if has_choice {
     [Choice { covers: :camera("A"), who: :look(dry) }]
   } else {
     []
   }
 
-  sound = file_photos(cards, slates, todays_schedule(), grants.writable(".sound"), choices)
+  sound = shoot.file(choices, ".sound")
 
   Fs.denied = damaged.map(path => "cards/{path}")
-  tree = grants.writable(each("tree", ".", "cards/A/filed"))
-  report = file_photos(cards, slates, todays_schedule(), tree, choices)
+  report = shoot.file(choices, each("tree", ".", "cards/A/filed"))
 
   expect report.filed == sound.filed.filter(item => not is_within(item.photo, damaged))
   seen = damaged.filter(path => {
@@ -452,68 +423,49 @@ fn is_within(path: Str, places: Set<Text>) -> Bool {
   places.any(place => "{path}/".starts_with("{place}/"))
 }
 
-// Two cameras each take a photo of two looks.
-fn shoot_morning() -> List<Slate> {
-  for camera in [fast, slow] {
-    _ = camera.photograph("1.JPG", at("09:30"))
-    _ = camera.photograph("2.JPG", at("10:30"))
-  }
-
-  [slate(fast), slate(slow)]
-}
-
-fn Report.matches_tree(self) -> Bool {
-  tree_files() == @filed.map(item => item.filed_as).sorted()
-    and @filed.all(item => Fs.files["tree/{item.filed_as}"] == Fs.files["cards/{item.photo}"])
-}
-
-fn is_in_tree(item: Filed) -> Bool {
-  grants.readable("tree").read(item.filed_as) == Fs.files["cards/{item.photo}"]
-}
-
 test "filing again adds only the new photos" {
-  slates = shoot_morning()
-  first = file_cards(slates)
-  expect file_cards(slates) == first
+  shoot = shoot_morning()
+  first = shoot.file()
+  expect shoot.file() == first
   _ = fast.photograph("3.JPG", at("12:30"))
-  later = file_cards(slates)
-  expect later.filed.size == 5 and later.matches_tree()
+  later = shoot.file()
+  expect later.filed.size == 5 and matches_tree(later)
 }
 
 test "filing again needs no room for the copies that are already there" {
-  slates = shoot_morning()
-  first = file_cards(slates)
+  shoot = shoot_morning()
+  first = shoot.file()
   Fs.free_bytes = 0
-  expect file_cards(slates) == first
+  expect shoot.file() == first
 }
 
 test "mending a mistyped slate doesn't file a photo a second time" {
-  right = slate(fast)
+  shoot = start_morning()
   _ = fast.photograph("1.JPG", at("09:30"))
-  misfiled = file_cards([Slate { ..right, timecode: at("08:45") }]).filed[0].filed_as
+  misfiled = shoot.with_slate_error(45m).file().filed[0].filed_as
   expect misfiled.starts_with("12_13/Anna/Wet/")
 
-  expect file_cards([right]).reason_for("A/1.JPG") == :filed_elsewhere(misfiled)
-  expect tree_files() == [misfiled]
+  expect reason_for(shoot.file(), "A/1.JPG") == :filed_elsewhere(misfiled)
+  expect copies_in("tree") == [misfiled]
 
   io.remove("tree/12_13/Anna/Wet/{misfiled.cut_last('/').1 else ""}")
-  report = file_cards([right])
-  expect report.filed[0].placement.look == dry and report.matches_tree()
+  report = shoot.file()
+  expect report.filed[0].placement.look == dry and matches_tree(report)
 }
 
 test "a misfiled copy is reported even if its photo now fits no look" {
-  right = slate(fast)
+  shoot = start_morning()
   _ = fast.photograph("1.JPG", at("08:30"))
-  misfiled = file_cards([Slate { ..right, timecode: at("08:45") }]).filed[0].filed_as
-  expect file_cards([right]).reason_for("A/1.JPG") == :filed_elsewhere(misfiled)
-  expect tree_files() == [misfiled]
+  misfiled = shoot.with_slate_error(45m).file().filed[0].filed_as
+  expect reason_for(shoot.file(), "A/1.JPG") == :filed_elsewhere(misfiled)
+  expect copies_in("tree") == [misfiled]
 }
 
 type Obstacle = folder | dangling_link | link_to_a_file
 
 test "a photo whose copy's path is taken isn't filed until that's cleared" {
-  slates = shoot_morning()
-  first = file_cards(slates)
+  shoot = shoot_morning()
+  first = shoot.file()
   taken = first.filed[0].filed_as
   path: Path = "tree/12/Anna/Dry/{names.last_in(taken)}"
   io.remove(path)
@@ -524,105 +476,92 @@ test "a photo whose copy's path is taken isn't filed until that's cleared" {
   }
 
   obstacle = grants.readable("tree").stat(taken)
-  report = file_cards(slates)
-  expect report.filed == first.filed[1..] and report.matches_tree()
-  expect report.reason_for("A/1.JPG") == :path_taken(taken)
+  report = shoot.file()
+  expect report.filed == first.filed[1..] and matches_tree(report)
+  expect reason_for(report, "A/1.JPG") == :path_taken(taken)
   expect grants.readable("tree").stat(taken) == obstacle
 
   io.remove(path)
-  expect file_cards(slates) == first and first.matches_tree()
+  expect shoot.file() == first and matches_tree(first)
 }
 
 // A tree that's being moved to another drive is left like this if the cable is pulled.
 test "a copy that's empty or cut short isn't reported as filed" {
-  slates = shoot_morning()
-  first = file_cards(slates)
+  shoot = shoot_morning()
+  first = shoot.file()
   taken = first.filed[0].filed_as
   remains = copy Fs.files["cards/A/1.JPG"][..each(0, 100)]
   Fs.write_file("tree/{taken}", remains)
 
-  report = file_cards(slates)
+  report = shoot.file()
   expect report.filed == first.filed[1..]
-  expect report.reason_for("A/1.JPG") == :path_taken(taken)
+  expect reason_for(report, "A/1.JPG") == :path_taken(taken)
   expect Fs.files["tree/{taken}"] == remains
 }
 
 test "respelling a look in another case doesn't file a photo a second time" {
-  slates = shoot_morning()
-  first = file_cards(slates)
+  shoot = shoot_morning()
+  first = shoot.file()
   look = Look { ..dry, character: "ANNA" }
-  respelled = Schedule([Window { look, start: at("09:00"), end: at("10:00") }])
 
-  report = file_photos(grants.readable("cards"), slates, respelled, grants.writable("tree"))
-  expect first.matches_tree()
-  expect report.reason_for("A/1.JPG") == :filed_elsewhere(first.filed[0].filed_as)
+  report = shoot.with_only_look(look).file()
+  expect matches_tree(first)
+  expect reason_for(report, "A/1.JPG") == :filed_elsewhere(first.filed[0].filed_as)
 }
 
 test "renaming a photo in another case doesn't file it a second time" {
-  slates = shoot_morning()
-  first = file_cards(slates)
+  shoot = shoot_morning()
+  first = shoot.file()
   io.rename("cards/A/1.JPG", "cards/A/1.jpg")
-  expect file_cards(slates).filed[0] == Filed { ..first.filed[0], photo: "A/1.jpg" }
-  expect tree_files().size == 4
+  expect shoot.file().filed[0] == Filed { ..first.filed[0], photo: "A/1.jpg" }
+  expect copies_in("tree").size == 4
 }
 
 test "a disk that ignores case may keep another spelling of a look's folder" {
   Fs.ignores_case = true
   io.make_folders("tree/12/ANNA")
-  slates = shoot_morning()
-  expect file_cards(slates).filed.size == 4
-  expect file_cards(slates).filed.size == 4 and tree_files().size == 4
+  shoot = shoot_morning()
+  expect shoot.file().filed.size == 4
+  expect shoot.file().filed.size == 4 and copies_in("tree").size == 4
 }
 
 test "a tree inside the photo folder isn't read as photos" {
-  slates = shoot_morning()
-  cards = grants.readable("cards")
-  name = each("filed", ".filed", "slate")
-  tree = grants.writable("cards/A/{name}")
-  first = file_photos(cards, slates, todays_schedule(), tree)
-  expect file_photos(cards, slates, todays_schedule(), tree) == first
-  expect file_photos(
-    cards,
-    slates,
-    todays_schedule(),
-    grants.writable("cards"),
-  ) fails TreeIsPhotoFolder {}
+  shoot = shoot_morning()
+  tree: Path = "cards/A/{each("filed", ".filed", "slate")}"
+  first = shoot.file(tree: tree)
+  expect shoot.file(tree: tree) == first
+  expect shoot.file(tree: "cards") fails TreeIsPhotoFolder {}
 }
 
 test "an original that's in a tree inside the photo folder is still reported" {
-  slates = [fast.photograph_slate("100/slate.JPG", at("08:00"))]
+  shoot = Shoot {
+    slates: [fast.photograph_slate("100/slate.JPG", at("08:00"))],
+    windows: morning_windows,
+  }
+
   _ = fast.photograph("101/1.JPG", at("09:30"))
-  tree = grants.writable("cards/A/101")
-  report = file_photos(grants.readable("cards"), slates, todays_schedule(), tree)
+  report = shoot.file(tree: "cards/A/101")
   expect report.unmatched.map(item => item.photo) == ["A/100/slate.JPG", "A/101/1.JPG"]
-  expect report.reason_for("A/101/1.JPG") == :in_tree
+  expect reason_for(report, "A/101/1.JPG") == :in_tree
 }
 
 test "a camera's folder is refused as the tree, since its photos would be in neither list" {
-  slates = [slate(slow), fast.photograph_slate("DCIM/slate.JPG", at("08:00"))]
+  var shoot = start_morning([slow])
+  shoot.slates.push(fast.photograph_slate("DCIM/slate.JPG", at("08:00")))
   for camera in [fast, slow] { _ = camera.photograph("DCIM/1.JPG", at("09:30")) }
   originals = Fs.files
 
-  cards = grants.readable("cards")
-  tree = if each(true, false) {
-    grants.writable("cards/A")
-  } else {
-    grants.writable("cards/A/DCIM")
-  }
-
-  expect file_photos(cards, slates, todays_schedule(), tree) fails TreeIsPhotoFolder {}
+  expect shoot.file(tree: each("cards/A", "cards/A/DCIM")) fails TreeIsPhotoFolder {}
   expect Fs.files == originals
 }
 
 test "a look whose folder is in the photo folder is refused" {
   camera = StandInCamera { ..fast, name: "Anna", photo_folder: "shoot/12" }
-  slates = [slate(camera)]
+  shoot = Shoot { ..start_morning([camera]), cards: "shoot/12" }
   _ = camera.photograph("1.JPG", at("09:30"))
   originals = Fs.files
 
-  cards = grants.readable("shoot/12")
-  tree = grants.writable("shoot")
-  expect file_photos(cards, slates, todays_schedule(), tree) fails TreeIsPhotoFolder {}
+  expect shoot.file(tree: "shoot") fails TreeIsPhotoFolder {}
   expect Fs.files == originals
 }
 
@@ -632,65 +571,55 @@ test "wherever the photo folder is in the tree, it's refused or left as it was" 
   names_to_try = ["12", "Anna", "ANNA", "Dry", "cards"]
   parts = List.filled_by(each(1..=3), _ => each(names_to_try))
   camera = StandInCamera { ..fast, photo_folder: "shoot/{parts.join("/")}" }
-  slates = [slate(camera)]
+  tree: Path = "shoot"
+  cards = tree.inside(parts.join("/")) else panic("those are plain names")
+  shoot = Shoot { ..start_morning([camera]), cards }
   _ = camera.photograph("1.JPG", at("09:30"))
 
-  shoot: Path = "shoot"
-  cards = grants.readable(shoot.inside(parts.join("/")) else panic("those are plain names"))
-  originals = cards.walk(_ => true).map(entry => entry.name)
-  outcome = some(
-    file_photos(cards, slates, todays_schedule(), grants.writable(shoot))
-  ) catch TreeIsPhotoFolder(_) {
-    none
-  }
-
-  expect cards.walk(_ => true).map(entry => entry.name) == originals
+  originals = grants.readable(cards).walk(_ => true).map(entry => entry.name)
+  outcome = some(shoot.file(tree: tree)) catch TreeIsPhotoFolder(_) { none }
+  expect grants.readable(cards).walk(_ => true).map(entry => entry.name) == originals
   if parts[0] != "12" or parts.has("cards") { expect outcome?.filed.size == 1 }
 }
 
 // The call that finds the other at work gives way.
 test "two calls at once file each photo once" {
-  slates = shoot_morning()
+  shoot = shoot_morning()
   outcomes = simulate(only: [], () => tasks.map_index(2, _ => {
-    some(file_cards(slates)) catch io.Error { reason: :busy, .. } { none }
+    some(shoot.file()) catch io.Error { reason: :busy, .. } { none }
   }))
 
   reports = outcomes.filter_map(outcome => outcome)
   expect not reports.is_empty()
-  expect reports.all(report => report.filed.size == 4 and report.matches_tree())
+  expect reports.all(report => report.filed.size == 4 and matches_tree(report))
 }
 
 test "two calls at once with different schedules don't both file a photo" {
-  slates = [slate(fast)]
+  shoot = start_morning()
   _ = fast.photograph("1.JPG", at("09:30"))
   looks = [dry, wet]
   _ = simulate(only: [], () => tasks.map_index(2, index => {
-    schedule = Schedule([Window { look: looks[index], start: at("09:00"), end: at("10:00") }])
-    some(
-      file_photos(grants.readable("cards"), slates, schedule, grants.writable("tree"))
-    ) catch io.Error { reason: :busy, .. } {
-      none
-    }
+    some(shoot.with_only_look(looks[index]).file()) catch io.Error { reason: :busy, .. } { none }
   }))
 
-  expect tree_files().size == 1
+  expect copies_in("tree").size == 1
 }
 
 test "after any failure or crash, another call finishes the job for good" {
-  slates = shoot_morning()
+  shoot = shoot_morning()
   simulate(() => sim.with_crashes(() => {
-    _ = file_cards(slates) catch _ { return }
+    _ = shoot.file() catch _ { return }
   }))
 
-  report = file_cards(slates)
+  report = shoot.file()
   Disk.restart(Sim.below(9))
-  expect report.filed.size == 4 and report.matches_tree()
+  expect report.filed.size == 4 and matches_tree(report)
 }
 
 test "a report that's returned despite faults is true, even after a power cut" {
-  slates = shoot_morning()
+  shoot = shoot_morning()
   outcome = simulate(() => sim.with_crashes(() => {
-    some(file_cards(slates)) catch io.Error(_) { none }
+    some(shoot.file()) catch io.Error(_) { none }
   }))
 
   before_cut = Fs.files
@@ -707,23 +636,23 @@ test "a report that's returned despite faults is true, even after a power cut" {
 }
 
 test "a copy that's found in place is made durable before it's reported" {
-  slates = shoot_morning()
-  first = file_cards(slates)
+  shoot = shoot_morning()
+  first = shoot.file()
 
   // A call that was killed at the wrong moment leaves a copy whose name isn't yet on the disk.
   tree = grants.writable("tree")
   tree.rename(first.filed[0].filed_as, "12/Anna/Dry/saving")
   tree.rename("12/Anna/Dry/saving", first.filed[0].filed_as, durable: false)
 
-  expect file_cards(slates) == first
+  expect shoot.file() == first
   Disk.restart(each(0..9))
-  expect first.matches_tree()
+  expect matches_tree(first)
 }
 
 test "running out of time fails the call, and isn't blamed on a photo" {
-  slates = shoot_morning()
+  shoot = shoot_morning()
   entry = photo_folder.Entry { name: "A/1.JPG", ruled_out: none }
-  cameras = photo_folder.read_clocks(grants.readable("cards"), slates)
+  cameras = photo_folder.read_clocks(grants.readable("cards"), shoot.slates)
   tree = grants.writable("tree")
   tree.make_folders(".")
   earlier = trees.EarlierCopies.find(tree.readable)
@@ -736,7 +665,7 @@ test "running out of time fails the call, and isn't blamed on a photo" {
       cards,
       entry,
       cameras,
-      todays_schedule(),
+      Schedule(morning_windows),
       [],
       tree,
       earlier,
@@ -752,39 +681,42 @@ test "running out of time isn't blamed on a choice" {
   cards = grants.readable("cards")
   choice = Choice { covers: :photo("A/1.JPG"), who: :look(dry) }
   expect tasks.limit_waits(0s, () => {
-    photo_folder.check_choices(cards, [choice], [], todays_schedule(), grants.readable("tree"))
+    photo_folder.check_choices(
+      cards,
+      [choice],
+      [],
+      Schedule(morning_windows),
+      grants.readable("tree"),
+    )
   }) fails io.Error { reason: :canceled, .. }
 }
 
 test "a copy that someone moved still counts, unless it's in a hidden folder such as the trash" {
-  slates = shoot_morning()
-  first = file_cards(slates)
+  shoot = shoot_morning()
+  first = shoot.file()
   tree = grants.writable("tree")
   moved = "picks/week 1/day 2/Anna/best/{names.last_in(first.filed[0].filed_as)}"
   tree.make_folders(moved.cut_last('/').0)
   tree.rename(first.filed[0].filed_as, moved)
-  expect file_cards(slates).reason_for("A/1.JPG") == :filed_elsewhere(moved)
+  expect reason_for(shoot.file(), "A/1.JPG") == :filed_elsewhere(moved)
 
   tree.rename("picks", ".Trash")
-  expect file_cards(slates) == first
+  expect shoot.file() == first
 }
 
 // A call's slate may be out by an hour or a minute, and its schedule may spell Anna's name either
 // way.
 data Call { hours_out: Nudge, minutes_out: Nudge, is_respelled: Bool }
 
-fn Call.make(self, right: Slate) -> Report {
+fn Call.applied_to(self, shoot: Shoot) -> Shoot {
   character = if @is_respelled { "ANNA" } else { "Anna" }
-  schedule = Schedule([
-    Window { look: Look { ..dry, character }, start: at("09:00"), end: at("10:00") },
-    Window { look: Look { ..wet, character }, start: at("10:00"), end: at("12:00") },
-  ])
-  slates = [Slate { ..right, timecode: right.timecode + 1h * @hours_out + 1m * @minutes_out }]
-  file_photos(grants.readable("cards"), slates, schedule, grants.writable("tree"))
-}
-
-fn copies_of(photo: Str) -> Int {
-  tree_files().count(path => Fs.files["tree/{path}"] == Fs.files["cards/{photo}"])
+  Shoot {
+    ..shoot.with_slate_error(1h * @hours_out + 1m * @minutes_out),
+    windows: [
+      Window { look: Look { ..dry, character }, start: at("09:00"), end: at("10:00") },
+      Window { look: Look { ..wet, character }, start: at("10:00"), end: at("12:00") },
+    ],
+  }
 }
 
 type Step = photograph(Hour) | file(Call) | remove_first_copy | drop_first_time
@@ -792,30 +724,30 @@ type Steps = List<Step> where it.size <= 12
 
 test "no series of calls gives a photo two copies, or changes a file" (steps: Steps, is_mac: Bool) {
   Fs.ignores_case = is_mac
-  right = slate(fast)
-  var photos = [right.photo].list()
+  shoot = start_morning()
+  var photos = [shoot.slates[0].photo].list()
   photos.push(fast.photograph("first.JPG", at("09:30")))
   for index, step in steps {
     match step {
       :photograph(hour) => photos.push(fast.photograph("{index}.JPG", at("08:30") + 1h * hour))
-      :remove_first_copy => if tree_files().first() is some(path) {
+      :remove_first_copy => if copies_in("tree").first() is some(path) {
         grants.writable("tree").remove(path)
       }
       // An older version saved its copies with no time.
-      :drop_first_time => if tree_files().first() is some(path) {
+      :drop_first_time => if copies_in("tree").first() is some(path) {
         untimed = time_prefix.split(names.last_in(path)).1
         grants.writable("tree").rename(path, "{path.cut_last('/').0}/{untimed}")
       }
       :file(call) => {
         earlier = Fs.files
-        report = call.make(right)
+        report = call.applied_to(shoot).file()
 
         expect earlier.all((path, contents) => Fs.files[path] == contents)
         expect report.filed.size + report.unmatched.size == photos.size
         expect report.filed.all(is_in_tree)
         for photo in photos {
-          has_copy = report.reason_for(photo) is none | some(:filed_elsewhere(_))
-          expect copies_of(photo) == if has_copy { 1 } else { 0 }
+          has_copy = reason_for(report, photo) is none | some(:filed_elsewhere(_))
+          expect folders_with_copy(photo).size == if has_copy { 1 } else { 0 }
         }
       }
     }
@@ -825,17 +757,17 @@ test "no series of calls gives a photo two copies, or changes a file" (steps: St
 type Calls = List<Call> where 2 <= it.size <= 3
 
 test "of any calls at once, one gets through, and no photo gets two copies" (calls: Calls) {
-  right = slate(fast)
+  shoot = start_morning()
   photos = [fast.photograph("1.JPG", at("09:30")), fast.photograph("2.JPG", at("10:30"))]
   outcomes = simulate(only: [], () => tasks.map_index(calls.size, index => {
-    some(calls[index].make(right)) catch io.Error { reason: :busy, .. } { none }
+    some(calls[index].applied_to(shoot).file()) catch io.Error { reason: :busy, .. } { none }
   }))
 
   reports = outcomes.filter_map(outcome => outcome)
   expect not reports.is_empty() and reports.all(report => report.filed.all(is_in_tree))
   for photo in photos {
-    is_filed = reports.any(report => report.reason_for(photo) is none)
-    expect copies_of(photo) == if is_filed { 1 } else { 0 }
+    is_filed = reports.any(report => reason_for(report, photo) is none)
+    expect folders_with_copy(photo).size == if is_filed { 1 } else { 0 }
   }
 }
 
@@ -846,10 +778,9 @@ type Word = Text where it.size <= 255
 const awkward_names: List<Text> = ["..", "../../up", "/", "a/b", `..\up`, " .. ", ".", "", "a\0b"]
 
 fn expect_three_folders_and_a_copy(look: Look) {
-  slates = [slate(fast)]
+  shoot = start_morning()
   _ = fast.photograph(`..\1.JPG`, at("09:30"))
-  schedule = Schedule([Window { look, start: at("09:00"), end: at("10:00") }])
-  report = file_photos(grants.readable("cards"), slates, schedule, grants.writable("out/tree"))
+  report = shoot.with_only_look(look).file(tree: "out/tree")
 
   parts = report.filed[0].filed_as.split('/').list()
   expect parts.size == 4 and not parts.has("..")
@@ -870,22 +801,19 @@ test "any look makes three folders and nothing else" (scene: Word, character: Wo
 }
 
 test "a look whose folder can't be made fails the call" {
-  slates = shoot_morning()
+  shoot = shoot_morning()
   Fs.write_file("tree/12/Ben", "not a folder")
   look = Look { ..dry, character: each("Ben", "{"x".repeat(256)}") }
-  schedule = Schedule([Window { look, start: at("09:00"), end: at("10:00") }])
-  tree = grants.writable("tree")
-  expect file_photos(grants.readable("cards"), slates, schedule, tree) fails io.Error { .. }
-  expect tree_files() == ["12/Ben"]
+  expect shoot.with_only_look(look).file() fails io.Error { .. }
+  expect copies_in("tree") == ["12/Ben"]
 }
 
 test "a look whose folder can't be made does no harm if it has no photos" {
-  slates = shoot_morning()
+  shoot = shoot_morning()
   Fs.write_file("tree/12/Ben", "not a folder")
   look = Look { ..dry, character: each("Ben", "{"x".repeat(256)}") }
-  schedule = Schedule([Window { look, start: at("14:00"), end: at("15:00") }])
-  expect file_photos(grants.readable("cards"), slates, schedule, grants.writable("tree")).filed
-    == []
+  afternoon = Window { look, start: at("14:00"), end: at("15:00") }
+  expect Shoot { ..shoot, windows: [afternoon] }.file().filed == []
 }
 
 // Few hours and looks, so that windows often touch and overlap, and photos land on their edges.
@@ -901,7 +829,7 @@ test "any shoot is filed by its true times" (setups: [Setup], shots: [Shot], err
     StandInCamera { name: "B", clock_error: 1ms * Int(errors.1) },
   ]
   midnight = at("23:00") + 1h
-  windows = setups.map(setup => Window {
+  night = setups.map(setup => Window {
     look: Look { scene: "..", character: "a/{setup.character}", name: "Dry" },
     start: midnight + 1h * (setup.start - 2),
     end: midnight + 1h * (setup.start + setup.hours - 2),
@@ -922,11 +850,10 @@ test "any shoot is filed by its true times" (setups: [Setup], shots: [Shot], err
     }
   }
 
-  slates = cameras.map(camera => slate(camera))
-  report = file_photos(grants.readable("cards"), slates, Schedule(windows), grants.writable("tree"))
+  report = Shoot { ..start_morning(cameras), windows: night }.file()
   expect Map.of(report.filed, item => (item.photo, "{item.filed_as.cut_last('/').0}")) == expected
-  expect report.unmatched.size == shots.size + slates.size - expected.size
-  expect report.matches_tree()
+  expect report.unmatched.size == shots.size + cameras.size - expected.size
+  expect matches_tree(report)
 
   // Sorted by name, each look's folder is in shooting order.
   by_name = report.filed.sorted_by(item => item.filed_as)

@@ -1,7 +1,7 @@
 // The names of copies, as an importer sees them. Anna's dry look is shot from 09:00 to 10:00.
 
 import codec
-import continuity { Choice, Look, Question, Report, Slate, StandInCamera, Window }
+import continuity { Choice, Look, Question, Report, StandInCamera, Window }
 import grants
 import sha256
 import ./helpers { Shoot, at, copies_in }
@@ -23,16 +23,12 @@ fn capture(photo: Str, captured: Moment) -> Text {
   codec.hex(sha256.sha256(contents)[..6])
 }
 
-// Photographs each camera's slate at 08:00. Its timecode is typed in wrong by `slate_error`.
+// Each camera photographs the slate at 08:00.
 fn shoot(
   windows: [Window] = [morning(dry)],
   cameras: [StandInCamera] = [camera_a, camera_b],
-  slate_error: Duration = 0s,
 ) -> Shoot {
-  slates = cameras.map(camera => {
-    Slate { photo: camera.photograph("s.JPG", at("08:00")), timecode: at("08:00") + slate_error }
-  })
-
+  slates = cameras.map(camera => camera.photograph_slate("s.JPG", at("08:00")))
   Shoot { slates, windows: copy windows }
 }
 
@@ -142,7 +138,7 @@ test "a long name's copy is found, whether or not it was cut to fit a time" {
   }
 
   expect filings(shoot().file()) == [(photo, path)]
-  expect filings(shoot(slate_error: 1m).file()) == [(photo, path)]
+  expect filings(shoot().with_slate_error(1m).file()) == [(photo, path)]
   expect shoot([morning(suit)]).file().unmatched.any(item => item.reason == :filed_elsewhere(path))
   expect copies_in("tree") == [path]
 }
@@ -158,7 +154,7 @@ test "a camera's name isn't mistaken for a time" {
   }
 
   expect filings(shoot(cameras: [camera]).file()) == [(photo, path)]
-  expect filings(shoot(cameras: [camera], slate_error: 1m).file()) == [(photo, path)]
+  expect filings(shoot(cameras: [camera]).with_slate_error(1m).file()) == [(photo, path)]
   expect shoot([morning(suit)], cameras: [camera]).file().filed == []
   expect copies_in("tree") == [path]
 }
@@ -166,7 +162,7 @@ test "a camera's name isn't mistaken for a time" {
 test "a slate that's mended a little leaves a copy its name, until that's removed" {
   fingerprint = capture("A/1.JPG", at("08:20"))
   mistimed = "12/Anna/Dry/2027-01-07_09-15-00_A_1_{fingerprint}.JPG"
-  expect filings(shoot(slate_error: 10m).file()) == [("A/1.JPG", mistimed)]
+  expect filings(shoot().with_slate_error(10m).file()) == [("A/1.JPG", mistimed)]
 
   mended = shoot().file()
   expect filings(mended) == [("A/1.JPG", mistimed)] and copies_in("tree") == [mistimed]

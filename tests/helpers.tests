@@ -1,6 +1,6 @@
 // Makes a call on the stand-in disk, and looks at what it did.
 
-import continuity { Choice, Reason, Report, Schedule, Slate, Window }
+import continuity { Choice, Look, Reason, Report, Schedule, Slate, Window }
 import grants
 import time
 
@@ -23,6 +23,17 @@ pub fn Shoot.file(self, choices: [Choice] = [], tree: Path = "tree") -> Report {
 // The same shoot, with this path given as its first slate's photo.
 pub fn Shoot.with_slate(self, photo: Str) -> Shoot {
   Shoot { ..self, slates: [Slate { ..@slates[0], photo }].list() + @slates[1..] }
+}
+
+// The same shoot, with each slate's timecode typed in this much too late.
+pub fn Shoot.with_slate_error(self, error: Duration) -> Shoot {
+  slates = @slates.map(slate => Slate { ..slate, timecode: slate.timecode + error })
+  Shoot { ..self, slates }
+}
+
+// The same shoot, with just this look, which is shot from 09:00 to 10:00.
+pub fn Shoot.with_only_look(self, look: Look) -> Shoot {
+  Shoot { ..self, windows: [Window { look, start: at("09:00"), end: at("10:00") }] }
 }
 
 pub fn filed_paths(report: Report) -> List<Text> { report.filed.map(item => item.filed_as) }
