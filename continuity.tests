@@ -5,9 +5,12 @@ import ./filer/names
 import ./filer/photo_file
 import ./filer/samples
 import ./filer/time_prefix
+import ./tests/card_files { CardFile, FolderName }
 import ./tests/helpers { Shoot, at, copies_in, folders_with_copy, reason_for }
-import ./tests/morning_shoot { dry, fast, is_in_tree, matches_tree, shoot_morning, slow }
-import ./tests/morning_shoot { morning_windows, start_morning, suit, wet }
+import ./tests/morning_shoot {
+  dry, fast, is_in_tree, matches_tree, morning_windows, shoot_morning, slow, start_morning, suit,
+  wet,
+}
 
 with continuity
 
@@ -134,27 +137,6 @@ test "a card is read as cameras lay it out, with its hidden files" {
   expect matches_tree(report)
 }
 
-table FolderName | text: Str {
-  camera         | "A"
-  other          | "B"
-  dcim           | "DCIM"
-  odd            | `día 2: a\b.JPG`
-  like_tree      | "tree"
-  hidden         | ".Trashes"
-}
-
-type Folders = List<FolderName> where it.size <= 6
-data CardFile { folders: Folders, is_hidden: Bool, is_photo: Bool }
-
-// Puts this file in `cards/{top}`, and returns its path in the photo folder.
-fn CardFile.write(self, index: Int, top: Str = "") -> Text {
-  name = "{if @is_hidden { "." } else { "" }}{index}.JPG"
-  path = top + (@folders.map(folder => folder.text) + [name]).join("/")
-  photo = stand_in_jpeg(at("09:30") + fast.clock_error)
-  Fs.write_file("cards/{path}", if @is_photo { photo } else { [] })
-  path
-}
-
 test "every file in any layout is filed or listed, or its hidden folder is" (files: [CardFile]) {
   shoot = start_morning()
   var filed = Set<Text>(), unmatched = Set.of([shoot.slates[0].photo])
@@ -248,21 +230,6 @@ test "identical files whose names differ only in case share the first one's copy
   expect copies_in("tree") == [only]
 }
 
-test "a taken path holds back each of the identical files that share it" {
-  shoot = start_morning()
-  photo = fast.photograph("1.JPG", at("09:30"))
-  Fs.write_file("cards/A/again/1.jpg", Fs.files["cards/{photo}"])
-  taken = shoot.file().filed[0].filed_as
-  tree = grants.writable("tree")
-  tree.remove(taken)
-  if each(true, false) { tree.make_folders(taken) } else { Fs.write_file("tree/{taken}", "edited") }
-
-  files = Fs.files
-  report = shoot.file()
-  expect reason_for(report, each(photo, "A/again/1.jpg")) == :path_taken(taken)
-  expect Fs.files == files
-}
-
 test "only a disk that ignores case takes a copy for that of a camera spelled another way" {
   Fs.ignores_case = each(false, true)
   shoot = start_morning()
@@ -294,12 +261,6 @@ test "a bad slate is refused before anything is filed" {
   expect copies_in("tree") == []
 }
 
-test "a slate that's a link to another camera's photo is refused" {
-  shoot = shoot_morning()
-  file_details.make_symlink("../B/slate.JPG", "cards/A/link.JPG")
-  expect shoot.with_slate("A/link.JPG").file() fails InvalidSlate.not_listed(_)
-}
-
 test "a slate that spells its camera in another case is refused, though the disk finds it" {
   Fs.ignores_case = true
   shoot = shoot_morning()
@@ -312,115 +273,6 @@ test "the rest of a slate's path may be in any case that the disk finds" {
   shoot = shoot_morning()
   only_a = Shoot { ..shoot, slates: [shoot.slates[0]] }
   expect only_a.with_slate("A/SLATE.jpg").file().filed.size == 2
-}
-
-test "a camera folder that can't be listed is a failure, and not an empty card" {
-  shoot = start_morning()
-  _ = slow.photograph("1.JPG", at("09:30"))
-  file_details.chmod("cards/B", 0)
-  expect shoot.file() fails io.Error { reason: :denied, .. }
-}
-
-// A damaged card can name a file in a folder, and then say that it's missing when it's looked up.
-// A listing with each file's details then leaves it out, as the next call's will.
-fn damage_card(lost: Str) {
-  skipped = Fs.list_with_stat.calls.size
-  _ = grants.readable("cards").walk(folder => not names.is_hidden(folder))
-  for call in Fs.list_with_stat.calls[skipped..] {
-    :ok(entries) = call.result else panic("the card can be listed")
-    Fs.list_with_stat.answer_next(:ok(entries.filter(entry => entry.name != names.last_in(lost))))
-  }
-}
-
-test "a photo that a damaged card can't look up is still reported" {
-  shoot = start_morning()
-  lost = fast.photograph("DCIM/1.JPG", at("09:30"))
-  kept = fast.photograph("DCIM/2.JPG", at("09:30"))
-  damage_card(lost)
-
-  report = shoot.file()
-  expect report.filed.map(item => item.photo) == [kept]
-  expect reason_for(report, lost) == :unreadable(:missing)
-}
-
-// A card may answer one lookup and fail the next.
-test "a slate or a choice whose photo is lost only from the listing is refused for that" {
-  shoot = shoot_morning()
-  choice = Choice { covers: :photo("A/1.JPG"), who: :look(dry) }
-  if each(true, false) {
-    damage_card("A/1.JPG")
-    expect shoot.file([choice]) fails InvalidChoice {
-      choice,
-      problem: :unreadable("A/1.JPG", :missing),
-    }
-  } else {
-    damage_card("A/slate.JPG")
-    expect shoot.file() fails io.Error { path: "A/slate.JPG", reason: :missing, .. }
-  }
-}
-
-test "in any layout, losing a file changes just its own line of the report" (
-  lost: CardFile,
-  others: [CardFile],
-) {
-  shoot = start_morning()
-  for index, file in others { _ = file.write(index) }
-  path = lost.write(others.size)
-  healthy = shoot.file()
-  damage_card(path)
-
-  report = shoot.file()
-  expect report.filed == healthy.filed.filter(item => item.photo != path)
-  var unmatched = healthy.unmatched.filter(item => item.photo != path)
-  if not lost.folders.has(:hidden) {
-    unmatched.push(Unmatched { photo: path, reason: :unreadable(:missing) })
-  }
-
-  expect report.unmatched == unmatched.sorted_by(item => item.photo)
-}
-
-// `depth` picks one of the names in this file's path, which may be a folder's.
-data Damage { file: CardFile, depth: u8 }
-
-test "whichever names can't be looked up, each is listed, and all else is as on a sound card" (
-  damages: [Damage],
-  others: [CardFile],
-  has_choice: Bool,
-) {
-  shoot = start_morning()
-  for index, file in others { _ = file.write(index) }
-  var damaged = Set<Text>()
-  for index, damage in damages {
-    parts = damage.file.write(others.size + index).split('/').list()
-    damaged.add(parts[..=Int(damage.depth) % parts.size].join("/"))
-  }
-
-  _ = damaged.swap_remove("A")  // The slate is in it.
-  choices: List<Choice> = if has_choice {
-    [Choice { covers: :camera("A"), who: :look(dry) }]
-  } else {
-    []
-  }
-
-  sound = shoot.file(choices, ".sound")
-
-  Fs.denied = damaged.map(path => "cards/{path}")
-  report = shoot.file(choices, each("tree", ".", "cards/A/filed"))
-
-  expect report.filed == sound.filed.filter(item => not is_within(item.photo, damaged))
-  seen = damaged.filter(path => {
-    folder = path.cut_last('/').0
-    not path.contains("/")
-      or not (is_within(folder, damaged) or folder.contains(FolderName.hidden.text))
-  })
-
-  unmatched = sound.unmatched.filter(item => not is_within(item.photo, damaged))
-    + seen.keys().map(photo => Unmatched { photo, reason: :unreadable(:denied) })
-  expect report.unmatched == unmatched.sorted_by(item => item.photo)
-}
-
-fn is_within(path: Str, places: Set<Text>) -> Bool {
-  places.any(place => "{path}/".starts_with("{place}/"))
 }
 
 test "filing again adds only the new photos" {
@@ -459,44 +311,6 @@ test "a misfiled copy is reported even if its photo now fits no look" {
   misfiled = shoot.with_slate_error(45m).file().filed[0].filed_as
   expect reason_for(shoot.file(), "A/1.JPG") == :filed_elsewhere(misfiled)
   expect copies_in("tree") == [misfiled]
-}
-
-type Obstacle = folder | dangling_link | link_to_a_file
-
-test "a photo whose copy's path is taken isn't filed until that's cleared" {
-  shoot = shoot_morning()
-  first = shoot.file()
-  taken = first.filed[0].filed_as
-  path: Path = "tree/12/Anna/Dry/{names.last_in(taken)}"
-  io.remove(path)
-  match each(Obstacle.all) {
-    :folder => io.make_folders(path)
-    :dangling_link => file_details.make_symlink("gone.JPG", path)
-    :link_to_a_file => file_details.make_symlink("../../../../cards/B/1.JPG", path)
-  }
-
-  obstacle = grants.readable("tree").stat(taken)
-  report = shoot.file()
-  expect report.filed == first.filed[1..] and matches_tree(report)
-  expect reason_for(report, "A/1.JPG") == :path_taken(taken)
-  expect grants.readable("tree").stat(taken) == obstacle
-
-  io.remove(path)
-  expect shoot.file() == first and matches_tree(first)
-}
-
-// A tree that's being moved to another drive is left like this if the cable is pulled.
-test "a copy that's empty or cut short isn't reported as filed" {
-  shoot = shoot_morning()
-  first = shoot.file()
-  taken = first.filed[0].filed_as
-  remains = copy Fs.files["cards/A/1.JPG"][..each(0, 100)]
-  Fs.write_file("tree/{taken}", remains)
-
-  report = shoot.file()
-  expect report.filed == first.filed[1..]
-  expect reason_for(report, "A/1.JPG") == :path_taken(taken)
-  expect Fs.files["tree/{taken}"] == remains
 }
 
 test "respelling a look in another case doesn't file a photo a second time" {

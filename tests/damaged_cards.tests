@@ -1,12 +1,15 @@
 // Names that a card lists, but that can't be looked up. The stand-in disk's lookups can only fail
 // as denied, so test/damaged_card.sh tries an I/O error.
 
-import continuity { Choice, InvalidChoice }
+import continuity { Choice, InvalidChoice, Unmatched }
 import file_details
 import grants
 import io
+import ../filer/names
+import ./card_files { CardFile, FolderName }
 import ./demo_shoot { camera_a, unload_cards, usual_three }
 import ./helpers { at, copies_in, filed_paths, reason_for }
+import ./morning_shoot { dry, fast, shoot_morning, slow, start_morning }
 
 with continuity
 
@@ -96,4 +99,113 @@ test "a handle that has a photo but not its folder fails the call, and doesn't l
     shoot.schedule,
     tree,
   ) fails io.Error { path: "B", reason: :denied, .. }
+}
+
+test "a camera folder that can't be listed is a failure, and not an empty card" {
+  shoot = start_morning()
+  _ = slow.photograph("1.JPG", at("09:30"))
+  file_details.chmod("cards/B", 0)
+  expect shoot.file() fails io.Error { reason: :denied, .. }
+}
+
+// A damaged card can name a file in a folder, and then say that it's missing when it's looked up.
+// A listing with each file's details then leaves it out, as the next call's will.
+fn damage_card(lost: Str) {
+  skipped = Fs.list_with_stat.calls.size
+  _ = grants.readable("cards").walk(folder => not names.is_hidden(folder))
+  for call in Fs.list_with_stat.calls[skipped..] {
+    :ok(entries) = call.result else panic("the card can be listed")
+    Fs.list_with_stat.answer_next(:ok(entries.filter(entry => entry.name != names.last_in(lost))))
+  }
+}
+
+test "a photo that a damaged card can't look up is still reported" {
+  shoot = start_morning()
+  lost = fast.photograph("DCIM/1.JPG", at("09:30"))
+  kept = fast.photograph("DCIM/2.JPG", at("09:30"))
+  damage_card(lost)
+
+  report = shoot.file()
+  expect report.filed.map(item => item.photo) == [kept]
+  expect reason_for(report, lost) == :unreadable(:missing)
+}
+
+// A card may answer one lookup and fail the next.
+test "a slate or a choice whose photo is lost only from the listing is refused for that" {
+  shoot = shoot_morning()
+  choice = Choice { covers: :photo("A/1.JPG"), who: :look(dry) }
+  if each(true, false) {
+    damage_card("A/1.JPG")
+    expect shoot.file([choice]) fails InvalidChoice {
+      choice,
+      problem: :unreadable("A/1.JPG", :missing),
+    }
+  } else {
+    damage_card("A/slate.JPG")
+    expect shoot.file() fails io.Error { path: "A/slate.JPG", reason: :missing, .. }
+  }
+}
+
+test "in any layout, losing a file changes just its own line of the report" (
+  lost: CardFile,
+  others: [CardFile],
+) {
+  shoot = start_morning()
+  for index, file in others { _ = file.write(index) }
+  path = lost.write(others.size)
+  healthy = shoot.file()
+  damage_card(path)
+
+  report = shoot.file()
+  expect report.filed == healthy.filed.filter(item => item.photo != path)
+  var unmatched = healthy.unmatched.filter(item => item.photo != path)
+  if not lost.folders.has(:hidden) {
+    unmatched.push(Unmatched { photo: path, reason: :unreadable(:missing) })
+  }
+
+  expect report.unmatched == unmatched.sorted_by(item => item.photo)
+}
+
+// `depth` picks one of the names in this file's path, which may be a folder's.
+data Damage { file: CardFile, depth: u8 }
+
+test "whichever names can't be looked up, each is listed, and all else is as on a sound card" (
+  damages: [Damage],
+  others: [CardFile],
+  has_choice: Bool,
+) {
+  shoot = start_morning()
+  for index, file in others { _ = file.write(index) }
+  var damaged = Set<Text>()
+  for index, damage in damages {
+    parts = damage.file.write(others.size + index).split('/').list()
+    damaged.add(parts[..=Int(damage.depth) % parts.size].join("/"))
+  }
+
+  _ = damaged.swap_remove("A")  // The slate is in it.
+  choices: List<Choice> = if has_choice {
+    [Choice { covers: :camera("A"), who: :look(dry) }]
+  } else {
+    []
+  }
+
+  sound = shoot.file(choices, ".sound")
+
+  Fs.denied = damaged.map(path => "cards/{path}")
+  report = shoot.file(choices, each("tree", ".", "cards/A/filed"))
+
+  expect report.filed == sound.filed.filter(item => not is_within(item.photo, damaged))
+  seen = damaged.filter(path => {
+    folder = path.cut_last('/').0
+    not path.contains("/")
+      or not (is_within(folder, damaged) or folder.contains(FolderName.hidden.text))
+  })
+
+  unmatched = sound.unmatched.filter(item => not is_within(item.photo, damaged))
+    + seen.keys().map(photo => Unmatched { photo, reason: :unreadable(:denied) })
+  expect report.unmatched == unmatched.sorted_by(item => item.photo)
+}
+
+fn is_within(path: Str, places: Set<Text>) -> Bool {
+  places.any(place => "{path}/".starts_with("{place}/"))
 }

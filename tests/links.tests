@@ -6,8 +6,15 @@ import grants
 import io
 import ./demo_shoot { unload_cards, usual_three }
 import ./helpers { Shoot, at, copies_in, filed_paths, reason_for }
+import ./morning_shoot { shoot_morning }
 
 with continuity
+
+test "a slate that's a link to another camera's photo is refused" {
+  shoot = shoot_morning()
+  file_details.make_symlink("../B/slate.JPG", "cards/A/link.JPG")
+  expect shoot.with_slate("A/link.JPG").file() fails InvalidSlate.not_listed(_)
+}
 
 test "a slate that's a link is refused, though a file beside it has its name in another case" {
   shoot = unload_cards()
@@ -22,7 +29,7 @@ test "a slate that's a link is refused, though a file beside it has its name in 
   expect reason_for(report, "A/IMG_0001.JPG") == :not_opened
 }
 
-test "so is a choice that names such a link" {
+test "a choice of a link is refused, though a file beside it has its name in another case" {
   shoot = unload_cards()
   io.rename("shoot/cards/A/IMG_0003.JPG", "shoot/cards/A/img_0003.jpg")
   file_details.make_symlink("../B/DSC_0102.JPG", "shoot/cards/A/IMG_0003.JPG")

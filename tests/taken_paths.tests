@@ -1,13 +1,69 @@
-// Files in the tree that are at a copy's path, but can't be read.
+// Things that are at a copy's path, but aren't that copy or can't be read.
 
 import continuity { Filed, Unmatched }
 import file_details
 import grants
+import io
 import system
+import ../filer/names
 import ./demo_shoot { camera_a, unload_cards, usual_three }
 import ./helpers { at, copies_in, filed_paths, reason_for }
+import ./morning_shoot { fast, matches_tree, shoot_morning, start_morning }
 
 with continuity
+
+type Obstacle = folder | dangling_link | link_to_a_file
+
+test "a photo whose copy's path is taken isn't filed until that's cleared" {
+  shoot = shoot_morning()
+  first = shoot.file()
+  taken = first.filed[0].filed_as
+  path: Path = "tree/12/Anna/Dry/{names.last_in(taken)}"
+  io.remove(path)
+  match each(Obstacle.all) {
+    :folder => io.make_folders(path)
+    :dangling_link => file_details.make_symlink("gone.JPG", path)
+    :link_to_a_file => file_details.make_symlink("../../../../cards/B/1.JPG", path)
+  }
+
+  obstacle = grants.readable("tree").stat(taken)
+  report = shoot.file()
+  expect report.filed == first.filed[1..] and matches_tree(report)
+  expect reason_for(report, "A/1.JPG") == :path_taken(taken)
+  expect grants.readable("tree").stat(taken) == obstacle
+
+  io.remove(path)
+  expect shoot.file() == first and matches_tree(first)
+}
+
+// A tree that's being moved to another drive is left like this if the cable is pulled.
+test "a copy that's empty or cut short isn't reported as filed" {
+  shoot = shoot_morning()
+  first = shoot.file()
+  taken = first.filed[0].filed_as
+  remains = copy Fs.files["cards/A/1.JPG"][..each(0, 100)]
+  Fs.write_file("tree/{taken}", remains)
+
+  report = shoot.file()
+  expect report.filed == first.filed[1..]
+  expect reason_for(report, "A/1.JPG") == :path_taken(taken)
+  expect Fs.files["tree/{taken}"] == remains
+}
+
+test "a taken path holds back each of the identical files that share it" {
+  shoot = start_morning()
+  photo = fast.photograph("1.JPG", at("09:30"))
+  Fs.write_file("cards/A/again/1.jpg", Fs.files["cards/{photo}"])
+  taken = shoot.file().filed[0].filed_as
+  tree = grants.writable("tree")
+  tree.remove(taken)
+  if each(true, false) { tree.make_folders(taken) } else { Fs.write_file("tree/{taken}", "edited") }
+
+  files = Fs.files
+  report = shoot.file()
+  expect reason_for(report, each(photo, "A/again/1.jpg")) == :path_taken(taken)
+  expect Fs.files == files
+}
 
 test "a file that can't be read at a copy's path holds back just that photo" {
   shoot = unload_cards()
