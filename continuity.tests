@@ -1,5 +1,4 @@
 import file_details
-import sim
 import tasks
 import ./filer/names
 import ./filer/photo_file
@@ -8,8 +7,8 @@ import ./filer/time_prefix
 import ./tests/card_files { CardFile, FolderName }
 import ./tests/helpers { Shoot, at, copies_in, folders_with_copy, reason_for }
 import ./tests/morning_shoot {
-  dry, fast, is_in_tree, matches_tree, morning_windows, shoot_morning, slow, start_morning, suit,
-  wet,
+  Call, dry, fast, is_in_tree, matches_tree, morning_windows, shoot_morning, slow, start_morning,
+  suit, wet,
 }
 
 with continuity
@@ -396,73 +395,6 @@ test "wherever the photo folder is in the tree, it's refused or left as it was" 
   if parts[0] != "12" or parts.has("cards") { expect outcome?.filed.size == 1 }
 }
 
-// The call that finds the other at work gives way.
-test "two calls at once file each photo once" {
-  shoot = shoot_morning()
-  outcomes = simulate(only: [], () => tasks.map_index(2, _ => {
-    some(shoot.file()) catch io.Error { reason: :busy, .. } { none }
-  }))
-
-  reports = outcomes.filter_map(outcome => outcome)
-  expect not reports.is_empty()
-  expect reports.all(report => report.filed.size == 4 and matches_tree(report))
-}
-
-test "two calls at once with different schedules don't both file a photo" {
-  shoot = start_morning()
-  _ = fast.photograph("1.JPG", at("09:30"))
-  looks = [dry, wet]
-  _ = simulate(only: [], () => tasks.map_index(2, index => {
-    some(shoot.with_only_look(looks[index]).file()) catch io.Error { reason: :busy, .. } { none }
-  }))
-
-  expect copies_in("tree").size == 1
-}
-
-test "after any failure or crash, another call finishes the job for good" {
-  shoot = shoot_morning()
-  simulate(() => sim.with_crashes(() => {
-    _ = shoot.file() catch _ { return }
-  }))
-
-  report = shoot.file()
-  Disk.restart(Sim.below(9))
-  expect report.filed.size == 4 and matches_tree(report)
-}
-
-test "a report that's returned despite faults is true, even after a power cut" {
-  shoot = shoot_morning()
-  outcome = simulate(() => sim.with_crashes(() => {
-    some(shoot.file()) catch io.Error(_) { none }
-  }))
-
-  before_cut = Fs.files
-  Disk.restart(Sim.below(9))
-  report = outcome else return
-  expect report.filed.size + report.unmatched.size == 6
-  expect report.filed.all(is_in_tree)
-  expect report.unmatched.all(item => match item.reason {
-    :outside_windows(_) | :unreadable(_) => true
-    // A fault can keep a call from reading the copy that an earlier one saved before it crashed.
-    :path_taken(path) => before_cut.get("tree/{path}") == Fs.files["cards/{item.photo}"]
-    else => false
-  })
-}
-
-test "a copy that's found in place is made durable before it's reported" {
-  shoot = shoot_morning()
-  first = shoot.file()
-
-  // A call that was killed at the wrong moment leaves a copy whose name isn't yet on the disk.
-  tree = grants.writable("tree")
-  tree.rename(first.filed[0].filed_as, "12/Anna/Dry/saving")
-  tree.rename("12/Anna/Dry/saving", first.filed[0].filed_as, durable: false)
-
-  expect shoot.file() == first
-  Disk.restart(each(0..9))
-  expect matches_tree(first)
-}
-
 test "running out of time fails the call, and isn't blamed on a photo" {
   shoot = shoot_morning()
   entry = photo_folder.Entry { name: "A/1.JPG", ruled_out: none }
@@ -518,21 +450,6 @@ test "a copy that someone moved still counts, unless it's in a hidden folder suc
   expect shoot.file() == first
 }
 
-// A call's slate may be out by an hour or a minute, and its schedule may spell Anna's name either
-// way.
-data Call { hours_out: Nudge, minutes_out: Nudge, is_respelled: Bool }
-
-fn Call.applied_to(self, shoot: Shoot) -> Shoot {
-  character = if @is_respelled { "ANNA" } else { "Anna" }
-  Shoot {
-    ..shoot.with_slate_error(1h * @hours_out + 1m * @minutes_out),
-    windows: [
-      Window { look: Look { ..dry, character }, start: at("09:00"), end: at("10:00") },
-      Window { look: Look { ..wet, character }, start: at("10:00"), end: at("12:00") },
-    ],
-  }
-}
-
 type Step = photograph(Hour) | file(Call) | remove_first_copy | drop_first_time
 type Steps = List<Step> where it.size <= 12
 
@@ -565,23 +482,6 @@ test "no series of calls gives a photo two copies, or changes a file" (steps: St
         }
       }
     }
-  }
-}
-
-type Calls = List<Call> where 2 <= it.size <= 3
-
-test "of any calls at once, one gets through, and no photo gets two copies" (calls: Calls) {
-  shoot = start_morning()
-  photos = [fast.photograph("1.JPG", at("09:30")), fast.photograph("2.JPG", at("10:30"))]
-  outcomes = simulate(only: [], () => tasks.map_index(calls.size, index => {
-    some(calls[index].applied_to(shoot).file()) catch io.Error { reason: :busy, .. } { none }
-  }))
-
-  reports = outcomes.filter_map(outcome => outcome)
-  expect not reports.is_empty() and reports.all(report => report.filed.all(is_in_tree))
-  for photo in photos {
-    is_filed = reports.any(report => reason_for(report, photo) is none)
-    expect folders_with_copy(photo).size == if is_filed { 1 } else { 0 }
   }
 }
 

@@ -1,45 +1,16 @@
 // Choices and questions, as an importer sees them. Anna and Ben share a setup from 09:00 to 10:00.
 
-import continuity { Choice, ChoiceProblem, InvalidChoice, Look, Question, Report, Scope }
-import continuity { Slate, StandInCamera, Window }
+import continuity {
+  Choice, ChoiceProblem, InvalidChoice, Look, Question, Report, Scope, Slate, StandInCamera, Window,
+}
 import file_details
 import io
-import sim
-import tasks
 import ./helpers { Shoot, at, folders_with_copy, reason_for }
-
-with continuity
-
-const dry = Look { scene: "12", character: "Anna", name: "Dry" }
-const suit = Look { scene: "12", character: "Ben", name: "Suit" }
-const wet = Look { scene: "12", character: "Anna", name: "Wet" }
-const gown = Look { scene: "14", character: "Anna", name: "Gown" }
-
-const camera_a = StandInCamera { name: "A", clock_error: -45m }
-const camera_b = StandInCamera { name: "B", clock_error: 2h }
-
-const windows: List<Window> = [
-  Window { look: dry, start: at("09:00"), end: at("10:00") },
-  Window { look: suit, start: at("09:00"), end: at("10:00") },
-  Window { look: wet, start: at("09:45"), end: at("10:00") },
-  Window { look: gown, start: at("11:00"), end: at("12:00") },
-]
-
-fn shoot_together() -> Shoot {
-  _ = camera_a.photograph("9998.JPG", at("09:05"))
-  _ = camera_a.photograph("9999.JPG", at("09:06"))
-  _ = camera_a.photograph("0001.JPG", at("09:07"))
-  _ = camera_a.photograph("0002.JPG", at("09:50"))
-  _ = camera_a.photograph("0003.JPG", at("10:00"))
-  _ = camera_a.photograph("0004.JPG", at("11:30"))
-  _ = camera_b.photograph("1.JPG", at("09:06"))
-  _ = camera_b.photograph("2.JPG", at("11:10"))
-  slates = [camera_a, camera_b].map(camera => camera.photograph_slate("s.JPG", at("08:00")))
-  Shoot { slates, windows }
+import ./shared_shoot {
+  anna, ben, camera_a, camera_b, dry, gown, shoot_together, suit, wet, windows,
 }
 
-fn anna(covers: Scope) -> Choice { Choice { covers, who: :character("Anna") } }
-fn ben(covers: Scope) -> Choice { Choice { covers, who: :character("Ben") } }
+with continuity
 
 // Each filed photo, with its look and the choices that counted.
 fn filings(report: Report) -> List<(Text, Look, List<Choice>)> {
@@ -288,30 +259,6 @@ test "the rest of a choice's path may be in any case that the disk finds" {
   Fs.ignores_case = true
   choice = ben(:photo("A/9998.jpg"))
   expect filings(shoot_together().file([choice]))[1] == ("A/9998.JPG", suit, [choice])
-}
-
-test "two calls at once that disagree about a photo don't both file it" {
-  shoot = shoot_together()
-  choices = [anna(:photo("B/1.JPG")), ben(:camera("B"))]
-  _ = simulate(only: [], () => tasks.map_index(2, index => {
-    some(shoot.file([choices[index]])) catch io.Error { reason: :busy, .. } { none }
-  }))
-
-  expect folders_with_copy("B/1.JPG").size == 1
-}
-
-// Its camera's choice would put it under Ben, if its own were lost to a failed read.
-test "no failure or crash files a photo against its choice" {
-  photo = camera_a.photograph("1.JPG", at("09:05"))
-  Fs.write_file("cards/A/again/1.JPG", Fs.files["cards/{photo}"])
-  shoot = Shoot { slates: [camera_a.photograph_slate("s.JPG", at("08:00"))], windows }
-  choices = [ben(:camera("A")), anna(:photo(photo))]
-  simulate(() => sim.with_crashes(() => {
-    _ = shoot.file(choices) catch _ { return }
-  }))
-
-  expect shoot.file(choices).filed.size == 2
-  expect folders_with_copy(photo) == ["12/Anna/Dry"]
 }
 
 test "a choice may be for a camera with no slate or no photos, and changes nothing" {

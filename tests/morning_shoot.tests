@@ -44,3 +44,20 @@ pub fn matches_tree(report: Report) -> Bool {
 pub fn is_in_tree(item: Filed) -> Bool {
   grants.readable("tree").read(item.filed_as) == Fs.files["cards/{item.photo}"]
 }
+
+pub type Nudge = Int where -1 <= it <= 1
+
+// A call's slate may be out by an hour or a minute, and its schedule may spell Anna's name either
+// way.
+pub data Call { hours_out: Nudge, minutes_out: Nudge, is_respelled: Bool }
+
+pub fn Call.applied_to(self, shoot: Shoot) -> Shoot {
+  character = if @is_respelled { "ANNA" } else { "Anna" }
+  Shoot {
+    ..shoot.with_slate_error(1h * @hours_out + 1m * @minutes_out),
+    windows: [
+      Window { look: Look { ..dry, character }, start: at("09:00"), end: at("10:00") },
+      Window { look: Look { ..wet, character }, start: at("10:00"), end: at("12:00") },
+    ],
+  }
+}

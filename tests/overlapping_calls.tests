@@ -1,24 +1,29 @@
-// Calls that overlap, into a tree that's inside the photo folder.
+// Calls that file into one tree at the same time.
 
-import continuity { Report }
+import continuity { Choice, Report }
 import io
 import sim
 import system
 import tasks
 import ./demo_shoot { unload_cards, usual_three }
-import ./helpers { Shoot, copies_in }
+import ./helpers { Shoot, at, copies_in, folders_with_copy, reason_for }
+import ./morning_shoot {
+  Call, dry, fast, is_in_tree, matches_tree, shoot_morning, start_morning, wet,
+}
+import ./shared_shoot { anna, ben, shoot_together }
 
 with continuity
 
-fn file_unless_busy(shoot: Shoot, tree: Path) -> Report? {
-  some(shoot.file(tree: tree)) catch io.Error { reason: :busy, .. } { none }
+// The call that finds the other at work gives way.
+fn file_unless_busy(shoot: Shoot, choices: [Choice] = [], tree: Path = "tree") -> Report? {
+  some(shoot.file(choices, tree)) catch io.Error { reason: :busy, .. } { none }
 }
 
 test "a call that's held up doesn't take the copies of one that overtakes it for originals" {
   shoot = unload_cards()
   outcomes = simulate(replay: "slow(Fs.list, 1, 10s)", () => tasks.map_index(2, index => {
     sim.sleep(1s * index)
-    file_unless_busy(shoot, "shoot/cards/A/filed")
+    file_unless_busy(shoot, tree: "shoot/cards/A/filed")
   }))
 
   reports = outcomes.filter_map(outcome => outcome)
@@ -63,10 +68,57 @@ test "however calls overlap, each is busy or reports what it would alone" {
   outcomes = with Fs = SlowAtDrafts {} {
     simulate(only: [:slow], () => tasks.map_index(2, index => {
       sim.sleep(head_start * index)
-      file_unless_busy(shoot, tree)
+      file_unless_busy(shoot, tree: tree)
     }))
   }
 
   expect outcomes.has(some(alone)) and outcomes.all(outcome => outcome is none or outcome == alone)
   expect copies_in("{tree}") == usual_three
+}
+
+test "two calls at once file each photo once" {
+  shoot = shoot_morning()
+  outcomes = simulate(only: [], () => tasks.map_index(2, _ => file_unless_busy(shoot)))
+
+  reports = outcomes.filter_map(outcome => outcome)
+  expect not reports.is_empty()
+  expect reports.all(report => report.filed.size == 4 and matches_tree(report))
+}
+
+test "two calls at once with different schedules don't both file a photo" {
+  shoot = start_morning()
+  _ = fast.photograph("1.JPG", at("09:30"))
+  looks = [dry, wet]
+  _ = simulate(only: [], () => tasks.map_index(2, index => {
+    file_unless_busy(shoot.with_only_look(looks[index]))
+  }))
+
+  expect copies_in("tree").size == 1
+}
+
+type Calls = List<Call> where 2 <= it.size <= 3
+
+test "of any calls at once, one gets through, and no photo gets two copies" (calls: Calls) {
+  shoot = start_morning()
+  photos = [fast.photograph("1.JPG", at("09:30")), fast.photograph("2.JPG", at("10:30"))]
+  outcomes = simulate(only: [], () => tasks.map_index(calls.size, index => {
+    file_unless_busy(calls[index].applied_to(shoot))
+  }))
+
+  reports = outcomes.filter_map(outcome => outcome)
+  expect not reports.is_empty() and reports.all(report => report.filed.all(is_in_tree))
+  for photo in photos {
+    is_filed = reports.any(report => reason_for(report, photo) is none)
+    expect folders_with_copy(photo).size == if is_filed { 1 } else { 0 }
+  }
+}
+
+test "two calls at once that disagree about a photo don't both file it" {
+  shoot = shoot_together()
+  choices = [anna(:photo("B/1.JPG")), ben(:camera("B"))]
+  _ = simulate(only: [], () => tasks.map_index(2, index => {
+    file_unless_busy(shoot, [choices[index]])
+  }))
+
+  expect folders_with_copy("B/1.JPG").size == 1
 }
