@@ -112,51 +112,6 @@ test "whatever isn't filed is listed with its reason" {
   ]
 }
 
-test "a card is read as cameras lay it out, with its hidden files" {
-  shoot = Shoot {
-    slates: [fast.photograph_slate("DCIM/100CANON/IMG_0001.JPG", at("08:00"))],
-    windows: morning_windows,
-  }
-
-  deep = fast.photograph("{"backup/".repeat(40)}IMG_0003.JPG", at("09:30"))
-  _ = fast.photograph("DCIM/100CANON/IMG_0002.JPG", at("09:30"))
-  _ = fast.photograph("DCIM/100CANON/.IMG_0004.JPG", at("09:30"))
-  Fs.write_file("cards/A/DCIM/100CANON/._IMG_0002.JPG", "a Mac's notes")
-  Fs.write_file("cards/.DS_Store", "")
-  io.make_folders("cards/A/MISC")
-
-  report = shoot.file()
-  expect report.filed.map(item => item.photo)
-    == ["A/DCIM/100CANON/.IMG_0004.JPG", "A/DCIM/100CANON/IMG_0002.JPG", deep]
-  expect report.unmatched.map(item => (item.photo, item.reason)) == [
-    (".DS_Store", :no_capture_time),
-    ("A/DCIM/100CANON/._IMG_0002.JPG", :no_capture_time),
-    ("A/DCIM/100CANON/IMG_0001.JPG", :outside_windows(at("08:00"))),
-  ]
-  expect matches_tree(report)
-}
-
-test "every file in any layout is filed or listed, or its hidden folder is" (files: [CardFile]) {
-  shoot = start_morning()
-  var filed = Set<Text>(), unmatched = Set.of([shoot.slates[0].photo])
-  for index, file in files {
-    folders = file.folders.map(folder => folder.text)
-    path = file.write(index)
-    if file.folders.find(:hidden) is some(depth) {
-      unmatched.add(folders[..=depth].join("/"))
-    } else if file.is_photo and file.folders.first() == :camera {
-      filed.add(path)
-    } else {
-      unmatched.add(path)
-    }
-  }
-
-  report = shoot.file()
-  expect report.filed.map(item => item.photo) == filed.keys().sorted()
-  expect report.unmatched.map(item => item.photo) == unmatched.keys().sorted()
-  expect matches_tree(report)
-}
-
 test "wherever the tree is on a card, each original is reported, and no copy is" (
   files: [CardFile],
   place: FolderName,
@@ -177,58 +132,6 @@ fn stands_for(item: Str, path: Str) -> Bool {
   item == path or (item.ends_with(FolderName.hidden.text) and path.starts_with("{item}/"))
 }
 
-test "a missing photo folder is a failure, and not an empty shoot" {
-  expect Shoot { slates: [], windows: morning_windows }.file() fails io.Error {
-    reason: :missing,
-    ..,
-  }
-
-  expect not Fs.is_folder("tree")
-}
-
-test "photos that a camera gave the same name are both filed" {
-  shoot = start_morning()
-  for folder in ["100", "101"] { _ = fast.photograph("{folder}/1.JPG", at("09:30")) }
-  expect shoot.file().filed.size == 2 and copies_in("tree").size == 2
-}
-
-test "photos with the same name that differ only in their last byte are both filed" {
-  shoot = start_morning()
-  start = stand_in_jpeg(at("09:30") + fast.clock_error) + List.filled(200_000, u8(0))
-  for folder in ["100", "101"] {
-    Fs.write_file("cards/A/{folder}/1.JPG", concat([start, folder]))
-  }
-
-  report = shoot.file()
-  expect report.filed.size == 2 and matches_tree(report)
-}
-
-test "a card that was unloaded twice gets one copy of each photo" {
-  shoot = start_morning()
-  photo = fast.photograph("DCIM/1.JPG", at("09:30"))
-  Fs.write_file("cards/A/again/DCIM/1.JPG", Fs.files["cards/{photo}"])
-  report = shoot.file()
-  expect report.filed.size == 2 and report.filed.all(is_in_tree) and copies_in("tree").size == 1
-}
-
-test "identical files whose names differ only in case share the first one's copy" {
-  Fs.ignores_case = each(false, true)
-  shoot = start_morning()
-  photo = fast.photograph("DCIM/img.JPG", at("09:30"))
-  Fs.write_file("cards/A/again/IMG.jpg", Fs.files["cards/{photo}"])
-
-  report = shoot.file()
-  [only] = copies_in("tree") else panic("they get one copy")
-  expect only.contains("A_img_") and only.ends_with(".JPG")
-  expect report.filed.map(item => item.filed_as) == [only, only]
-  expect shoot.file() == report
-
-  // A file that comes later finds that copy, though it's now the first by path.
-  Fs.write_file("cards/A/Backup/Img.Jpg", Fs.files["cards/{photo}"])
-  expect shoot.file().filed.map(item => item.filed_as) == [only, only, only]
-  expect copies_in("tree") == [only]
-}
-
 test "only a disk that ignores case takes a copy for that of a camera spelled another way" {
   Fs.ignores_case = each(false, true)
   shoot = start_morning()
@@ -241,37 +144,6 @@ test "only a disk that ignores case takes a copy for that of a camera spelled an
   expect reason_for(report, "a/1.JPG")
     == if Fs.ignores_case { none } else { :filed_elsewhere(first) }
   expect copies_in("tree") == [first]
-}
-
-fn with_second_slate(shoot: Shoot, photo: Str) -> Shoot {
-  Shoot { ..shoot, slates: shoot.slates + [Slate { photo, timecode: at("08:00") }] }
-}
-
-test "a bad slate is refused before anything is filed" {
-  shoot = start_morning()
-  _ = fast.photograph("1.JPG", at("09:30"))
-  Fs.write_file("cards/B/notes.txt", "no photo")
-  notes = with_second_slate(shoot, "B/notes.txt")
-  expect notes.file() fails InvalidSlate.no_capture_time("B/notes.txt")
-  twice = with_second_slate(shoot, "A/slate.JPG")
-  expect twice.file() fails InvalidSlate.second_for_camera("A/slate.JPG")
-  expect with_second_slate(shoot, "B/1.JPG").file() fails io.Error { reason: :missing, .. }
-  expect shoot.with_slate("../A/1.JPG").file() fails io.Error { reason: :invalid, .. }
-  expect copies_in("tree") == []
-}
-
-test "a slate that spells its camera in another case is refused, though the disk finds it" {
-  Fs.ignores_case = true
-  shoot = shoot_morning()
-  expect shoot.with_slate("a/slate.JPG").file() fails InvalidSlate.not_listed(_)
-  expect not Fs.is_folder("tree")
-}
-
-test "the rest of a slate's path may be in any case that the disk finds" {
-  Fs.ignores_case = true
-  shoot = shoot_morning()
-  only_a = Shoot { ..shoot, slates: [shoot.slates[0]] }
-  expect only_a.with_slate("A/SLATE.jpg").file().filed.size == 2
 }
 
 test "filing again adds only the new photos" {

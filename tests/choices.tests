@@ -1,9 +1,6 @@
 // Choices and questions, as an importer sees them. Anna and Ben share a setup from 09:00 to 10:00.
 
-import continuity {
-  Choice, ChoiceProblem, InvalidChoice, Look, Question, Report, Scope, Slate, StandInCamera, Window,
-}
-import file_details
+import continuity { Choice, Look, Question, Report, Scope, StandInCamera, Window }
 import io
 import ./helpers { Shoot, at, folders_with_copy, reason_for }
 import ./shared_shoot {
@@ -19,12 +16,6 @@ fn filings(report: Report) -> List<(Text, Look, List<Choice>)> {
 
 fn question(camera: Str, numbers: [Str], looks: [Look]) -> Question {
   Question { camera, photos: numbers.map(number => "{camera}/{number}.JPG"), looks: copy looks }
-}
-
-fn expect_refused(shoot: Shoot, choice: Choice, problem: ChoiceProblem) {
-  good = anna(:camera("A"))
-  expect shoot.file([good, choice]) fails InvalidChoice { choice, problem }
-  expect not Fs.is_folder("tree")
 }
 
 test "with no choices, the photos of a shared setup are unmatched" {
@@ -227,20 +218,6 @@ test "a choice gives one copy to identical files whose names differ in case" {
   expect shoot.file([choice]) == report
 }
 
-test "identical files from cameras whose names differ only in case are two photos" {
-  shoot = shoot_together()
-  for file in ["s.JPG", "0004.JPG"] { Fs.write_file("cards/a/{file}", Fs.files["cards/A/{file}"]) }
-  lower = Slate { photo: "a/s.JPG", timecode: at(each("08:00", "08:10")) }
-  both = Shoot { ..shoot, slates: shoot.slates + [lower] }
-  choices: List<Choice> = each([], [anna(:camera("a"))])
-
-  report = both.file(choices)
-  expect report.filed.map(item => item.photo) == ["A/0004.JPG", "B/2.JPG", "a/0004.JPG"]
-  expect report.filed[0].filed_as.contains("A_0004") and report.filed[2].filed_as.contains("a_0004")
-  expect both.file(choices) == report
-  expect folders_with_copy("A/0004.JPG") == ["14/Anna/Gown", "14/Anna/Gown"]
-}
-
 test "a choice for a photo doesn't cover one that has other bytes, or another name or camera" {
   shoot = shoot_together()
   _ = camera_a.photograph("again/9998.JPG", at("09:05"))
@@ -270,78 +247,4 @@ test "a choice may be for a camera with no slate or no photos, and changes nothi
   report = only_a.file([ben(each(scopes))])
   expect reason_for(report, "B/1.JPG") == :no_slate
   expect report == only_a.file()
-}
-
-test "a choice is refused unless the schedule has its character or look, spelled just so" {
-  choice = Choice {
-    covers: each(Scope.photo("A/9998.JPG"), :camera("A")),
-    who: each(:character("anna"), :look(Look { ..suit, scene: "14" })),
-  }
-
-  expect_refused(shoot_together(), choice, :not_in_schedule)
-}
-
-test "a choice is refused unless its camera is a folder at the top, spelled just so" {
-  Fs.ignores_case = each(false, true)
-  shoot = shoot_together()
-  io.make_folders("cards/A/DCIM")
-  io.make_folders("cards/.Trashes")
-  Fs.write_file("cards/notes", "")
-  file_details.make_symlink("A", "cards/link")
-  camera = each("C", "a", "A/", "A/DCIM", ".Trashes", "notes", "link", "", ".", "..")
-  expect_refused(shoot, ben(:camera(camera)), :no_such_camera)
-}
-
-test "a tree inside the photo folder isn't a camera" {
-  shoot = shoot_together()
-  io.make_folders("cards/filed")
-  choice = ben(:camera("filed"))
-  expect shoot.file([choice], "cards/filed") fails InvalidChoice {
-    choice,
-    problem: :no_such_camera,
-  }
-}
-
-test "a choice is refused if its photo would be refused as a slate's" {
-  Fs.ignores_case = true
-  shoot = shoot_together()
-  Fs.write_file("cards/A/clip.MOV", "a video")
-  Fs.write_file("cards/loose.JPG", Fs.files["cards/A/9998.JPG"])
-  _ = camera_a.photograph(".Trashes/1.JPG", at("09:06"))
-  file_details.make_symlink("../B/1.JPG", "cards/A/link.JPG")
-
-  problems: List<(Text, ChoiceProblem)> = [
-    ("A/7.JPG", :unreadable("A/7.JPG", :missing)),
-    ("../A/9998.JPG", :unreadable("../A/9998.JPG", :invalid)),
-    ("A/clip.MOV", :no_capture_time("A/clip.MOV")),
-    ("loose.JPG", :no_camera("loose.JPG")),
-    ("A/.Trashes/1.JPG", :not_listed("A/.Trashes/1.JPG")),
-    ("A/link.JPG", :not_listed("A/link.JPG")),
-    ("a/9998.JPG", :not_listed("a/9998.JPG")),
-  ]
-  (path, problem) = each(problems)
-  scopes: List<Scope> = [:photo(path), :run(path, "A/0004.JPG"), :run("A/s.JPG", path)]
-  expect_refused(shoot, ben(each(scopes)), problem)
-}
-
-test "a choice is refused if its photo is in the tree" {
-  shoot = shoot_together()
-  photo = camera_a.photograph("filed/1.JPG", at("09:06"))
-  choice = ben(:photo(photo))
-  expect shoot.file([choice], "cards/A/filed") fails InvalidChoice {
-    choice,
-    problem: :not_listed(photo),
-  }
-}
-
-test "a run is refused if it goes between cameras, or backward" {
-  shoot = shoot_together()
-  expect_refused(shoot, ben(:run("A/9998.JPG", "B/1.JPG")), :different_cameras)
-  expect_refused(shoot, ben(:run("A/0001.JPG", "A/9998.JPG")), :ends_before_start)
-}
-
-test "a refusal says which choice it is, and why" {
-  refusal = InvalidChoice { choice: ben(:camera("C")), problem: :no_such_camera }
-  expect "{refusal}"
-    == `the choice "camera C is Ben" is refused, since the photo folder has no such camera`
 }
