@@ -1,14 +1,12 @@
+// The main job from end to end, and the stand-ins. tests/ has a file for each other subject.
+
 import file_details
 import tasks
-import ./filer/names
 import ./filer/photo_file
 import ./filer/samples
-import ./filer/time_prefix
-import ./tests/card_files { CardFile, FolderName }
-import ./tests/helpers { Shoot, at, copies_in, folders_with_copy, reason_for }
+import ./tests/helpers { Shoot, at, copies_in }
 import ./tests/morning_shoot {
-  Call, dry, fast, is_in_tree, matches_tree, morning_windows, shoot_morning, slow, start_morning,
-  suit, wet,
+  dry, fast, matches_tree, morning_windows, shoot_morning, slow, start_morning, suit, wet,
 }
 
 with continuity
@@ -112,161 +110,6 @@ test "whatever isn't filed is listed with its reason" {
   ]
 }
 
-test "wherever the tree is on a card, each original is reported, and no copy is" (
-  files: [CardFile],
-  place: FolderName,
-) {
-  shoot = start_morning()
-  var originals = [shoot.slates[0].photo].list()
-  for index, file in files { originals.push(file.write(index, top: "A/")) }
-
-  for _ in 0..2 {
-    report = shoot.file(tree: "cards/A/{place.text}")
-    reported = report.filed.map(item => item.photo) + report.unmatched.map(item => item.photo)
-    expect originals.all(path => reported.count(item => stands_for(item, path)) == 1)
-    expect reported.all(item => originals.any(path => stands_for(item, path)))
-  }
-}
-
-fn stands_for(item: Str, path: Str) -> Bool {
-  item == path or (item.ends_with(FolderName.hidden.text) and path.starts_with("{item}/"))
-}
-
-test "only a disk that ignores case takes a copy for that of a camera spelled another way" {
-  Fs.ignores_case = each(false, true)
-  shoot = start_morning()
-  _ = fast.photograph("1.JPG", at("09:30"))
-  first = shoot.file().filed[0].filed_as
-  io.rename("cards/A", "cards/moving")
-  io.rename("cards/moving", "cards/a")
-
-  report = shoot.with_slate("a/slate.JPG").file()
-  expect reason_for(report, "a/1.JPG")
-    == if Fs.ignores_case { none } else { :filed_elsewhere(first) }
-  expect copies_in("tree") == [first]
-}
-
-test "filing again adds only the new photos" {
-  shoot = shoot_morning()
-  first = shoot.file()
-  expect shoot.file() == first
-  _ = fast.photograph("3.JPG", at("12:30"))
-  later = shoot.file()
-  expect later.filed.size == 5 and matches_tree(later)
-}
-
-test "filing again needs no room for the copies that are already there" {
-  shoot = shoot_morning()
-  first = shoot.file()
-  Fs.free_bytes = 0
-  expect shoot.file() == first
-}
-
-test "mending a mistyped slate doesn't file a photo a second time" {
-  shoot = start_morning()
-  _ = fast.photograph("1.JPG", at("09:30"))
-  misfiled = shoot.with_slate_error(45m).file().filed[0].filed_as
-  expect misfiled.starts_with("12_13/Anna/Wet/")
-
-  expect reason_for(shoot.file(), "A/1.JPG") == :filed_elsewhere(misfiled)
-  expect copies_in("tree") == [misfiled]
-
-  io.remove("tree/12_13/Anna/Wet/{misfiled.cut_last('/').1 else ""}")
-  report = shoot.file()
-  expect report.filed[0].placement.look == dry and matches_tree(report)
-}
-
-test "a misfiled copy is reported even if its photo now fits no look" {
-  shoot = start_morning()
-  _ = fast.photograph("1.JPG", at("08:30"))
-  misfiled = shoot.with_slate_error(45m).file().filed[0].filed_as
-  expect reason_for(shoot.file(), "A/1.JPG") == :filed_elsewhere(misfiled)
-  expect copies_in("tree") == [misfiled]
-}
-
-test "respelling a look in another case doesn't file a photo a second time" {
-  shoot = shoot_morning()
-  first = shoot.file()
-  look = Look { ..dry, character: "ANNA" }
-
-  report = shoot.with_only_look(look).file()
-  expect matches_tree(first)
-  expect reason_for(report, "A/1.JPG") == :filed_elsewhere(first.filed[0].filed_as)
-}
-
-test "renaming a photo in another case doesn't file it a second time" {
-  shoot = shoot_morning()
-  first = shoot.file()
-  io.rename("cards/A/1.JPG", "cards/A/1.jpg")
-  expect shoot.file().filed[0] == Filed { ..first.filed[0], photo: "A/1.jpg" }
-  expect copies_in("tree").size == 4
-}
-
-test "a disk that ignores case may keep another spelling of a look's folder" {
-  Fs.ignores_case = true
-  io.make_folders("tree/12/ANNA")
-  shoot = shoot_morning()
-  expect shoot.file().filed.size == 4
-  expect shoot.file().filed.size == 4 and copies_in("tree").size == 4
-}
-
-test "a tree inside the photo folder isn't read as photos" {
-  shoot = shoot_morning()
-  tree: Path = "cards/A/{each("filed", ".filed", "slate")}"
-  first = shoot.file(tree: tree)
-  expect shoot.file(tree: tree) == first
-  expect shoot.file(tree: "cards") fails TreeIsPhotoFolder {}
-}
-
-test "an original that's in a tree inside the photo folder is still reported" {
-  shoot = Shoot {
-    slates: [fast.photograph_slate("100/slate.JPG", at("08:00"))],
-    windows: morning_windows,
-  }
-
-  _ = fast.photograph("101/1.JPG", at("09:30"))
-  report = shoot.file(tree: "cards/A/101")
-  expect report.unmatched.map(item => item.photo) == ["A/100/slate.JPG", "A/101/1.JPG"]
-  expect reason_for(report, "A/101/1.JPG") == :in_tree
-}
-
-test "a camera's folder is refused as the tree, since its photos would be in neither list" {
-  var shoot = start_morning([slow])
-  shoot.slates.push(fast.photograph_slate("DCIM/slate.JPG", at("08:00")))
-  for camera in [fast, slow] { _ = camera.photograph("DCIM/1.JPG", at("09:30")) }
-  originals = Fs.files
-
-  expect shoot.file(tree: each("cards/A", "cards/A/DCIM")) fails TreeIsPhotoFolder {}
-  expect Fs.files == originals
-}
-
-test "a look whose folder is in the photo folder is refused" {
-  camera = StandInCamera { ..fast, name: "Anna", photo_folder: "shoot/12" }
-  shoot = Shoot { ..start_morning([camera]), cards: "shoot/12" }
-  _ = camera.photograph("1.JPG", at("09:30"))
-  originals = Fs.files
-
-  expect shoot.file(tree: "shoot") fails TreeIsPhotoFolder {}
-  expect Fs.files == originals
-}
-
-// Anna's dry look has the folder 12/Anna/Dry.
-test "wherever the photo folder is in the tree, it's refused or left as it was" {
-  Fs.ignores_case = each(false, true)
-  names_to_try = ["12", "Anna", "ANNA", "Dry", "cards"]
-  parts = List.filled_by(each(1..=3), _ => each(names_to_try))
-  camera = StandInCamera { ..fast, photo_folder: "shoot/{parts.join("/")}" }
-  tree: Path = "shoot"
-  cards = tree.inside(parts.join("/")) else panic("those are plain names")
-  shoot = Shoot { ..start_morning([camera]), cards }
-  _ = camera.photograph("1.JPG", at("09:30"))
-
-  originals = grants.readable(cards).walk(_ => true).map(entry => entry.name)
-  outcome = some(shoot.file(tree: tree)) catch TreeIsPhotoFolder(_) { none }
-  expect grants.readable(cards).walk(_ => true).map(entry => entry.name) == originals
-  if parts[0] != "12" or parts.has("cards") { expect outcome?.filed.size == 1 }
-}
-
 test "running out of time fails the call, and isn't blamed on a photo" {
   shoot = shoot_morning()
   entry = photo_folder.Entry { name: "A/1.JPG", ruled_out: none }
@@ -307,99 +150,6 @@ test "running out of time isn't blamed on a choice" {
       grants.readable("tree"),
     )
   }) fails io.Error { reason: :canceled, .. }
-}
-
-test "a copy that someone moved still counts, unless it's in a hidden folder such as the trash" {
-  shoot = shoot_morning()
-  first = shoot.file()
-  tree = grants.writable("tree")
-  moved = "picks/week 1/day 2/Anna/best/{names.last_in(first.filed[0].filed_as)}"
-  tree.make_folders(moved.cut_last('/').0)
-  tree.rename(first.filed[0].filed_as, moved)
-  expect reason_for(shoot.file(), "A/1.JPG") == :filed_elsewhere(moved)
-
-  tree.rename("picks", ".Trash")
-  expect shoot.file() == first
-}
-
-type Step = photograph(Hour) | file(Call) | remove_first_copy | drop_first_time
-type Steps = List<Step> where it.size <= 12
-
-test "no series of calls gives a photo two copies, or changes a file" (steps: Steps, is_mac: Bool) {
-  Fs.ignores_case = is_mac
-  shoot = start_morning()
-  var photos = [shoot.slates[0].photo].list()
-  photos.push(fast.photograph("first.JPG", at("09:30")))
-  for index, step in steps {
-    match step {
-      :photograph(hour) => photos.push(fast.photograph("{index}.JPG", at("08:30") + 1h * hour))
-      :remove_first_copy => if copies_in("tree").first() is some(path) {
-        grants.writable("tree").remove(path)
-      }
-      // An older version saved its copies with no time.
-      :drop_first_time => if copies_in("tree").first() is some(path) {
-        untimed = time_prefix.split(names.last_in(path)).1
-        grants.writable("tree").rename(path, "{path.cut_last('/').0}/{untimed}")
-      }
-      :file(call) => {
-        earlier = Fs.files
-        report = call.applied_to(shoot).file()
-
-        expect earlier.all((path, contents) => Fs.files[path] == contents)
-        expect report.filed.size + report.unmatched.size == photos.size
-        expect report.filed.all(is_in_tree)
-        for photo in photos {
-          has_copy = reason_for(report, photo) is none | some(:filed_elsewhere(_))
-          expect folders_with_copy(photo).size == if has_copy { 1 } else { 0 }
-        }
-      }
-    }
-  }
-}
-
-// A disk allows no longer name.
-type Word = Text where it.size <= 255
-
-// Generated text seldom spells these.
-const awkward_names: List<Text> = ["..", "../../up", "/", "a/b", `..\up`, " .. ", ".", "", "a\0b"]
-
-fn expect_three_folders_and_a_copy(look: Look) {
-  shoot = start_morning()
-  _ = fast.photograph(`..\1.JPG`, at("09:30"))
-  report = shoot.with_only_look(look).file(tree: "out/tree")
-
-  parts = report.filed[0].filed_as.split('/').list()
-  expect parts.size == 4 and not parts.has("..")
-  made = grants.readable("out").walk(_ => true).map(entry => entry.name)
-  expect made.filter(path => path != "tree/{trees.lock_file}")
-    == List.filled_by(5, depth => (["tree"].list() + parts[..depth]).join("/"))
-}
-
-test "an awkward name makes just one folder, at its own level" {
-  name = each(awkward_names)
-  expect_three_folders_and_a_copy(
-    each(Look { ..dry, scene: name }, Look { ..dry, character: name }, Look { ..dry, name })
-  )
-}
-
-test "any look makes three folders and nothing else" (scene: Word, character: Word, name: Word) {
-  expect_three_folders_and_a_copy(Look { scene, character, name })
-}
-
-test "a look whose folder can't be made fails the call" {
-  shoot = shoot_morning()
-  Fs.write_file("tree/12/Ben", "not a folder")
-  look = Look { ..dry, character: each("Ben", "{"x".repeat(256)}") }
-  expect shoot.with_only_look(look).file() fails io.Error { .. }
-  expect copies_in("tree") == ["12/Ben"]
-}
-
-test "a look whose folder can't be made does no harm if it has no photos" {
-  shoot = shoot_morning()
-  Fs.write_file("tree/12/Ben", "not a folder")
-  look = Look { ..dry, character: each("Ben", "{"x".repeat(256)}") }
-  afternoon = Window { look, start: at("14:00"), end: at("15:00") }
-  expect Shoot { ..shoot, windows: [afternoon] }.file().filed == []
 }
 
 // Few hours and looks, so that windows often touch and overlap, and photos land on their edges.
