@@ -3,6 +3,7 @@
 import codec
 import continuity { Choice, Look, Question, Report, StandInCamera, Window }
 import grants
+import io
 import sha256
 import ./helpers { Shoot, at, copies_in }
 
@@ -207,4 +208,15 @@ test "two cameras' identical files keep their own times, though the rest is spel
       ("A_B/1.JPG", "12/Anna/Dry/2027-01-07_09-10-00_A_B_1_{fingerprint}.JPG"),
     ]
   }
+}
+
+test "two cameras' identical files share a whole name, even beside a folder that's named alike" {
+  fingerprint = capture("A/B_1.JPG", at("08:20"))
+  Fs.write_file("cards/A_B/1.JPG", Fs.files["cards/A/B_1.JPG"])
+  if each(false, true) { io.make_folders("tree/12/Anna/Dry/a_b_1_{fingerprint}.jpg") }
+
+  path = "12/Anna/Dry/2027-01-07_09-05-00_A_B_1_{fingerprint}.JPG"
+  report = shoot(cameras: [camera_a, StandInCamera { ..camera_a, name: "A_B" }]).file()
+  expect filings(report) == [("A/B_1.JPG", path), ("A_B/1.JPG", path)]
+  expect copies_in("tree") == [path]
 }

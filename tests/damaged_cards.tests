@@ -146,6 +146,17 @@ test "a slate or a choice whose photo is lost only from the listing is refused f
   }
 }
 
+test "a choice of a link that's lost from the listing is refused as unreadable" {
+  shoot = shoot_morning()
+  file_details.make_symlink("1.JPG", "cards/A/link.JPG")
+  damage_card("A/link.JPG")
+  choice = Choice { covers: :photo("A/link.JPG"), who: :look(dry) }
+  expect shoot.file([choice]) fails InvalidChoice {
+    choice,
+    problem: :unreadable("A/link.JPG", :missing),
+  }
+}
+
 test "in any layout, losing a file changes just its own line of the report" (
   lost: CardFile,
   others: [CardFile],
@@ -208,4 +219,15 @@ test "whichever names can't be looked up, each is listed, and all else is as on 
 
 fn is_within(path: Str, places: Set<Text>) -> Bool {
   places.any(place => "{path}/".starts_with("{place}/"))
+}
+
+test "a folder in the tree that can't be listed fails the call, unless it's hidden" {
+  shoot = unload_cards()
+  io.make_folders("tree/lost+found")
+  file_details.chmod("tree/lost+found", 0)
+  expect shoot.file() fails io.Error { path: "lost+found", reason: :denied, .. }
+  expect copies_in("tree") == []
+
+  io.rename("tree/lost+found", "tree/.lost")
+  expect filed_paths(shoot.file()) == usual_three and copies_in("tree") == usual_three
 }

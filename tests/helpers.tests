@@ -56,3 +56,8 @@ pub fn folders_with_copy(photo: Str) -> List<Text> {
   copies = copies_in("tree").filter(path => Fs.files["tree/{path}"] == Fs.files["cards/{photo}"])
   copies.map(path => "{path.cut_last('/').0}")
 }
+
+// Every name on the disk, with each file's bytes.
+pub fn everything() -> (List<Text>, Map<Text, List<u8>>) {
+  (grants.readable(".").walk(_ => true).map(entry => entry.name), Fs.files)
+}

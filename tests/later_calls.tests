@@ -5,7 +5,8 @@ import grants
 import io
 import ../filer/names
 import ../filer/time_prefix
-import ./helpers { at, copies_in, folders_with_copy, reason_for }
+import ./demo_shoot { unload_cards, usual_three }
+import ./helpers { Shoot, at, copies_in, everything, filed_paths, folders_with_copy, reason_for }
 import ./morning_shoot { Call, dry, fast, is_in_tree, matches_tree, shoot_morning, start_morning }
 
 with continuity
@@ -135,4 +136,42 @@ test "no series of calls gives a photo two copies, or changes a file" (steps: St
       }
     }
   }
+}
+
+test "of several copies, the one in the look's folder counts, or else the first by path" {
+  shoot = unload_cards()
+  first = shoot.file()
+  name = names.last_in(usual_three[0])
+  contents = Fs.files["tree/{usual_three[0]}"]
+  for folder in ["0/b", "0/a"] { Fs.write_file("tree/{folder}/{name}", contents) }
+  grants.writable("tree").remove(usual_three[0])
+
+  moved = everything()
+  expect reason_for(shoot.file(), "A/IMG_0002.JPG") == :filed_elsewhere("0/a/{name}")
+  expect everything() == moved
+
+  Fs.write_file("tree/{usual_three[0]}", contents)
+  restored = everything()
+  expect shoot.file() == first and filed_paths(first) == usual_three
+  expect everything() == restored
+}
+
+test "if a camera's slate is left out, its filed photos are reported at their copies" {
+  shoot = unload_cards()
+  first = shoot.file()
+  report = Shoot { ..shoot, slates: [shoot.slates[0]] }.file()
+  expect report.filed == [first.filed[0]] and report.filed[0].photo == "A/IMG_0002.JPG"
+  expect reason_for(report, "B/DSC_0101.JPG") == :no_slate
+  expect reason_for(report, "B/DSC_0102.JPG") == :filed_elsewhere(usual_three[1])
+  expect reason_for(report, "B/DSC_0103.JPG") == :filed_elsewhere(usual_three[2])
+  expect copies_in("tree") == usual_three
+}
+
+test "a renamed original is a new photo" {
+  shoot = unload_cards()
+  _ = shoot.file()
+  io.rename("shoot/cards/A/IMG_0002.JPG", "shoot/cards/A/best.JPG")
+  added: Text = "12/Anna/Dry/2027-01-07_09-14-33_A_best_66e5f92cb2b9.JPG"
+  expect filed_paths(shoot.file()) == [added].list() + usual_three[1..]
+  expect copies_in("tree") == (usual_three + [added]).sorted()
 }

@@ -5,7 +5,7 @@ import file_details
 import grants
 import io
 import ./demo_shoot { unload_cards, usual_three }
-import ./helpers { Shoot, at, copies_in, filed_paths, reason_for }
+import ./helpers { Shoot, at, copies_in, everything, filed_paths, reason_for }
 import ./morning_shoot { shoot_morning }
 
 with continuity
@@ -88,22 +88,14 @@ test "a slate or a choice is accepted just if its path leads to its own camera's
   is_original = (grants.readable("shoot/cards").read(path) == original) catch _ { false }
 
   choice = Choice { covers: :photo(path), who: :character("Ben") }
+  is_slate = each(true, false)
   outcome = some(
-    if each(true, false) {
-      shoot.with_slate(path).file(tree: tree)
-    } else {
-      shoot.file([choice], tree)
-    }
+    if is_slate { shoot.with_slate(path).file(tree: tree) } else { shoot.file([choice], tree) }
   ) catch _ {
     none
   }
 
   expect (outcome is not none) == is_original
-}
-
-// Every name on the disk, with each file's bytes.
-fn everything() -> (List<Text>, Map<Text, List<u8>>) {
-  (grants.readable(".").walk(_ => true).map(entry => entry.name), Fs.files)
 }
 
 fn expect_refused_for(shoot: Shoot, link: Str, tree: Path) {

@@ -1,9 +1,12 @@
 // A tree that's inside the photo folder, or a photo folder that's inside the tree.
 
-import continuity { StandInCamera, TreeIsPhotoFolder }
+import continuity {
+  Choice, InvalidChoice, InvalidSlate, StandInCamera, TreeIsPhotoFolder, Unmatched,
+}
 import grants
 import ./card_files { CardFile, FolderName }
-import ./helpers { Shoot, at, reason_for }
+import ./demo_shoot { unload_cards, usual_three }
+import ./helpers { Shoot, at, everything, filed_paths, reason_for }
 import ./morning_shoot { fast, morning_windows, shoot_morning, slow, start_morning }
 
 with continuity
@@ -83,4 +86,46 @@ test "wherever the photo folder is in the tree, it's refused or left as it was" 
   outcome = some(shoot.file(tree: tree)) catch TreeIsPhotoFolder(_) { none }
   expect grants.readable(cards).walk(_ => true).map(entry => entry.name) == originals
   if parts[0] != "12" or parts.has("cards") { expect outcome?.filed.size == 1 }
+}
+
+test "a choice is refused for a file in the tree, but not for one beside it in another case" {
+  shoot = unload_cards()
+  tree: Path = "shoot/cards/A/filed"
+  for path in ["A/filed/1.JPG", "A/FILED/1.JPG"] {
+    Fs.write_file("shoot/cards/{path}", Fs.files["shoot/cards/A/IMG_0003.JPG"])
+  }
+
+  before = everything()
+  choice = Choice { covers: :photo("A/filed/1.JPG"), who: :character("Ben") }
+  expect shoot.file([choice], tree) fails InvalidChoice {
+    choice,
+    problem: :not_listed("A/filed/1.JPG"),
+  }
+
+  expect everything() == before
+
+  report = shoot.file([Choice { ..choice, covers: :photo("A/FILED/1.JPG") }], tree)
+  chosen: Text = "13_14/Ben/Suit/2027-01-07_11-45-00_A_1_395c1adcbda2.JPG"
+  expect filed_paths(report) == [chosen].list() + usual_three
+  expect reason_for(report, "A/filed/1.JPG") == :in_tree
+}
+
+test "a slate in the tree is blamed on the tree only if it spells the tree's path just so" {
+  Fs.ignores_case = true
+  shoot = unload_cards()
+  tree: Path = "shoot/cards/A/filed"
+  Fs.write_file("shoot/cards/A/filed/1.JPG", Fs.files["shoot/cards/A/IMG_0001.JPG"])
+  expect shoot.with_slate("A/filed/1.JPG").file(tree: tree) fails TreeIsPhotoFolder {}
+  expect shoot.with_slate("A/FILED/1.JPG").file(tree: tree) fails InvalidSlate.not_listed(_)
+}
+
+test "a hidden file in a look's folder is listed once, and changes nothing else" {
+  shoot = unload_cards()
+  var expected = shoot.file(tree: "shoot/cards/A/filed")
+  hidden = "A/filed/12/Anna/Dry/.DS_Store"
+  Fs.write_file("shoot/cards/{hidden}", "")
+
+  expected.unmatched.push(Unmatched { photo: hidden, reason: :in_tree })
+  expected.unmatched.sort_by(item => item.photo)
+  expect shoot.file(tree: "shoot/cards/A/filed") == expected
 }

@@ -3,7 +3,8 @@
 import continuity { Choice, ChoiceProblem, InvalidChoice, InvalidSlate, Look, Scope, Slate }
 import file_details
 import io
-import ./helpers { Shoot, at, copies_in }
+import ./demo_shoot { unload_cards }
+import ./helpers { Shoot, at, copies_in, everything }
 import ./morning_shoot { fast, shoot_morning, start_morning }
 import ./shared_shoot { anna, ben, camera_a, shoot_together, suit }
 
@@ -118,4 +119,55 @@ test "a refusal says which choice it is, and why" {
   refusal = InvalidChoice { choice: ben(:camera("C")), problem: :no_such_camera }
   expect "{refusal}"
     == `the choice "camera C is Ben" is refused, since the photo folder has no such camera`
+}
+
+test "of several things that are wrong, a slate is refused first, then the tree, then a choice" {
+  shoot = unload_cards()
+  Fs.write_file("shoot/cards/A/.Trashes/IMG_0001.JPG", Fs.files["shoot/cards/A/IMG_0001.JPG"])
+  io.make_folders("tree/old")
+  file_details.make_symlink("old", "tree/12")
+  zed = Choice { covers: :photo("A/IMG_0002.JPG"), who: :character("Zed") }
+  choices = each([zed, ben(:camera("C"))], [ben(:camera("C")), zed])
+
+  before = everything()
+  hidden = "A/.Trashes/IMG_0001.JPG"
+  expect shoot.with_slate(hidden).file(choices) fails InvalidSlate.not_listed(hidden)
+  expect shoot.file(choices) fails io.Error { path: "12", reason: :link, .. }
+  expect everything() == before
+
+  io.remove("tree/12")
+  unlinked = everything()
+  expect shoot.file(choices) fails InvalidChoice {
+    choice: ben(:camera("C")),
+    problem: :no_such_camera,
+  }
+
+  expect everything() == unlinked
+}
+
+test "a missing photo fails the call as a slate, and is refused as a choice" {
+  shoot = unload_cards()
+  gone = "A/GONE.JPG"
+  choice = anna(:photo(gone))
+  expect shoot.with_slate(gone).file() fails io.Error { path: gone, reason: :missing, .. }
+  expect shoot.file([choice]) fails InvalidChoice { choice, problem: :unreadable(gone, :missing) }
+  expect not Fs.is_folder("tree")
+}
+
+test "any other bad path is refused for the same reason as a slate and as a choice" {
+  shoot = unload_cards()
+  file_details.make_symlink("nothing", "shoot/cards/A/LINK.JPG")
+  Fs.write_file("shoot/cards/loose.JPG", Fs.files["shoot/cards/A/IMG_0001.JPG"])
+  Fs.write_file("shoot/cards/notes.txt", "no photo")
+
+  cases: List<(Text, InvalidSlate, ChoiceProblem)> = [
+    ("A/LINK.JPG", :not_listed("A/LINK.JPG"), :not_listed("A/LINK.JPG")),
+    ("loose.JPG", :no_camera("loose.JPG"), :no_camera("loose.JPG")),
+    ("notes.txt", :no_capture_time("notes.txt"), :no_capture_time("notes.txt")),
+  ]
+  (path, refusal, problem) = each(cases)
+  choice = anna(:photo(path))
+  expect shoot.with_slate(path).file() fails InvalidSlate(refusal)
+  expect shoot.file([choice]) fails InvalidChoice { choice, problem }
+  expect not Fs.is_folder("tree")
 }
