@@ -9,6 +9,8 @@ import grants
 import io
 import ./filer/choices as choosing
 import ./filer/clocks
+import ./filer/copies as copying
+import ./filer/copy_names { copy_name, copy_path, timed_name }
 import ./filer/lookups
 import ./filer/names { Name }
 import ./filer/photo_folder
@@ -40,7 +42,7 @@ pub type ChoiceProblem = choosing.ChoiceProblem
 pub type Placement = placement.Placement
 pub type Reason = placement.Reason
 pub type Question = questions.Question
-pub type TreeIsPhotoFolder = photo_folder.TreeIsPhotoFolder
+pub type TreeIsPhotoFolder = trees.TreeIsPhotoFolder
 
 // `photo` is a path in the photo folder, and `filed_as` is its copy's path in the tree.
 pub data Filed { photo: Text, filed_as: Text, placement: Placement }
@@ -174,8 +176,8 @@ pub fn file_photos(
   // A copy is only ever saved under a look that a photo was placed in, with its corrected time.
   claim before grants.Writable.save_new(_, path, _) {
     last placement.place(_, _, _, _, _) returned placed
-      and last trees.copy_name(_, _) returned name
-      and path == trees.copy_path(placed.look, trees.timed_name(placed.corrected, name))
+      and last copy_name(_, _) returned name
+      and path == copy_path(placed.look, timed_name(placed.corrected, name))
   }
 
   // Besides the tree itself, the only folders that are made are those of such a look.
@@ -205,7 +207,7 @@ pub fn file_photos(
     photo_folder.read_clocks returned _
       and photo_folder.list returned _
       and photo_folder.check_slates returned _
-      and photo_folder.check_looks returned _
+      and trees.check_looks returned _
       and photo_folder.check_choices returned _
   }
 
@@ -227,8 +229,8 @@ pub fn file_photos(
   ]
 
   // The tree is only searched and added to while no other call can do so.
-  claim before trees.EarlierCopies.find(_, _) { holds_lock() }
-  claim before trees.LookFolders.name_in(_, _, _, _, _, _) { holds_lock() }
+  claim before copying.EarlierCopies.find(_, _) { holds_lock() }
+  claim before copying.LookFolders.name_in(_, _, _, _, _, _) { holds_lock() }
   claim before grants.Writable.save_new(_, _, _) { holds_lock() }
   claim before grants.Writable.with_open(_, name, _, _) {
     name == trees.lock_file and grants.Writable.with_open never called
@@ -237,7 +239,7 @@ pub fn file_photos(
   cameras = photo_folder.read_clocks(photos, slates)
   listing = photo_folder.list(photos, slates, tree.readable)
   photo_folder.check_slates(slates, listing.entries)
-  photo_folder.check_looks(photos, schedule, tree.readable)
+  trees.check_looks(photos, schedule, tree.readable)
   checked = photo_folder.check_choices(photos, choices, listing.entries, schedule, tree.readable)
 
   tree.make_folders(".")
@@ -249,8 +251,8 @@ pub fn file_photos(
       listing.entries
     }
 
-    earlier = trees.EarlierCopies.find(tree.readable, photos.stat("."))
-    var saved = trees.FiledCopies(), folders = trees.LookFolders()
+    earlier = copying.EarlierCopies.find(tree.readable, photos.stat("."))
+    var saved = copying.FiledCopies(), folders = copying.LookFolders()
     var capture_times = Map<Text, Moment>()
 
     var report = Report { clocks: cameras, filed: [], unmatched: [] }
@@ -295,9 +297,9 @@ fn file_photo(
   schedule: Schedule,
   choices: [choosing.CheckedChoice],
   tree: grants.Writable,
-  earlier: trees.EarlierCopies,
-  edit saved: trees.FiledCopies,
-  edit folders: trees.LookFolders,
+  earlier: copying.EarlierCopies,
+  edit saved: copying.FiledCopies,
+  edit folders: copying.LookFolders,
   edit capture_times: Map<Text, Moment>,  // This photo's is added, even if it's then turned away.
 ) -> Filed {
   claim if succeeds {
@@ -335,7 +337,7 @@ fn file_photo(
 
   // So does its name, by which a later call finds it.
   claim before grants.Writable.save_new(_, _, contents) {
-    last trees.copy_name(path, named) returned _ and path == entry.name and named == contents
+    last copy_name(path, named) returned _ and path == entry.name and named == contents
   }
 
   // A photo is only called filed if its own bytes were saved at that path, or were read from there.
@@ -352,13 +354,13 @@ fn file_photo(
 
   // It's in its look's folder, under its own name or the one that its copy was found to have.
   claim if succeeds {
-    last trees.copy_name(path, _) returned name
-      and last trees.keep_copy(_, look, kept, _) returned _
+    last copy_name(path, _) returned name
+      and last copying.keep_copy(_, look, kept, _) returned _
       and path == entry.name
       and look == result.placement.look
-      and result.filed_as == trees.copy_path(look, kept)
-      and (kept == trees.timed_name(result.placement.corrected, name)
-        or trees.LookFolders.name_in returned kept
+      and result.filed_as == copy_path(look, kept)
+      and (kept == timed_name(result.placement.corrected, name)
+        or copying.LookFolders.name_in returned kept
         or (old saved).path_of(path, name) is some(shared) and kept == Name(names.last_in(shared)))
   }
 
@@ -370,12 +372,11 @@ fn file_photo(
   // A photo gets one copy at most. If it had one, that was under the same look, and has just gone.
   claim grants.Writable.save_new.calls.size <= 1
   claim before grants.Writable.save_new(_, _, _) {
-    last trees.copy_name(_, _) returned name
+    last copy_name(_, _) returned name
       and last placement.place(_, _, _, _, _) returned placed
       and ((earlier.path_of(name) is none and (old saved).path_of(entry.name, name) is none)
-        or any trees.has_copy(_, look, kept) returned true {
-          look == placed.look
-            and grants.Readable.stat(name: trees.copy_path(look, kept)) returned none
+        or any copying.has_copy(_, look, kept) returned true {
+          look == placed.look and grants.Readable.stat(name: copy_path(look, kept)) returned none
         })
   }
 
@@ -391,15 +392,14 @@ fn file_photo(
       or photo_folder.read failed _
       or photo_folder.read returned none
       or placement.place failed _
-      or (last trees.copy_name(_, _) returned name and earlier.path_of(name) is not none)
-      or (last trees.copy_name(_, _) returned name
-        and (old saved).path_of(entry.name, name) is not none)
+      or (last copy_name(_, _) returned name and earlier.path_of(name) is not none)
+      or (last copy_name(_, _) returned name and (old saved).path_of(entry.name, name) is not none)
       or (last placement.place(_, _, _, _, _) returned placed
-        and last trees.LookFolders.name_in returned found
-        and is_taken(trees.copy_path(placed.look, found)))
+        and last copying.LookFolders.name_in returned found
+        and is_taken(copy_path(placed.look, found)))
       or (last placement.place(_, _, _, _, _) returned placed
-        and last trees.timed_name(_, _) returned timed
-        and is_taken(trees.copy_path(placed.look, timed)))
+        and last timed_name(_, _) returned timed
+        and is_taken(copy_path(placed.look, timed)))
   }
 
   // Nor is it called unreadable because the call ran out of time.
@@ -419,7 +419,7 @@ fn file_photo(
 
   photo = found else fail Reason.no_capture_time
   capture_times[entry.name] = photo.captured
-  name = trees.copy_name(entry.name, photo.contents)
+  name = copy_name(entry.name, photo.contents)
   counted = choosing.counted_for(photo.shot(entry.name, name), choices)
   shared = saved.path_of(entry.name, name)
   found_copy = shared else earlier.path_of(name)
@@ -431,15 +431,15 @@ fn file_photo(
   }
 
   // A copy that's already there keeps its name, whatever time that has.
-  timed = trees.timed_name(placed.corrected, name)
+  timed = timed_name(placed.corrected, name)
   kept = shared.map(path => Name(names.last_in(path)))
     else folders.name_in(tree.readable, placed.look, entry.name, name, timed)
-  if found_copy is some(path) and not trees.has_copy(tree.readable, placed.look, kept) {
+  if found_copy is some(path) and not copying.has_copy(tree.readable, placed.look, kept) {
     fail Reason.filed_elsewhere(path)
   }
 
-  filed_as = trees.keep_copy(tree, placed.look, kept, photo.contents)
-    else trees.save_copy(tree, placed.look, timed, photo.contents)
+  filed_as = copying.keep_copy(tree, placed.look, kept, photo.contents)
+    else copying.save_copy(tree, placed.look, timed, photo.contents)
   saved.add(entry.name, name, filed_as)
   Filed { photo: entry.name, filed_as, placement: placed }
 }

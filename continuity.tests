@@ -116,8 +116,8 @@ test "running out of time fails the call, and isn't blamed on a photo" {
   cameras = photo_folder.read_clocks(grants.readable("cards"), shoot.slates)
   tree = grants.writable("tree")
   tree.make_folders(".")
-  earlier = trees.EarlierCopies.find(tree.readable)
-  var saved = trees.FiledCopies(), folders = trees.LookFolders()
+  earlier = copying.EarlierCopies.find(tree.readable)
+  var saved = copying.FiledCopies(), folders = copying.LookFolders()
   cards = grants.readable("cards")
   var times = Map<Text, Moment>()
 

@@ -6,12 +6,13 @@ import ./choices {
   CheckedChoice, Choice, ChoiceProblem, InvalidChoice, Reach, Scope, Shot, in_order,
 }
 import ./clocks { Clocks, InvalidSlate, Slate, camera_of }
+import ./copy_names
 import ./lookups { Walk, is_out_of_time, is_same, route_to }
 import ./names { Name, is_hidden, path_in, path_key }
 import ./photo_file
 import ./placement { Reason }
 import ./schedule { Schedule }
-import ./tree as trees
+import ./tree as trees { TreeIsPhotoFolder }
 
 // A photo is read into memory whole. A TIFF's offsets can't reach past this, and JPEGs and HEICs
 // are far smaller, so a larger file is damaged or is a video.
@@ -21,16 +22,6 @@ pub data Photo { contents: List<u8>, captured: Moment }
 
 pub fn Photo.shot(self, path: Str, copy_name: Name) -> Shot {
   Shot { path, copy_key: path_key(copy_name.text), captured: @captured }
-}
-
-// The two folders overlap, so that originals would be taken for copies, or copies for originals.
-pub data TreeIsPhotoFolder {}
-
-TreeIsPhotoFolder is Shown {
-  fn text(self) -> Text {
-    "the tree can't be the photo folder, have a camera's slate photo in it, "
-      + "or have a look's folder in the photo folder"
-  }
 }
 
 // Something that the report has to account for. It's only read if nothing has ruled it out.
@@ -156,20 +147,6 @@ fn failed_lookup(entries: [Entry], path: Str) -> io.Error? {
   entry = try entries.first_where(entry => "{path}/".starts_with("{entry.name}/"))
   some(:unreadable(reason)) = entry.ruled_out else return none
   io.Error { path: entry.name, reason }
-}
-
-// A copy that was saved among the originals would be taken for one by the next call. One that was
-// saved through a link could be there too, or where the next call wouldn't find it.
-pub fn check_looks(photos: grants.Readable, schedule: Schedule, tree: grants.Readable) {
-  claim if succeeds {
-    every window in schedule.windows { lookups.has_no_link(tree, window.look.folder()) }
-  }
-
-  for window in schedule.windows {
-    route = route_to(tree, window.look.folder())
-    if route.link() is some(path) { fail io.Error { path, reason: :link } }
-    if route.goes_through(photos.stat(".")) { fail TreeIsPhotoFolder {} }
-  }
 }
 
 // Returns none if the file has no capture time.
@@ -330,7 +307,7 @@ fn read_named(
     fail ChoiceProblem.not_listed(path)
   }
 
-  photo.shot(path, trees.copy_name(path, photo.contents))
+  photo.shot(path, copy_names.copy_name(path, photo.contents))
 }
 
 // It goes by the listing, since a disk that ignores case would find the folder by any spelling.

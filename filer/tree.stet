@@ -1,52 +1,34 @@
-// Saves copies of photos in the caller's tree, at SCENE/CHARACTER/LOOK/FILE.
+// Checks and locks the caller's tree, and tells which of the files in it are the package's own.
 
-import codec
 import grants
 import io
-import sha256
-import ./clocks
-import ./lookups
-import ./names { Name }
-import ./placement { Reason }
-import ./schedule { Look }
-import ./time_prefix
+import ./copy_names
+import ./lookups { route_to }
+import ./names
+import ./schedule { Schedule }
 
-const fingerprint_bytes = 6
+// The two folders overlap, so that originals would be taken for copies, or copies for originals.
+pub data TreeIsPhotoFolder {}
 
-// Disks allow no longer name.
-const max_name_bytes = 255
-
-// Copies are found by their names, so changing these would file a photo with a long one again.
-const max_label_bytes = 200
-const max_extension_bytes = 40
-
-// Names the copy of "A/DCIM/IMG_0002.JPG" as in "A_IMG_0002_3f9a1c07b2d4.JPG". Cameras reuse their
-// file names, so it takes a fingerprint of the contents to tell photos apart. A photo is known by
-// this name, which leaves out its time, since mending a slate changes that.
-pub fn copy_name(photo: Str, contents: [u8]) -> Name {
-  (stem, extension) = names.last_in(photo).cut_last('.')
-  label = if clocks.camera_of(photo) is some(camera) { "{camera}_{stem}" } else { "{stem}" }
-  fingerprint = codec.hex(sha256.sha256(contents)[..fingerprint_bytes])
-  ending = extension.map(text => ".{text.first_bytes(max_extension_bytes)}") else ""
-  Name("{label.first_bytes(max_label_bytes)}_{fingerprint}{ending}")
+TreeIsPhotoFolder is Shown {
+  fn text(self) -> Text {
+    "the tree can't be the photo folder, have a camera's slate photo in it, "
+      + "or have a look's folder in the photo folder"
+  }
 }
 
-// The name that a new copy is saved under.
-pub fn timed_name(corrected: Moment, name: Name) -> Name {
-  claim result.text.starts_with(time_prefix.of(corrected))
-  claim result.text.size <= 255
+// A copy that was saved among the originals would be taken for one by the next call. One that was
+// saved through a link could be there too, or where the next call wouldn't find it.
+pub fn check_looks(photos: grants.Readable, schedule: Schedule, tree: grants.Readable) {
+  claim if succeeds {
+    every window in schedule.windows { lookups.has_no_link(tree, window.look.folder()) }
+  }
 
-  Name(after_time(name)).with_prefix(time_prefix.of(corrected))
-}
-
-// Leaves room for a time. The label is short enough that only a long extension is ever cut.
-fn after_time(name: Name) -> Str { name.text.first_bytes(max_name_bytes - time_prefix.size) }
-
-pub fn copy_path(look: Look, name: Name) -> Text {
-  claim names.is_safe_path(result, 4)
-  claim result.bytes == look.folder().bytes + "/" + name.text.bytes
-
-  "{look.folder()}/{name.text}"
+  for window in schedule.windows {
+    route = route_to(tree, window.look.folder())
+    if route.link() is some(path) { fail io.Error { path, reason: :link } }
+    if route.goes_through(photos.stat(".")) { fail TreeIsPhotoFolder {} }
+  }
 }
 
 // This empty file is never removed, or two calls could each lock a file of that name.
@@ -64,198 +46,13 @@ pub inline fn with_lock<T: Owned, E>(tree: grants.Writable, work: fn() -> T fail
 
 // Whether this path in the tree is the lock's, or is placed and named as a copy is.
 pub fn is_own_file(path: Str) -> Bool {
-  if path == lock_file { return true }
-  name = names.last_in(path)
-  stem = name.cut_last('.').0
-  path.count("/") == 3 and (ends_with_fingerprint(name) or ends_with_fingerprint(stem))
+  path == lock_file or (is_at_copy_depth(path) and copy_names.has_fingerprint(names.last_in(path)))
 }
 
 // A copy has a hidden name in its look's folder until it's whole.
-pub fn may_be_draft(path: Str) -> Bool { path.count("/") == 3 and names.is_hidden(path) }
+pub fn may_be_draft(path: Str) -> Bool { is_at_copy_depth(path) and names.is_hidden(path) }
 
-fn ends_with_fingerprint(text: Str) -> Bool {
-  text.cut_last('_').1 is some(digits) and codec.from_hex(digits)?.size == fingerprint_bytes
-}
+// A copy is at SCENE/CHARACTER/LOOK/FILE.
+const folders_above_copy = 3
 
-// Files that are already in the tree. A copy's name says which photo it's of. It may start with
-// any time, or with none if an older version saved it.
-pub type EarlierCopies { path_by_name: Map<Text, Text> }
-
-// Returns all that were there before this run. The photo folder may be inside the tree.
-pub fn EarlierCopies.find(tree: grants.Readable, photo_folder: io.Stat? = none) -> EarlierCopies {
-  // No file that the walk finds is forgotten.
-  claim if succeeds {
-    any lookups.walk(_, _) returned found { result.knows_all(found.entries) }
-  }
-
-  found = lookups.walk(tree, folder => not names.is_hidden(folder))
-  cards = found.path_of(photo_folder)
-  var earlier = EarlierCopies { path_by_name: Map() }
-  for index, entry in found.entries {
-    invariant earlier.knows_all(found.entries[..index])
-
-    if entry.stat.kind == :file { earlier.add(entry.name) }
-  }
-
-  for path, reason in found.failures {
-    if is_own_file(path) {
-      earlier.add(path)
-    } else if not names.is_hidden(path) and names.path_in(cards, path) is none {
-      // It could be a folder of copies, whose photos would then be filed a second time.
-      fail io.Error { path, reason }
-    }
-  }
-
-  earlier
-}
-
-fn EarlierCopies.add(edit self, path: Str) {
-  claim is_known(path, @path_by_name)
-  claim every key, _ in old @path_by_name { @path_by_name.has(key) }
-
-  for key in keys_of_file(path) {
-    if not @path_by_name.has(key) { @path_by_name[key] = path }
-  }
-}
-
-spec fn EarlierCopies.knows_all(self, entries: [io.Entry]) -> Bool {
-  every entry in entries {
-    entry.stat.kind != :file or is_known(entry.name, @path_by_name)
-  }
-}
-
-spec fn is_known(path: Str, path_by_name: Map<Text, Text>) -> Bool {
-  path_by_name.has(key_of(path)) and path_by_name.has(time_prefix.split(key_of(path)).1)
-}
-
-// Returns the path of a copy with this name, if there is one.
-pub fn EarlierCopies.path_of(self, name: Name) -> Text? {
-  @path_by_name.get(try keys_of_copy(name).first_where(key => @path_by_name.has(key)))
-}
-
-fn key_of(path: Str) -> Text { names.path_key(names.last_in(path)) }
-
-// A file is also known by its whole name, since what looks like a time may be its camera's name.
-fn keys_of_file(path: Str) -> List<Text> {
-  key = key_of(path)
-  (prefix, rest) = time_prefix.split(key)
-  if prefix.is_empty() { [key] } else { [rest, key] }
-}
-
-// A copy that has no time wasn't cut to leave room for one.
-fn keys_of_copy(name: Name) -> List<Text> {
-  key = key_of(name.text)
-  if after_time(name) == name.text { [key] } else { [key, key_of(after_time(name))] }
-}
-
-// The copies that one call has filed. Files of one camera whose copies' names would differ only in
-// case are one photo, even where the disk would take a copy of each.
-pub type FiledCopies { path_by_photo: Map<(Text?, Text), Text> = Map() }
-
-pub fn FiledCopies.new() -> FiledCopies { FiledCopies {} }
-
-pub fn FiledCopies.add(edit self, photo: Str, name: Name, path: Str) {
-  @path_by_photo[(clocks.camera_of(photo), key_of(name.text))] = path
-}
-
-pub fn FiledCopies.path_of(self, photo: Str, name: Name) -> Text? {
-  @path_by_photo.get((clocks.camera_of(photo), key_of(name.text)))
-}
-
-// The names in each look's folder, by their keys. A folder is listed at its first photo, and by
-// the look's own path, since the search of the tree may have it in another case.
-pub type LookFolders { listings: Map<Look, Map<Text, List<Text>>> = Map() }
-
-pub fn LookFolders.new() -> LookFolders { LookFolders {} }
-
-// Returns the name to look for this photo's copy under, which is `timed` unless the folder has it
-// with another time, with none, or in another case.
-pub fn LookFolders.name_in(
-  edit self,
-  tree: grants.Readable,
-  look: Look,
-  photo: Str,
-  name: Name,
-  timed: Name,
-) -> Name {
-  listing = @listings.get_or_insert_by(look, () => list_by_key(tree, look))
-  alike = keys_of_copy(name).flat_map(key => listing.get(key) else [])
-  first = alike.first() else return timed
-  if alike.has(timed.text) { return timed }
-  if alike.has(name.text) { return name }
-  if alike.first_where(found => is_from_camera_of(photo, found)) is some(own) { return Name(own) }
-
-  // Its camera is spelled another way, and only the disk knows whether that's the same name.
-  Name("{time_prefix.split(first).0}{name.text}".first_bytes(max_name_bytes))
-}
-
-fn list_by_key(tree: grants.Readable, look: Look) -> Map<Text, List<Text>> {
-  found = tree.list_names(look.folder()) catch io.Error { reason: :missing | :not_folder, .. } {
-    return Map()
-  }
-
-  var listing = Map<Text, List<Text>>()
-  for name in found {
-    for key in keys_of_file(name) { listing.get_or_insert(key, []).push(name) }
-  }
-
-  listing
-}
-
-fn is_from_camera_of(photo: Str, copy_name: Str) -> Bool {
-  camera = clocks.camera_of(photo) else return false
-  start = Name("{camera}_".first_bytes(max_label_bytes)).text
-  copy_name.starts_with(start) or time_prefix.split(copy_name).1.starts_with(start)
-}
-
-// This asks the disk, since only that knows whether 12/ANNA and 12/Anna are the same folder.
-pub fn has_copy(tree: grants.Readable, look: Look, name: Name) -> Bool {
-  look_up(tree, look, name)?.kind == :file
-}
-
-// Returns what has this name in the look's folder. If that can't be looked up, the path is taken.
-fn look_up(tree: grants.Readable, look: Look, name: Name) -> io.Stat? {
-  path = copy_path(look, name)
-  tree.stat(path) catch e {
-    if lookups.is_out_of_time(e) { fail e }
-
-    // Unless the folder has such a name, it's the folder or the disk that's at fault.
-    if not list_by_key(tree, look).has(key_of(path)) { fail e }
-    fail Reason.path_taken(path)
-  }
-}
-
-// Saves a whole copy or none, and returns its path in the tree. It never replaces anything.
-pub fn save_copy(tree: grants.Writable, look: Look, name: Name, contents: [u8]) -> Text {
-  path = copy_path(look, name)
-  tree.make_folders(look.folder())
-  if keep_copy(tree, look, name, contents) is none { tree.save_new(path, contents) }
-  path
-}
-
-// Returns the path of the exact copy that has this name, or none if nothing has it.
-pub fn keep_copy(tree: grants.Writable, look: Look, name: Name, contents: [u8]) -> Text? {
-  claim before grants.Readable.read(_, _, max_bytes) { max_bytes == contents.size }
-
-  path = copy_path(look, name)
-  found = try look_up(tree.readable, look, name)
-  if found.kind != :file or not holds(tree.readable, path, contents) {
-    fail Reason.path_taken(path)
-  }
-
-  // Whoever saved it may not have made it durable, or its folders.
-  tree.make_folders(look.folder())
-  tree.sync_parent(path)
-  path
-}
-
-// A copy's name isn't enough to go by, since it may have been cut short or written over. So a file
-// that can't be read doesn't count either.
-fn holds(tree: grants.Readable, path: Str, contents: [u8]) -> Bool {
-  found = tree.read(path, max_bytes: contents.size) catch e {
-    if lookups.is_out_of_time(e) { fail e }
-    return false
-  }
-
-  found == contents
-}
+fn is_at_copy_depth(path: Str) -> Bool { path.count("/") == folders_above_copy }
