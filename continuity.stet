@@ -9,10 +9,10 @@ import grants
 import io
 import ./filer/choices as choosing
 import ./filer/clocks
-import ./filer/copies as copying
+import ./filer/copies as copying { Copies }
 import ./filer/copy_names { copy_name, copy_path, timed_name }
 import ./filer/lookups
-import ./filer/names { Name }
+import ./filer/names
 import ./filer/photo_folder
 import ./filer/placement
 import ./filer/questions
@@ -165,7 +165,7 @@ pub fn file_photos(
 
   claim if succeeds {
     every item in result.unmatched {
-      any file_photo(_, entry, _, _, _, _, _, _, _, _) failed Reason(reason) {
+      any file_photo(_, entry, _, _, _, _, _, _) failed Reason(reason) {
         item.photo == entry.name and item.reason == reason
       }
     }
@@ -229,8 +229,8 @@ pub fn file_photos(
   ]
 
   // The tree is only searched and added to while no other call can do so.
-  claim before copying.EarlierCopies.find(_, _) { holds_lock() }
-  claim before copying.LookFolders.name_in(_, _, _, _, _, _) { holds_lock() }
+  claim before Copies.find(_, _) { holds_lock() }
+  claim before Copies.keep_or_save(_, _, _, _, _, _) { holds_lock() }
   claim before grants.Writable.save_new(_, _, _) { holds_lock() }
   claim before grants.Writable.with_open(_, name, _, _) {
     name == trees.lock_file and grants.Writable.with_open never called
@@ -251,8 +251,7 @@ pub fn file_photos(
       listing.entries
     }
 
-    earlier = copying.EarlierCopies.find(tree.readable, photos.stat("."))
-    var saved = copying.FiledCopies(), folders = copying.LookFolders()
+    var copies = Copies.find(tree.readable, photos.stat("."))
     var capture_times = Map<Text, Moment>()
 
     var report = Report { clocks: cameras, filed: [], unmatched: [] }
@@ -268,9 +267,7 @@ pub fn file_photos(
         schedule,
         checked,
         tree,
-        earlier,
-        edit saved,
-        edit folders,
+        edit copies,
         edit capture_times,
       ) catch Reason(reason) {
         report.unmatched.push(Unmatched { photo: entry.name, reason })
@@ -297,9 +294,7 @@ fn file_photo(
   schedule: Schedule,
   choices: [choosing.CheckedChoice],
   tree: grants.Writable,
-  earlier: copying.EarlierCopies,
-  edit saved: copying.FiledCopies,
-  edit folders: copying.LookFolders,
+  edit copies: Copies,
   edit capture_times: Map<Text, Moment>,  // This photo's is added, even if it's then turned away.
 ) -> Filed {
   claim if succeeds {
@@ -355,13 +350,11 @@ fn file_photo(
   // It's in its look's folder, under its own name or the one that its copy was found to have.
   claim if succeeds {
     last copy_name(path, _) returned name
-      and last copying.keep_copy(_, look, kept, _) returned _
+      and last Copies.expected_name(_, _, _, _, _, _) returned expected
       and path == entry.name
-      and look == result.placement.look
-      and result.filed_as == copy_path(look, kept)
-      and (kept == timed_name(result.placement.corrected, name)
-        or copying.LookFolders.name_in returned kept
-        or (old saved).path_of(path, name) is some(shared) and kept == Name(names.last_in(shared)))
+      and (result.filed_as == copy_path(result.placement.look, expected)
+        or result.filed_as
+          == copy_path(result.placement.look, timed_name(result.placement.corrected, name)))
   }
 
   claim if fails Reason(_) { grants.Writable.save_new never returned _ }
@@ -369,15 +362,10 @@ fn file_photo(
     last placement.place(_, _, _, _, _) returned placed and result.placement == placed
   }
 
-  // A photo gets one copy at most. If it had one, that was under the same look, and has just gone.
+  // A photo gets one copy at most, and none if it had one.
   claim grants.Writable.save_new.calls.size <= 1
   claim before grants.Writable.save_new(_, _, _) {
-    last copy_name(_, _) returned name
-      and last placement.place(_, _, _, _, _) returned placed
-      and ((earlier.path_of(name) is none and (old saved).path_of(entry.name, name) is none)
-        or any copying.has_copy(_, look, kept) returned true {
-          look == placed.look and grants.Readable.stat(name: copy_path(look, kept)) returned none
-        })
+    last copy_name(_, _) returned name and (old copies).path_of(entry.name, name) is none
   }
 
   // Saving writes the whole photo before it tries the name, so it's only done where there's
@@ -392,10 +380,9 @@ fn file_photo(
       or photo_folder.read failed _
       or photo_folder.read returned none
       or placement.place failed _
-      or (last copy_name(_, _) returned name and earlier.path_of(name) is not none)
-      or (last copy_name(_, _) returned name and (old saved).path_of(entry.name, name) is not none)
+      or (last copy_name(_, _) returned name and (old copies).path_of(entry.name, name) is not none)
       or (last placement.place(_, _, _, _, _) returned placed
-        and last copying.LookFolders.name_in returned found
+        and last Copies.expected_name(_, _, _, _, _, _) returned found
         and is_taken(copy_path(placed.look, found)))
       or (last placement.place(_, _, _, _, _) returned placed
         and last timed_name(_, _) returned timed
@@ -421,25 +408,13 @@ fn file_photo(
   capture_times[entry.name] = photo.captured
   name = copy_name(entry.name, photo.contents)
   counted = choosing.counted_for(photo.shot(entry.name, name), choices)
-  shared = saved.path_of(entry.name, name)
-  found_copy = shared else earlier.path_of(name)
 
   // An earlier copy that this call disagrees with may be misfiled, or may be from another day's
   // schedule. So it's reported, and left where it is.
   placed = placement.place(entry.name, photo.captured, cameras, schedule, counted) catch reason {
-    fail if found_copy is some(path) { Reason.filed_elsewhere(path) } else { reason }
+    fail copies.path_of(entry.name, name).map(path => Reason.filed_elsewhere(path)) else reason
   }
 
-  // A copy that's already there keeps its name, whatever time that has.
-  timed = timed_name(placed.corrected, name)
-  kept = shared.map(path => Name(names.last_in(path)))
-    else folders.name_in(tree.readable, placed.look, entry.name, name, timed)
-  if found_copy is some(path) and not copying.has_copy(tree.readable, placed.look, kept) {
-    fail Reason.filed_elsewhere(path)
-  }
-
-  filed_as = copying.keep_copy(tree, placed.look, kept, photo.contents)
-    else copying.save_copy(tree, placed.look, timed, photo.contents)
-  saved.add(entry.name, name, filed_as)
+  filed_as = copies.keep_or_save(tree, entry.name, name, photo.contents, placed)
   Filed { photo: entry.name, filed_as, placement: placed }
 }

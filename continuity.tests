@@ -116,24 +116,12 @@ test "running out of time fails the call, and isn't blamed on a photo" {
   cameras = photo_folder.read_clocks(grants.readable("cards"), shoot.slates)
   tree = grants.writable("tree")
   tree.make_folders(".")
-  earlier = copying.EarlierCopies.find(tree.readable)
-  var saved = copying.FiledCopies(), folders = copying.LookFolders()
+  var copies = Copies.find(tree.readable, none)
   cards = grants.readable("cards")
   var times = Map<Text, Moment>()
 
   expect tasks.limit_waits(0s, () => {
-    file_photo(
-      cards,
-      entry,
-      cameras,
-      Schedule(morning_windows),
-      [],
-      tree,
-      earlier,
-      edit saved,
-      edit folders,
-      edit times,
-    )
+    file_photo(cards, entry, cameras, Schedule(morning_windows), [], tree, edit copies, edit times)
   }) fails io.Error { reason: :canceled, .. }
 }
 

@@ -1,30 +1,44 @@
-// Finds the copy that a photo has in the tree, or saves one.
+// Finds the copy that a photo has in the tree, or saves one. A photo is given by its path in the
+// photo folder and by its `copy_name`.
 
 import grants
 import io
-import ./clocks
-import ./copy_names { copy_path, key_of, keys_of_copy, keys_of_file }
+import ./clocks { camera_of }
+import ./copy_names { copy_path, key_of, keys_of_copy, keys_of_file, timed_name }
 import ./lookups
 import ./names { Name }
-import ./placement { Reason }
+import ./placement { Placement, Reason }
 import ./schedule { Look }
 import ./time_prefix
 import ./tree as trees
 
-// Files that are already in the tree. A copy's name says which photo it's of. It may start with
-// any time, or with none if an older version saved it.
-pub type EarlierCopies { path_by_name: Map<Text, Text> }
+// What one call knows of the tree. It's only true while that call holds the lock.
+pub type Copies {
+  // Whether a photo already had a copy, in any folder.
+  earlier: Index,
 
-// Returns all that were there before this run. The photo folder may be inside the tree.
-pub fn EarlierCopies.find(tree: grants.Readable, photo_folder: io.Stat? = none) -> EarlierCopies {
+  // What that copy is called in a look's folder. Each is listed at its first photo, and by the
+  // look's own path, since `earlier` may have the folder in another case.
+  look_folders: Map<Look, Index> = Map(),
+
+  // Where this call has filed a photo, so that its identical files share that copy.
+  filed: Map<(Text?, Text), Text> = Map(),
+}
+
+// Files of one camera whose copies' names would differ only in case are one photo, even where the
+// disk would take a copy of each.
+fn identity(photo: Str, name: Name) -> (Text?, Text) { (camera_of(photo), key_of(name.text)) }
+
+// Searches the whole tree, apart from its hidden folders. The photo folder may be inside it.
+pub fn Copies.find(tree: grants.Readable, photo_folder: io.Stat?) -> Copies {
   // No file that the walk finds is forgotten.
   claim if succeeds {
-    any lookups.walk(_, _) returned found { result.knows_all(found.entries) }
+    any lookups.walk(_, _) returned found { result.earlier.knows_all(found.entries) }
   }
 
   found = lookups.walk(tree, folder => not names.is_hidden(folder))
   cards = found.path_of(photo_folder)
-  var earlier = EarlierCopies { path_by_name: Map() }
+  var earlier = Index {}
   for index, entry in found.entries {
     invariant earlier.knows_all(found.entries[..index])
 
@@ -40,56 +54,50 @@ pub fn EarlierCopies.find(tree: grants.Readable, photo_folder: io.Stat? = none) 
     }
   }
 
-  earlier
+  Copies { earlier }
 }
 
-fn EarlierCopies.add(edit self, path: Str) {
-  claim is_known(path, @path_by_name)
-  claim every key, _ in old @path_by_name { @path_by_name.has(key) }
+// Returns the path of a copy of this photo, in whichever folder, if it has one.
+pub fn Copies.path_of(self, photo: Str, name: Name) -> Text? {
+  claim (result is none)
+    == (not @filed.has(identity(photo, name)) and @earlier.files_named(name).is_empty())
 
-  for key in keys_of_file(path) {
-    if not @path_by_name.has(key) { @path_by_name[key] = path }
+  @filed.get(identity(photo, name)) else @earlier.files_named(name).first()
+}
+
+// Returns the path of this photo's copy in its look's folder, and saves one if it has none. It
+// fails with a `Reason` if the copy is in another folder, or something else has its path.
+pub fn Copies.keep_or_save(
+  edit self,
+  tree: grants.Writable,
+  photo: Str,
+  name: Name,
+  contents: [u8],
+  placed: Placement,
+) -> Text {
+  look = placed.look
+  timed = timed_name(placed.corrected, name)
+  expected = @expected_name(tree.readable, look, photo, name, timed)
+  at_expected = look_up(tree.readable, look, expected)
+  if at_expected?.stat.kind != :file and @path_of(photo, name) is some(elsewhere) {
+    fail Reason.filed_elsewhere(elsewhere)
   }
-}
 
-spec fn EarlierCopies.knows_all(self, entries: [io.Entry]) -> Bool {
-  every entry in entries {
-    entry.stat.kind != :file or is_known(entry.name, @path_by_name)
+  // If nothing has that name, a new copy gets `timed`, which may be another and has to be free too.
+  found = at_expected else look_up(tree.readable, look, timed)
+  path = if found is some(file) {
+    keep(tree, look, file, contents)
+  } else {
+    save(tree, look, timed, contents)
   }
+
+  @filed[identity(photo, name)] = path
+  path
 }
 
-spec fn is_known(path: Str, path_by_name: Map<Text, Text>) -> Bool {
-  path_by_name.has(key_of(path)) and path_by_name.has(time_prefix.split(key_of(path)).1)
-}
-
-// Returns the path of a copy with this name, if there is one.
-pub fn EarlierCopies.path_of(self, name: Name) -> Text? {
-  @path_by_name.get(try keys_of_copy(name).first_where(key => @path_by_name.has(key)))
-}
-
-// The copies that one call has filed. Files of one camera whose copies' names would differ only in
-// case are one photo, even where the disk would take a copy of each.
-pub type FiledCopies { path_by_photo: Map<(Text?, Text), Text> = Map() }
-
-pub fn FiledCopies.new() -> FiledCopies { FiledCopies {} }
-
-pub fn FiledCopies.add(edit self, photo: Str, name: Name, path: Str) {
-  @path_by_photo[(clocks.camera_of(photo), key_of(name.text))] = path
-}
-
-pub fn FiledCopies.path_of(self, photo: Str, name: Name) -> Text? {
-  @path_by_photo.get((clocks.camera_of(photo), key_of(name.text)))
-}
-
-// The names in each look's folder, by their keys. A folder is listed at its first photo, and by
-// the look's own path, since the search of the tree may have it in another case.
-pub type LookFolders { listings: Map<Look, Map<Text, List<Text>>> = Map() }
-
-pub fn LookFolders.new() -> LookFolders { LookFolders {} }
-
-// Returns the name to look for this photo's copy under, which is `timed` unless the folder has it
-// with another time, with none, or in another case.
-pub fn LookFolders.name_in(
+// Returns the name to look for this photo's copy under. That's `timed`, unless its look's folder
+// has it with another time, with none, or in another case, since a copy keeps its name.
+fn Copies.expected_name(
   edit self,
   tree: grants.Readable,
   look: Look,
@@ -97,8 +105,12 @@ pub fn LookFolders.name_in(
   name: Name,
   timed: Name,
 ) -> Name {
-  listing = @listings.get_or_insert_by(look, () => list_by_key(tree, look))
-  alike = keys_of_copy(name).flat_map(key => listing.get(key) else [])
+  claim if succeeds and (old @filed).get(identity(photo, name)) is some(shared) {
+    result == Name(names.last_in(shared))
+  }
+
+  if @filed.get(identity(photo, name)) is some(path) { return Name(names.last_in(path)) }
+  alike = @look_folders.get_or_insert_by(look, () => list_folder(tree, look)).files_named(name)
   first = alike.first() else return timed
   if alike.has(timed.text) { return timed }
   if alike.has(name.text) { return name }
@@ -110,58 +122,33 @@ pub fn LookFolders.name_in(
   copy_names.with_time_of(first, name)
 }
 
-fn list_by_key(tree: grants.Readable, look: Look) -> Map<Text, List<Text>> {
-  found = tree.list_names(look.folder()) catch io.Error { reason: :missing | :not_folder, .. } {
-    return Map()
-  }
-
-  var listing = Map<Text, List<Text>>()
-  for name in found {
-    for key in keys_of_file(name) { listing.get_or_insert(key, []).push(name) }
-  }
-
-  listing
-}
-
-// This asks the disk, since only that knows whether 12/ANNA and 12/Anna are the same folder.
-pub fn has_copy(tree: grants.Readable, look: Look, name: Name) -> Bool {
-  look_up(tree, look, name)?.kind == :file
-}
-
 // Returns what has this name in the look's folder. If that can't be looked up, the path is taken.
-fn look_up(tree: grants.Readable, look: Look, name: Name) -> io.Stat? {
+// This asks the disk, since only that knows whether 12/ANNA and 12/Anna are the same folder.
+fn look_up(tree: grants.Readable, look: Look, name: Name) -> io.Entry? {
   path = copy_path(look, name)
-  tree.stat(path) catch e {
+  stat = tree.stat(path) catch e {
     if lookups.is_out_of_time(e) { fail e }
 
     // Unless the folder has such a name, it's the folder or the disk that's at fault.
-    if not list_by_key(tree, look).has(key_of(path)) { fail e }
+    if not list_folder(tree, look).first_by_key.has(key_of(path)) { fail e }
     fail Reason.path_taken(path)
   }
+
+  io.Entry { name: path, stat: try stat }
 }
 
-// Saves a whole copy or none, and returns its path in the tree. It never replaces anything.
-pub fn save_copy(tree: grants.Writable, look: Look, name: Name, contents: [u8]) -> Text {
-  path = copy_path(look, name)
-  tree.make_folders(look.folder())
-  if keep_copy(tree, look, name, contents) is none { tree.save_new(path, contents) }
-  path
-}
-
-// Returns the path of the exact copy that has this name, or none if nothing has it.
-pub fn keep_copy(tree: grants.Writable, look: Look, name: Name, contents: [u8]) -> Text? {
+// Returns the path of what was found, if it's an exact copy. Otherwise that path is taken.
+fn keep(tree: grants.Writable, look: Look, found: io.Entry, contents: [u8]) -> Text {
   claim before grants.Readable.read(_, _, max_bytes) { max_bytes == contents.size }
 
-  path = copy_path(look, name)
-  found = try look_up(tree.readable, look, name)
-  if found.kind != :file or not holds(tree.readable, path, contents) {
-    fail Reason.path_taken(path)
+  if found.stat.kind != :file or not holds(tree.readable, found.name, contents) {
+    fail Reason.path_taken(found.name)
   }
 
   // Whoever saved it may not have made it durable, or its folders.
   tree.make_folders(look.folder())
-  tree.sync_parent(path)
-  path
+  tree.sync_parent(found.name)
+  found.name
 }
 
 // A copy's name isn't enough to go by, since it may have been cut short or written over. So a file
@@ -173,4 +160,61 @@ fn holds(tree: grants.Readable, path: Str, contents: [u8]) -> Bool {
   }
 
   found == contents
+}
+
+// Saves a whole copy or none, and returns its path. It never replaces anything.
+fn save(tree: grants.Writable, look: Look, name: Name, contents: [u8]) -> Text {
+  path = copy_path(look, name)
+  tree.make_folders(look.folder())
+  tree.save_new(path, contents)
+  path
+}
+
+// Files, by the photos that their names say they're copies of. A copy's name may start with any
+// time, or with none if an older version saved it.
+type Index {
+  first_by_key: Map<Text, Text> = Map(),
+
+  // Few keys have a second file, and a list for every key made a large tree 6% slower to search.
+  others_by_key: Map<Text, List<Text>> = Map(),
+}
+
+fn Index.add(edit self, path: Str) {
+  claim @knows(path)
+  claim every key, _ in old @first_by_key { @first_by_key.has(key) }
+
+  for key in keys_of_file(path) {
+    if @first_by_key.has(key) {
+      @others_by_key.get_or_insert(key, []).push(path)
+    } else {
+      @first_by_key[key] = path
+    }
+  }
+}
+
+// Returns those that are named as this copy is, in the order that they were added.
+fn Index.files_named(self, name: Name) -> List<Text> {
+  keys_of_copy(name).flat_map(key => {
+    first = @first_by_key.get(key) else return []
+    [first].list() + (@others_by_key.get(key) else [])
+  })
+}
+
+// It has every name in the look's folder, even one that isn't a file's.
+fn list_folder(tree: grants.Readable, look: Look) -> Index {
+  found = tree.list_names(look.folder()) catch io.Error { reason: :missing | :not_folder, .. } {
+    return Index {}
+  }
+
+  var index = Index {}
+  for name in found { index.add(name) }
+  index
+}
+
+spec fn Index.knows(self, path: Str) -> Bool {
+  @first_by_key.has(key_of(path)) and @first_by_key.has(time_prefix.split(key_of(path)).1)
+}
+
+spec fn Index.knows_all(self, entries: [io.Entry]) -> Bool {
+  every entry in entries { entry.stat.kind != :file or @knows(entry.name) }
 }
