@@ -238,19 +238,13 @@ pub fn file_photos(
 
   cameras = photo_folder.read_clocks(photos, slates)
   listing = photo_folder.list(photos, slates, tree.readable)
-  photo_folder.check_slates(slates, listing.entries)
+  photo_folder.check_slates(slates, listing)
   trees.check_looks(photos, schedule, tree.readable)
-  checked = photo_folder.check_choices(photos, choices, listing.entries, schedule, tree.readable)
+  checked = photo_folder.check_choices(photos, choices, listing, schedule, tree.readable)
 
   tree.make_folders(".")
   trees.with_lock(tree, () => {
-    // No other call can be saving now, so a second listing shows just what's there to stay.
-    entries = if listing.may_have_draft() {
-      photo_folder.list(photos, slates, tree.readable).entries
-    } else {
-      listing.entries
-    }
-
+    entries = listing.without_drafts(photos, slates, tree.readable).entries
     var copies = Copies.find(tree.readable, photos.stat("."))
     var capture_times = Map<Text, Moment>()
 
@@ -400,7 +394,7 @@ fn file_photo(
   if entry.ruled_out is some(reason) { fail reason }
   found = photo_folder.read(photos, entry.name) catch e {
     // One damaged file shouldn't hold up the rest.
-    if lookups.is_out_of_time(e) { fail e }
+    if lookups.is_canceled_or_busy(e) { fail e }
     fail Reason.unreadable(e.reason)
   }
 

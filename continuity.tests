@@ -129,14 +129,10 @@ test "running out of time isn't blamed on a choice" {
   _ = shoot_morning()
   cards = grants.readable("cards")
   choice = Choice { covers: :photo("A/1.JPG"), who: :look(dry) }
+  tree = grants.readable("tree")
+  listing = photo_folder.list(cards, [], tree)
   expect tasks.limit_waits(0s, () => {
-    photo_folder.check_choices(
-      cards,
-      [choice],
-      [],
-      Schedule(morning_windows),
-      grants.readable("tree"),
-    )
+    photo_folder.check_choices(cards, [choice], listing, Schedule(morning_windows), tree)
   }) fails io.Error { reason: :canceled, .. }
 }
 

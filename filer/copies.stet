@@ -45,12 +45,13 @@ pub fn Copies.find(tree: grants.Readable, photo_folder: io.Stat?) -> Copies {
     if entry.stat.kind == :file { earlier.add(entry.name) }
   }
 
-  for path, reason in found.failures {
+  for failure in found.failures {
+    path = failure.path
     if trees.is_own_file(path) {
       earlier.add(path)
     } else if not names.is_hidden(path) and names.path_in(cards, path) is none {
       // It could be a folder of copies, whose photos would then be filed a second time.
-      fail io.Error { path, reason }
+      fail failure
     }
   }
 
@@ -127,7 +128,7 @@ fn Copies.expected_name(
 fn look_up(tree: grants.Readable, look: Look, name: Name) -> io.Entry? {
   path = copy_path(look, name)
   stat = tree.stat(path) catch e {
-    if lookups.is_out_of_time(e) { fail e }
+    if lookups.is_canceled_or_busy(e) { fail e }
 
     // Unless the folder has such a name, it's the folder or the disk that's at fault.
     if not list_folder(tree, look).first_by_key.has(key_of(path)) { fail e }
@@ -155,7 +156,7 @@ fn keep(tree: grants.Writable, look: Look, found: io.Entry, contents: [u8]) -> T
 // that can't be read doesn't count either.
 fn holds(tree: grants.Readable, path: Str, contents: [u8]) -> Bool {
   found = tree.read(path, max_bytes: contents.size) catch e {
-    if lookups.is_out_of_time(e) { fail e }
+    if lookups.is_canceled_or_busy(e) { fail e }
     return false
   }
 

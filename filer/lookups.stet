@@ -2,21 +2,39 @@
 
 import grants
 import io
-import system
 
-// Running out of time says nothing about the file, so it mustn't be reported as that file's fault.
-pub fn is_out_of_time(error: io.Error) -> Bool { error.reason is :canceled | :busy }
+// The call was canceled or ran out of time, or something else is using the file. None of those
+// means that the file is damaged, so they mustn't be reported as its fault.
+pub fn is_canceled_or_busy(error: io.Error) -> Bool { error.reason is :canceled | :busy }
 
 pub fn is_same(first: io.Stat?, second: io.Stat?) -> Bool {
   first is some(a) and second is some(b) and a.is_same_file(b)
 }
 
-// What a walk found, sorted by path, and why it couldn't look up each of the other paths.
-pub data Walk { entries: List<io.Entry>, failures: Map<Text, system.FsError> = Map() }
+// What a walk found, sorted by path, and an error for each name that it couldn't look up.
+pub data Walk { entries: List<io.Entry>, failures: List<io.Error> = [] }
 
 // Returns none unless the walk came across this file or folder.
 pub fn Walk.path_of(self, stat: io.Stat?) -> Text? {
   (try @entries.first_where(entry => is_same(entry.stat, stat))).name
+}
+
+// Returns a failure for each of these paths that the walk didn't find. If it saw none, the lookup
+// said that the name was missing, which a walk passes over.
+pub fn Walk.failures_among(self, paths: [Text]) -> List<io.Error> {
+  claim every path: Text {
+    result.count(failure => failure.path == path)
+      == if @entries.any(entry => entry.name == path) {
+        0
+      } else {
+        paths.count(other => other == path)
+      }
+  }
+
+  found = Set.of(@entries.map(entry => entry.name))
+  reasons = Map.of(@failures, failure => (failure.path, failure.reason))
+  lost = paths.filter(path => not found.has(path))
+  lost.map(path => io.Error { path, reason: reasons.get(path) else :missing })
 }
 
 // Like `Readable.walk`, but it goes on past a name that can't be looked up. That takes a second
@@ -33,7 +51,7 @@ pub fn walk(top: grants.Readable, enter: fn(Str) -> Bool fails io.Error) -> Walk
     has_enter_failed = true
     fail e
   }) catch e {
-    if has_enter_failed or is_out_of_time(e) { fail e }
+    if has_enter_failed or is_canceled_or_busy(e) { fail e }
     return walk_past_damage(top, enter)
   }
 
@@ -47,8 +65,8 @@ fn walk_past_damage(top: grants.Readable, enter: fn(Str) -> Bool fails io.Error)
     for name in top.list_names(folder) {
       path = if folder == "." { name } else { "{folder}/{name}" }
       looked_up = top.stat(path) catch e {
-        if is_out_of_time(e) { fail e }
-        found.failures[path] = e.reason
+        if is_canceled_or_busy(e) { fail e }
+        found.failures.push(io.Error { path, reason: e.reason })
         continue
       }
 

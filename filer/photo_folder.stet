@@ -7,7 +7,7 @@ import ./choices {
 }
 import ./clocks { Clocks, InvalidSlate, Slate, camera_of }
 import ./copy_names
-import ./lookups { Walk, is_out_of_time, is_same, route_to }
+import ./lookups { Walk, is_canceled_or_busy, is_same, route_to }
 import ./names { Name, is_hidden, path_in, path_key }
 import ./photo_file
 import ./placement { Reason }
@@ -35,49 +35,101 @@ pub fn Entry.is_photo_of(self, slate: Slate) -> Bool {
     and path_key(@name) == path_key(slate.photo)
 }
 
-// `inner_tree` is the tree's path, if it's inside the photo folder.
-pub data Listing { entries: List<Entry>, inner_tree: Text? }
-
-// Whether it may have caught a copy that another call was still saving.
-pub fn Listing.may_have_draft(self) -> Bool {
-  @entries.any(entry => path_in(@inner_tree, entry.name) is some(rest) and trees.may_be_draft(rest))
+pub data Listing {
+  entries: List<Entry>,      // Sorted by path.
+  failures: List<io.Error>,  // Why each entry that couldn't be looked up wasn't, in the same order.
+  inner_tree: Text?,         // The tree's path, if it's inside the photo folder.
 }
 
-// Lists by path all but the folders that it went into. The tree may be inside the photo folder, and
-// then the copies in it are left out too.
+// Lists all but the folders that it went into. If the tree is inside the photo folder, the
+// package's own files there are left out too.
 pub fn list(photos: grants.Readable, slates: [Slate], tree: grants.Readable) -> Listing {
   // It's what was found and what was lost, with nothing added, dropped or listed twice.
   claim if succeeds {
-    any lookups.walk(_, _) returned found {
+    any search(_, _) returned found {
       any entries_for(sifted, _) returned kept {
-        any lost_entries(_, searched, _) returned lost {
-          sifted == found.entries and searched == found and every entry: Entry {
-            result.entries.count(other => other == entry)
-              == kept.count(other => other == entry) + lost.count(other => other == entry)
-          }
+        sifted == found.entries and every entry: Entry {
+          result.entries.count(other => other == entry)
+            == kept.count(other => other == entry)
+              + result.failures.count(failure => lost_entry(failure) == entry)
         }
       }
     }
   }
 
-  if is_same(photos.stat("."), tree.stat(".")) { fail TreeIsPhotoFolder {} }
+  // Of the names that were lost, only the package's own are left out.
+  claim if succeeds {
+    any search(_, _) returned found {
+      every path: Text {
+        result.failures.count(failure => failure.path == path)
+          == if is_own(path, result.inner_tree) {
+            0
+          } else {
+            found.failures.count(failure => failure.path == path)
+          }
+      }
+    }
+  }
 
-  // Each folder's names are read just ahead of the walk, so a file that arrives isn't thought lost.
-  var named = Set.of(photos.list_names("."))
+  if is_same(photos.stat("."), tree.stat(".")) { fail TreeIsPhotoFolder {} }
+  found = search(photos, tree)
+
+  // The tree is only looked up after a folder that may be it, since another call may have made it.
+  inner_tree = found.path_of(tree.stat("."))
+  if slates.any(slate => path_in(inner_tree, slate.photo) is not none) { fail TreeIsPhotoFolder {} }
+  failures = found.failures.filter(failure => not is_own(failure.path, inner_tree))
+  entries = entries_for(found.entries, inner_tree) + failures.map(lost_entry)
+  Listing {
+    entries: entries.sorted_by(entry => entry.name[..]),
+    failures: failures.sorted_by(failure => failure.path[..]),
+    inner_tree,
+  }
+}
+
+// The listing is made before the tree is locked, so that a refused call writes nothing. If it may
+// have caught a copy that another call was still saving, this lists again. Call it under the lock.
+pub fn Listing.without_drafts(
+  take self,
+  photos: grants.Readable,
+  slates: [Slate],
+  tree: grants.Readable,
+) -> Listing {
+  claim if succeeds { result == self or list returned result }
+
+  may_have_draft = @entries.any(entry => {
+    path_in(@inner_tree, entry.name) is some(rest) and trees.may_be_draft(rest)
+  })
+
+  if may_have_draft { list(photos, slates, tree) } else { self }
+}
+
+// Returns why this path, or a folder above it, couldn't be looked up, if it couldn't.
+pub fn Listing.failure_at(self, path: Str) -> io.Error? {
+  @failures.first_where(failure => "{path}/".starts_with("{failure.path}/"))
+}
+
+// Walks the cards. Each name that a folder lists ends up either as an entry or as a failure.
+fn search(photos: grants.Readable, tree: grants.Readable) -> Walk {
+  claim if succeeds {
+    any lookups.walk(_, _) returned found {
+      result.entries == found.entries and Walk.failures_among(found, _) returned result.failures
+    }
+  }
+
+  // A damaged card can list a name and then say that it's missing, and only that list shows it.
+  // It's read just ahead of the walk, so that a file that arrives meanwhile isn't thought lost.
+  var listed = Set.of(photos.list_names("."))
   found = lookups.walk(photos, folder => {
     // It goes into every folder, however deep, unless that's hidden.
     claim if succeeds and not result { is_hidden(folder) }
 
     if is_hidden(folder) and not is_same(photos.stat(folder), tree.stat(".")) { return false }
-    named.extend(photos.list_names(folder).map(name => "{folder}/{name}"))
+    listed.extend(photos.list_names(folder).map(name => "{folder}/{name}"))
     true
   })
 
-  // The tree is only looked up after a folder that may be it, since another call may have made it.
-  inner_tree = found.path_of(tree.stat("."))
-  if slates.any(slate => path_in(inner_tree, slate.photo) is not none) { fail TreeIsPhotoFolder {} }
-  entries = entries_for(found.entries, inner_tree) + lost_entries(named.keys(), found, inner_tree)
-  Listing { entries: entries.sorted_by(entry => entry.name[..]), inner_tree }
+  failures = found.failures_among(listed.keys())
+  Walk { ..found, failures }
 }
 
 fn entries_for(found: [io.Entry], inner_tree: Text?) -> List<Entry> {
@@ -107,20 +159,8 @@ spec fn may_leave_out(entry: io.Entry, inner_tree: Text?) -> Bool {
   entry.stat.kind == :folder or is_own(entry.name, inner_tree)
 }
 
-// A damaged card can name a file, and then fail to look it up or say that it's missing.
-fn lost_entries(named: [Text], found: Walk, inner_tree: Text?) -> List<Entry> {
-  claim every name: Text {
-    result.count(entry => entry.name == name)
-      == if found.entries.any(entry => entry.name == name) or is_own(name, inner_tree) {
-        0
-      } else {
-        named.count(other => other == name)
-      }
-  }
-
-  seen = Set.of(found.entries.map(entry => entry.name))
-  lost = named.filter(name => not seen.has(name) and not is_own(name, inner_tree))
-  lost.map(name => Entry { name, ruled_out: :unreadable(found.failures.get(name) else :missing) })
+fn lost_entry(failure: io.Error) -> Entry {
+  Entry { name: failure.path, ruled_out: :unreadable(failure.reason) }
 }
 
 fn reason_to_skip(entry: io.Entry, inner_tree: Text?) -> Reason? {
@@ -132,21 +172,14 @@ fn is_own(path: Str, inner_tree: Text?) -> Bool {
   path_in(inner_tree, path) is some(rest) and trees.is_own_file(rest)
 }
 
-pub fn check_slates(slates: [Slate], entries: [Entry]) fails InvalidSlate | io.Error {
-  claim succeeds == every slate in slates { entries.any(entry => entry.is_photo_of(slate)) }
+pub fn check_slates(slates: [Slate], listing: Listing) fails InvalidSlate | io.Error {
+  claim succeeds == every slate in slates { listing.entries.any(entry => entry.is_photo_of(slate)) }
 
   for slate in slates {
-    if entries.any(entry => entry.is_photo_of(slate)) { continue }
-    if failed_lookup(entries, slate.photo) is some(error) { fail error }
+    if listing.entries.any(entry => entry.is_photo_of(slate)) { continue }
+    if listing.failure_at(slate.photo) is some(error) { fail error }
     fail InvalidSlate.not_listed(slate.photo)
   }
-}
-
-// Returns why the listing couldn't look up this path or a folder above it, if it couldn't.
-fn failed_lookup(entries: [Entry], path: Str) -> io.Error? {
-  entry = try entries.first_where(entry => "{path}/".starts_with("{entry.name}/"))
-  some(:unreadable(reason)) = entry.ruled_out else return none
-  io.Error { path: entry.name, reason }
 }
 
 // Returns none if the file has no capture time.
@@ -218,7 +251,7 @@ pub fn read_clocks(photos: grants.Readable, slates: [Slate]) -> Clocks {
 pub fn check_choices(
   photos: grants.Readable,
   choices: [Choice],
-  entries: [Entry],
+  listing: Listing,
   schedule: Schedule,
   tree: grants.Readable,
 ) -> List<CheckedChoice> {
@@ -237,14 +270,15 @@ pub fn check_choices(
   }
 
   if choices.is_empty() { return [] }
-  listed =
-    Set.of(entries.filter(entry => entry.ruled_out is none).map(entry => listed_as(entry.name)))
+  listed = Set.of(
+    listing.entries.filter(entry => entry.ruled_out is none).map(entry => listed_as(entry.name))
+  )
 
   var checked = List<CheckedChoice>()
   for choice in in_order(choices) {
     if not choice.is_in(schedule) { fail InvalidChoice { choice, problem: :not_in_schedule } }
     reach = reach_of(photos, choice.covers, listed, tree) catch ChoiceProblem(problem) {
-      if problem is :not_listed(path) and failed_lookup(entries, path) is some(error) {
+      if problem is :not_listed(path) and listing.failure_at(path) is some(error) {
         fail InvalidChoice { choice, problem: :unreadable(path, error.reason) }
       }
 
@@ -319,6 +353,6 @@ fn has_camera(photos: grants.Readable, camera: Str, tree: grants.Readable) -> Bo
 
 // Blames the choice that names this path, unless the call ran out of time.
 fn unreadable(path: Str, error: io.Error) -> ChoiceProblem {
-  if is_out_of_time(error) { fail error }
+  if is_canceled_or_busy(error) { fail error }
   :unreadable(path, error.reason)
 }
