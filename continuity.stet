@@ -12,6 +12,7 @@ import ./filer/clocks
 import ./filer/copies as copying { Copies }
 import ./filer/copy_names { copy_name, copy_path, timed_name }
 import ./filer/lookups
+import ./filer/named_photos
 import ./filer/names
 import ./filer/photo_folder
 import ./filer/placement
@@ -120,8 +121,10 @@ pub fn file_photos(
   }
 
   claim if succeeds {
-    any photo_folder.list(_, _, _) returned listing {
-      every slate in slates { listing.entries.any(entry => entry.is_photo_of(slate)) }
+    any photo_folder.list(_, _) returned listing {
+      every slate in slates {
+        listing.entries.any(entry => entry.is_original(photo_folder.listed_as(slate.photo)))
+      }
     }
   }
 
@@ -131,7 +134,7 @@ pub fn file_photos(
 
   // A photo is filed by just the choices that count for it, out of all that were given.
   claim if succeeds {
-    any photo_folder.check_choices(_, given, _, _, _) returned checked {
+    any named_photos.check_choices(_, given, _, _, _) returned checked {
       given == choices and every item in result.filed {
         any choosing.counted_for(shot, among) returned counted {
           among == checked and item.is_chosen_by(shot, counted)
@@ -151,7 +154,7 @@ pub fn file_photos(
 
   // No photo is dropped, or both filed and unmatched, or reported twice.
   claim if succeeds {
-    any photo_folder.list(_, _, _) returned listing {
+    any photo_folder.list(_, _) returned listing {
       every photo: Text {
         result.mentions(photo) == listing.entries.count(entry => entry.name == photo)
       }
@@ -204,11 +207,11 @@ pub fn file_photos(
 
   // Nothing is written until the slates, the choices and the photo folder have been accepted.
   claim before grants.Writable.make_folders(_, _, _) {
-    photo_folder.read_clocks returned _
+    named_photos.read_clocks returned _
       and photo_folder.list returned _
-      and photo_folder.check_slates returned _
+      and named_photos.check_slates returned _
       and trees.check_looks returned _
-      and photo_folder.check_choices returned _
+      and named_photos.check_choices returned _
   }
 
   // A slate's or a choice's photo, which is read before the lock is taken, isn't read through a
@@ -236,15 +239,15 @@ pub fn file_photos(
     name == trees.lock_file and grants.Writable.with_open never called
   }
 
-  cameras = photo_folder.read_clocks(photos, slates)
-  listing = photo_folder.list(photos, slates, tree.readable)
-  photo_folder.check_slates(slates, listing)
+  cameras = named_photos.read_clocks(photos, slates)
+  listing = photo_folder.list(photos, tree.readable)
+  named_photos.check_slates(slates, listing)
   trees.check_looks(photos, schedule, tree.readable)
-  checked = photo_folder.check_choices(photos, choices, listing, schedule, tree.readable)
+  checked = named_photos.check_choices(photos, choices, listing, schedule, tree.readable)
 
   tree.make_folders(".")
   trees.with_lock(tree, () => {
-    entries = listing.without_drafts(photos, slates, tree.readable).entries
+    entries = listing.without_drafts(photos, tree.readable).entries
     var copies = Copies.find(tree.readable, photos.stat("."))
     var capture_times = Map<Text, Moment>()
 

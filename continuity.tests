@@ -113,7 +113,7 @@ test "whatever isn't filed is listed with its reason" {
 test "running out of time fails the call, and isn't blamed on a photo" {
   shoot = shoot_morning()
   entry = photo_folder.Entry { name: "A/1.JPG", ruled_out: none }
-  cameras = photo_folder.read_clocks(grants.readable("cards"), shoot.slates)
+  cameras = named_photos.read_clocks(grants.readable("cards"), shoot.slates)
   tree = grants.writable("tree")
   tree.make_folders(".")
   var copies = Copies.find(tree.readable, none)
@@ -130,9 +130,9 @@ test "running out of time isn't blamed on a choice" {
   cards = grants.readable("cards")
   choice = Choice { covers: :photo("A/1.JPG"), who: :look(dry) }
   tree = grants.readable("tree")
-  listing = photo_folder.list(cards, [], tree)
+  listing = photo_folder.list(cards, tree)
   expect tasks.limit_waits(0s, () => {
-    photo_folder.check_choices(cards, [choice], listing, Schedule(morning_windows), tree)
+    named_photos.check_choices(cards, [choice], listing, Schedule(morning_windows), tree)
   }) fails io.Error { reason: :canceled, .. }
 }
 
