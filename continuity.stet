@@ -168,7 +168,7 @@ pub fn file_photos(
 
   claim if succeeds {
     every item in result.unmatched {
-      any file_photo(_, entry, _, _, _, _, _, _) failed Reason(reason) {
+      any file_photo(_, entry, _, _, _, _) failed Reason(reason) {
         item.photo == entry.name and item.reason == reason
       }
     }
@@ -244,6 +244,7 @@ pub fn file_photos(
   named_photos.check_slates(slates, listing)
   trees.check_looks(photos, schedule, tree.readable)
   checked = named_photos.check_choices(photos, choices, listing, schedule, tree.readable)
+  criteria = Criteria { cameras, schedule, choices: checked }
 
   tree.make_folders(".")
   trees.with_lock(tree, () => {
@@ -260,9 +261,7 @@ pub fn file_photos(
       filed = file_photo(
         photos,
         entry,
-        cameras,
-        schedule,
-        checked,
+        criteria,
         tree,
         edit copies,
         edit capture_times,
@@ -279,33 +278,36 @@ pub fn file_photos(
   })
 }
 
+// All that decides which look a photo belongs to.
+data Criteria { cameras: Clocks, schedule: read Schedule, choices: List<choosing.CheckedChoice> }
+
 // Something was found at this path, or it couldn't be looked up.
 spec fn is_taken(path: Str) -> Bool {
   grants.Readable.stat(name: path) returned some(_) or grants.Readable.stat(name: path) failed _
 }
 
+// Files one photo, or fails with the `Reason` that it's unmatched.
 fn file_photo(
   photos: grants.Readable,
   entry: photo_folder.Entry,
-  cameras: Clocks,
-  schedule: Schedule,
-  choices: [choosing.CheckedChoice],
+  criteria: Criteria,
   tree: grants.Writable,
   edit copies: Copies,
   edit capture_times: Map<Text, Moment>,  // This photo's is added, even if it's then turned away.
 ) -> Filed {
   claim if succeeds {
-    result.photo == entry.name and result.placement.is_right(entry.name, cameras, schedule)
+    result.photo == entry.name
+      and result.placement.is_right(entry.name, criteria.cameras, criteria.schedule)
   }
 
   claim if succeeds {
     last choosing.counted_for(shot, among) returned counted
-      and among == choices
+      and among == criteria.choices
       and result.is_chosen_by(shot, counted)
   }
 
   claim if succeeds {
-    every item in choices {
+    every item in criteria.choices {
       if item.reach.is_for(:photo(entry.name)) { item.choice.fits(result.placement.look) }
     }
   }
@@ -314,7 +316,7 @@ fn file_photo(
   claim before placement.place(_, _, _, _, given) {
     last choosing.counted_for(shot, among) returned counted
       and shot.path == entry.name
-      and among == choices
+      and among == criteria.choices
       and given == counted
   }
 
@@ -404,11 +406,13 @@ fn file_photo(
   photo = found else fail Reason.no_capture_time
   capture_times[entry.name] = photo.captured
   name = copy_name(entry.name, photo.contents)
-  counted = choosing.counted_for(photo.shot(entry.name, name), choices)
+  counted = choosing.counted_for(photo.shot(entry.name, name), criteria.choices)
 
   // An earlier copy that this call disagrees with may be misfiled, or may be from another day's
   // schedule. So it's reported, and left where it is.
-  placed = placement.place(entry.name, photo.captured, cameras, schedule, counted) catch reason {
+  placed = placement.place(
+    entry.name, photo.captured, criteria.cameras, criteria.schedule, counted,
+  ) catch reason {
     fail copies.path_of(entry.name, name).map(path => Reason.filed_elsewhere(path)) else reason
   }
 

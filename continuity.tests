@@ -114,6 +114,8 @@ test "running out of time fails the call, and isn't blamed on a photo" {
   shoot = shoot_morning()
   entry = photo_folder.Entry { name: "A/1.JPG", ruled_out: none }
   cameras = named_photos.read_clocks(grants.readable("cards"), shoot.slates)
+  schedule = Schedule(morning_windows)
+  criteria = Criteria { cameras, schedule, choices: [] }
   tree = grants.writable("tree")
   tree.make_folders(".")
   var copies = Copies.find(tree.readable, none)
@@ -121,7 +123,7 @@ test "running out of time fails the call, and isn't blamed on a photo" {
   var times = Map<Text, Moment>()
 
   expect tasks.limit_waits(0s, () => {
-    file_photo(cards, entry, cameras, Schedule(morning_windows), [], tree, edit copies, edit times)
+    file_photo(cards, entry, criteria, tree, edit copies, edit times)
   }) fails io.Error { reason: :canceled, .. }
 }
 
