@@ -248,7 +248,7 @@ pub fn file_photos(
 
   tree.make_folders(".")
   trees.with_lock(tree, () => {
-    entries = listing.without_drafts(photos, tree.readable).entries
+    entries = listing.entries_without_drafts(photos, tree.readable)
     var copies = Copies.find(tree.readable, photos.stat("."))
     var capture_times = Map<Text, Moment>()
 
@@ -280,6 +280,10 @@ pub fn file_photos(
 
 // All that decides which look a photo belongs to.
 data Criteria { cameras: Clocks, schedule: read Schedule, choices: List<choosing.CheckedChoice> }
+
+spec fn is_shot_of(shot: choosing.Shot, path: Str, name: names.Name) -> Bool {
+  shot.path == path and shot.copy_key == names.path_key(name.text)
+}
 
 // Something was found at this path, or it couldn't be looked up.
 spec fn is_taken(path: Str) -> Bool {
@@ -364,7 +368,10 @@ fn file_photo(
   // A photo gets one copy at most, and none if it had one.
   claim grants.Writable.save_new.calls.size <= 1
   claim before grants.Writable.save_new(_, _, _) {
-    last copy_name(_, _) returned name and (old copies).path_of(entry.name, name) is none
+    last choosing.counted_for(shot, _) returned _
+      and last copy_name(_, _) returned name
+      and is_shot_of(shot, entry.name, name)
+      and (old copies).path_of(shot, name) is none
   }
 
   // Saving writes the whole photo before it tries the name, so it's only done where there's
@@ -379,7 +386,10 @@ fn file_photo(
       or photo_folder.read failed _
       or photo_folder.read returned none
       or placement.place failed _
-      or (last copy_name(_, _) returned name and (old copies).path_of(entry.name, name) is not none)
+      or (last choosing.counted_for(shot, _) returned _
+        and last copy_name(_, _) returned name
+        and is_shot_of(shot, entry.name, name)
+        and (old copies).path_of(shot, name) is not none)
       or (last placement.place(_, _, _, _, _) returned placed
         and last Copies.expected_name(_, _, _, _, _, _) returned found
         and is_taken(copy_path(placed.look, found)))
@@ -406,16 +416,17 @@ fn file_photo(
   photo = found else fail Reason.no_capture_time
   capture_times[entry.name] = photo.captured
   name = copy_name(entry.name, photo.contents)
-  counted = choosing.counted_for(photo.shot(entry.name, name), criteria.choices)
+  shot = photo.shot(entry.name, name)
+  counted = choosing.counted_for(shot, criteria.choices)
 
   // An earlier copy that this call disagrees with may be misfiled, or may be from another day's
   // schedule. So it's reported, and left where it is.
   placed = placement.place(
     entry.name, photo.captured, criteria.cameras, criteria.schedule, counted,
   ) catch reason {
-    fail copies.path_of(entry.name, name).map(path => Reason.filed_elsewhere(path)) else reason
+    fail copies.path_of(shot, name).map(path => Reason.filed_elsewhere(path)) else reason
   }
 
-  filed_as = copies.keep_or_save(tree, entry.name, name, photo.contents, placed)
+  filed_as = copies.keep_or_save(tree, shot, name, photo.contents, placed)
   Filed { photo: entry.name, filed_as, placement: placed }
 }

@@ -97,7 +97,7 @@ fn Choice.sort_key(self) -> (List<Text>, List<Text>) {
   }
 }
 
-// A photo, as a choice knows it. `captured` is by its camera's clock.
+// A photo, as the choices and the tree know it. `captured` is by its camera's clock.
 pub data Shot { path: Text, copy_key: Text, captured: Moment }
 
 // Identical files that share a copy are one photo. The path is for a file that's changed since the

@@ -1,8 +1,9 @@
-// Finds the copy that a photo has in the tree, or saves one. A photo is given by its path in the
-// photo folder and by its `copy_name`.
+// Finds the copy that a photo has in the tree, or saves one. Each `name` that comes with a `Shot`
+// is that photo's `copy_name`.
 
 import grants
 import io
+import ./choices { Shot }
 import ./clocks { camera_of }
 import ./copy_names { copy_path, key_of, keys_of_copy, keys_of_file, timed_name }
 import ./lookups
@@ -27,7 +28,7 @@ pub type Copies {
 
 // Files of one camera whose copies' names would differ only in case are one photo, even where the
 // disk would take a copy of each.
-fn identity(photo: Str, name: Name) -> (Text?, Text) { (camera_of(photo), key_of(name.text)) }
+fn identity(shot: Shot) -> (Text?, Text) { (camera_of(shot.path), shot.copy_key) }
 
 // Searches the whole tree, apart from its hidden folders. The photo folder may be inside it.
 pub fn Copies.find(tree: grants.Readable, photo_folder: io.Stat?) -> Copies {
@@ -59,11 +60,11 @@ pub fn Copies.find(tree: grants.Readable, photo_folder: io.Stat?) -> Copies {
 }
 
 // Returns the path of a copy of this photo, in whichever folder, if it has one.
-pub fn Copies.path_of(self, photo: Str, name: Name) -> Text? {
+pub fn Copies.path_of(self, shot: Shot, name: Name) -> Text? {
   claim (result is none)
-    == (not @filed.has(identity(photo, name)) and @earlier.files_named(name).is_empty())
+    == (not @filed.has(identity(shot)) and @earlier.files_named(name).is_empty())
 
-  @filed.get(identity(photo, name)) else @earlier.files_named(name).first()
+  @filed.get(identity(shot)) else @earlier.files_named(name).first()
 }
 
 // Returns the path of this photo's copy in its look's folder, and saves one if it has none. It
@@ -71,16 +72,16 @@ pub fn Copies.path_of(self, photo: Str, name: Name) -> Text? {
 pub fn Copies.keep_or_save(
   edit self,
   tree: grants.Writable,
-  photo: Str,
+  shot: Shot,
   name: Name,
   contents: [u8],
   placed: Placement,
 ) -> Text {
   look = placed.look
   timed = timed_name(placed.corrected, name)
-  expected = @expected_name(tree.readable, look, photo, name, timed)
+  expected = @expected_name(tree.readable, look, shot, name, timed)
   at_expected = look_up(tree.readable, look, expected)
-  if at_expected?.stat.kind != :file and @path_of(photo, name) is some(elsewhere) {
+  if at_expected?.stat.kind != :file and @path_of(shot, name) is some(elsewhere) {
     fail Reason.filed_elsewhere(elsewhere)
   }
 
@@ -92,7 +93,7 @@ pub fn Copies.keep_or_save(
     save(tree, look, timed, contents)
   }
 
-  @filed[identity(photo, name)] = path
+  @filed[identity(shot)] = path
   path
 }
 
@@ -102,20 +103,20 @@ fn Copies.expected_name(
   edit self,
   tree: grants.Readable,
   look: Look,
-  photo: Str,
+  shot: Shot,
   name: Name,
   timed: Name,
 ) -> Name {
-  claim if succeeds and (old @filed).get(identity(photo, name)) is some(shared) {
+  claim if succeeds and (old @filed).get(identity(shot)) is some(shared) {
     result == Name(names.last_in(shared))
   }
 
-  if @filed.get(identity(photo, name)) is some(path) { return Name(names.last_in(path)) }
+  if @filed.get(identity(shot)) is some(path) { return Name(names.last_in(path)) }
   alike = @look_folders.get_or_insert_by(look, () => list_folder(tree, look)).files_named(name)
   first = alike.first() else return timed
   if alike.has(timed.text) { return timed }
   if alike.has(name.text) { return name }
-  if alike.first_where(found => copy_names.is_from_camera_of(photo, found)) is some(own) {
+  if alike.first_where(found => copy_names.is_from_camera_of(shot.path, found)) is some(own) {
     return Name(own)
   }
 

@@ -10,7 +10,8 @@ const copy_at = "12_13/Anna/_./1970-01-01_00-00-00_a.jpg"
 fn file_abc() -> Text {
   var copies = Copies { earlier: Index {} }
   placed = Placement { look, captured: Moment.epoch(), corrected: Moment.epoch() }
-  copies.keep_or_save(grants.writable("tree"), "A/a.jpg", Name("a.jpg"), "abc", placed)
+  shot = Shot { path: "A/a.jpg", copy_key: "a.jpg", captured: placed.captured }
+  copies.keep_or_save(grants.writable("tree"), shot, Name("a.jpg"), "abc", placed)
 }
 
 test "a copy is saved in its look's folder" {

@@ -31,7 +31,7 @@ pub fn Walk.failures_among(self, paths: [Text]) -> List<io.Error> {
       }
   }
 
-  found = Set.of(@entries.map(entry => entry.name))
+  found = Set.of(@entries.map(entry => entry.name[..]))
   reasons = Map.of(@failures, failure => (failure.path, failure.reason))
   lost = paths.filter(path => not found.has(path))
   lost.map(path => io.Error { path, reason: reasons.get(path) else :missing })

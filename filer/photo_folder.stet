@@ -93,18 +93,20 @@ pub fn list(photos: grants.Readable, tree: grants.Readable) -> Listing {
 
 // The listing is made before the tree is locked, so that a refused call writes nothing. If it may
 // have caught a copy that another call was still saving, this lists again. Call it under the lock.
-pub fn Listing.without_drafts(
-  take self,
+pub fn Listing.entries_without_drafts(
+  self,
   photos: grants.Readable,
   tree: grants.Readable,
-) -> Listing {
-  claim if succeeds { result == self or list returned result }
+) -> List<Entry> {
+  claim if succeeds {
+    result == @entries or any list(_, _) returned again { result == again.entries }
+  }
 
   may_have_draft = @entries.any(entry => {
     path_in(@inner_tree, entry.name) is some(rest) and trees.may_be_draft(rest)
   })
 
-  if may_have_draft { list(photos, tree) } else { self }
+  if may_have_draft { list(photos, tree).entries } else { @entries }
 }
 
 // Whether it has an ordinary file outside the tree at this path. On a disk that tells case apart,
