@@ -333,9 +333,15 @@ fn file_photo(
       and contents == photo.contents
   }
 
-  // So does its name, by which a later call finds it.
-  claim before grants.Writable.save_new(_, _, contents) {
-    last copy_name(path, named) returned _ and path == entry.name and named == contents
+  // So does its path, by whose name a later call finds it.
+  claim before grants.Writable.save_new(_, saved_as, contents) {
+    last copy_name(path, named) returned name
+      and last placement.place(_, _, _, _, _) returned placed
+      and path == entry.name
+      and named == contents
+      and saved_as == copy_path(placed.look, timed_name(placed.corrected, name))
+      and names.is_safe_path(saved_as, 4)
+      and criteria.schedule.is_shooting(placed.look, placed.corrected)
   }
 
   // A photo is only called filed if its own bytes were saved at that path, or were read from there.

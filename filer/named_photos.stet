@@ -17,7 +17,7 @@ import ./clocks { Clocks, InvalidSlate, Slate, camera_of }
 import ./copy_names { copy_name }
 import ./lookups { Route, is_canceled_or_busy, is_same, route_to }
 import ./names { is_hidden, path_in }
-import ./photo_folder { Listing, Photo, listed_as, read }
+import ./photo_folder { Listing, Photo, read }
 import ./schedule { Schedule }
 import ./tree as trees { TreeIsPhotoFolder }
 
@@ -89,8 +89,7 @@ pub fn read_clocks(photos: grants.Readable, slates: [Slate]) -> Clocks {
 pub fn check_slates(slates: [Slate], listing: Listing)
     fails InvalidSlate | TreeIsPhotoFolder | io.Error {
   claim succeeds == every slate in slates {
-    path_in(listing.inner_tree, slate.photo) is none
-      and listing.entries.any(entry => entry.is_original(listed_as(slate.photo)))
+    path_in(listing.inner_tree, slate.photo) is none and listing.has_original(slate.photo)
   }
 
   if slates.any(slate => path_in(listing.inner_tree, slate.photo) is not none) {

@@ -29,9 +29,6 @@ pub type Listing {
   failures: List<io.Error>,           // The names that couldn't be looked up, sorted by path.
   originals: Set<PathKey>,            // The entries that aren't ruled out.
 }
-  claim every key: PathKey {
-    @originals.has(key) == @entries.any(entry => entry.is_original(key))
-  }
 
 // A disk that ignores case finds a photo by any spelling, but a camera is known by its exact name.
 pub type PathKey = (Text?, Text)
@@ -49,26 +46,19 @@ pub fn list(photos: grants.Readable, tree: grants.Readable) -> Listing {
   claim if succeeds {
     any search(_, _) returned found {
       any entries_for(sifted, _) returned kept {
-        sifted == found.entries and every entry: Entry {
-          result.entries.count(other => other == entry)
-            == kept.count(other => other == entry)
-              + result.failures.count(failure => lost_entry(failure) == entry)
+        any lost_entries(failures, _) returned lost {
+          sifted == found.entries and failures == found.failures and every entry: Entry {
+            result.entries.count(other => other == entry)
+              == kept.count(other => other == entry) + lost.count(other => other == entry)
+          }
         }
       }
     }
   }
 
-  // Of the names that were lost, only the package's own are left out.
   claim if succeeds {
-    any search(_, _) returned found {
-      every path: Text {
-        result.failures.count(failure => failure.path == path)
-          == if is_own(path, result.inner_tree) {
-            0
-          } else {
-            found.failures.count(failure => failure.path == path)
-          }
-      }
+    every key: PathKey {
+      result.originals.has(key) == result.entries.any(entry => entry.is_original(key))
     }
   }
 
@@ -77,8 +67,7 @@ pub fn list(photos: grants.Readable, tree: grants.Readable) -> Listing {
 
   // The tree is only looked up after a folder that may be it, since another call may have made it.
   inner_tree = found.path_of(tree.stat("."))
-  failures = found.failures.filter(failure => not is_own(failure.path, inner_tree))
-  entries = entries_for(found.entries, inner_tree) + failures.map(lost_entry)
+  entries = entries_for(found.entries, inner_tree) + lost_entries(found.failures, inner_tree)
   originals = Set.of(entries.filter_map(entry => {
     if entry.ruled_out is none { listed_as(entry.name) } else { none }
   }))
@@ -86,7 +75,7 @@ pub fn list(photos: grants.Readable, tree: grants.Readable) -> Listing {
   Listing {
     entries: entries.sorted_by(entry => entry.name[..]),
     inner_tree,
-    failures: failures.sorted_by(failure => failure.path[..]),
+    failures: found.failures.sorted_by(failure => failure.path[..]),
     originals,
   }
 }
@@ -111,15 +100,14 @@ pub fn Listing.entries_without_drafts(
 
 // Whether it has an ordinary file outside the tree at this path. On a disk that tells case apart,
 // that may be another file, beside a link. `named_photos.read_named` is what refuses links.
-pub fn Listing.has_original(self, path: Str) -> Bool {
-  claim result == @entries.any(entry => entry.is_original(listed_as(path)))
+pub fn Listing.has_original(self, path: Str) -> Bool { @originals.has(listed_as(path)) }
 
-  @originals.has(listed_as(path))
-}
-
-// Returns why this path, or a folder above it, couldn't be looked up, if it couldn't.
+// Returns why this path, or a folder above it, couldn't be looked up, if it couldn't. The package's
+// own files don't count, since they wouldn't have been listed anyway.
 pub fn Listing.failure_at(self, path: Str) -> io.Error? {
-  @failures.first_where(failure => "{path}/".starts_with("{failure.path}/"))
+  @failures.first_where(failure => {
+    "{path}/".starts_with("{failure.path}/") and not is_own(failure.path, @inner_tree)
+  })
 }
 
 // Walks the cards. Each name that a folder lists ends up either as an entry or as a failure.
@@ -173,8 +161,14 @@ spec fn may_leave_out(entry: io.Entry, inner_tree: Text?) -> Bool {
   entry.stat.kind == :folder or is_own(entry.name, inner_tree)
 }
 
-fn lost_entry(failure: io.Error) -> Entry {
-  Entry { name: failure.path, ruled_out: :unreadable(failure.reason) }
+fn lost_entries(failures: [io.Error], inner_tree: Text?) -> List<Entry> {
+  claim every name: Text {
+    result.count(entry => entry.name == name)
+      == if is_own(name, inner_tree) { 0 } else { failures.count(failure => failure.path == name) }
+  }
+
+  lost = failures.filter(failure => not is_own(failure.path, inner_tree))
+  lost.map(failure => Entry { name: failure.path, ruled_out: :unreadable(failure.reason) })
 }
 
 fn reason_to_skip(entry: io.Entry, inner_tree: Text?) -> Reason? {
