@@ -66,10 +66,6 @@ pub fn place(
       and result.is_right(photo, clocks, schedule)
   }
 
-  claim if succeeds and counted.is_empty() {
-    schedule.is_only_shooting(result.look, result.corrected)
-  }
-
   // A photo that fits exactly one look is never turned away.
   claim every look: Look {
     if clocks.offset_for(photo) is some(offset)

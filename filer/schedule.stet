@@ -91,8 +91,3 @@ pub spec fn Schedule.is_shooting(self, look: Look, at: Moment) -> Bool {
     window.look == look and window.start <= at and at < window.end
   }
 }
-
-pub spec fn Schedule.is_only_shooting(self, look: Look, at: Moment) -> Bool {
-  @is_shooting(look, at)
-    and every window in @windows { window.look == look or at < window.start or window.end <= at }
-}
