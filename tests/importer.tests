@@ -1,4 +1,4 @@
-// These see only what an importer does, and are the examples in README.md.
+// These see only what an importer does, and the last is the example in README.md.
 
 import continuity { Choice, Look, Schedule, ShootDay, StandInCamera, Window }
 import grants
