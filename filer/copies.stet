@@ -85,7 +85,7 @@ pub fn Copies.keep_or_save(
     fail Reason.filed_elsewhere(elsewhere)
   }
 
-  // If nothing has that name, a new copy gets `timed`, which may be another and has to be free too.
+  // A new copy is always named `timed`. That may not be the name just tried, so it's tried too.
   found = at_expected else look_up(tree.readable, look, timed)
   path = if found is some(file) {
     keep(tree, look, file, contents)
