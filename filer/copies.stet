@@ -77,6 +77,9 @@ pub fn Copies.keep_or_save(
   contents: [u8],
   placed: Placement,
 ) -> Text {
+  // Filing one photo never forgets another's earlier copy.
+  claim identical(@earlier, old @earlier)
+
   look = placed.look
   timed = timed_name(placed.corrected, name)
   expected = @expected_name(tree.readable, look, shot, name, timed)
